@@ -1,0 +1,30 @@
+// What a shopper has asked for, and what it means for a variant to meet that.
+import ./facets { Facet, Tick }
+import ./garments { Garment, Variant }
+
+pub data Filters { ticks: List<Tick> = [] }
+
+// This is the brief's rule, against which the results and the counts are proved. The variant is in
+// stock, and in every facet that has any ticks, one of those ticks describes it.
+pub spec fn meets(filters: Filters, garment: Garment, variant: Variant) -> Bool {
+  variant.stock > 0 and every facet: Facet { meets_facet(filters.ticks, facet, garment, variant) }
+}
+
+pub spec fn meets_facet(ticks: [Tick], facet: Facet, garment: Garment, variant: Variant) -> Bool {
+  (every tick in ticks { tick.facet() != facet })
+    or any tick in ticks { tick.facet() == facet and tick.describes(garment, variant) }
+}
+
+pub fn Filters.matching_variants(self, garment: Garment) -> List<Variant> {
+  claim result == garment.variants.filter(variant => meets(self, garment, variant))
+
+  garment.variants.filter(variant => variant.stock > 0 and passes_ticks(@ticks, garment, variant))
+}
+
+fn passes_ticks(ticks: [Tick], garment: Garment, variant: Variant) -> Bool {
+  claim result == every facet: Facet { meets_facet(ticks, facet, garment, variant) }
+
+  ticks.all(
+    tick => ticks.any(other => other.facet() == tick.facet() and other.describes(garment, variant))
+  )
+}

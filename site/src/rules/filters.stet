@@ -28,3 +28,19 @@ fn passes_ticks(ticks: [Tick], garment: Garment, variant: Variant) -> Bool {
     tick => ticks.any(other => other.facet() == tick.facet() and other.describes(garment, variant))
   )
 }
+
+pub fn Filters.with_tick(self, tick: Tick) -> Filters {
+  if @ticks.has(tick) { self } else { Filters { ..self, ticks: @ticks + [tick] } }
+}
+
+pub fn Filters.without_tick(self, tick: Tick) -> Filters {
+  Filters { ..self, ticks: @ticks.filter(other => other != tick) }
+}
+
+pub fn Filters.without_facet(self, facet: Facet) -> Filters {
+  claim every tick: Tick {
+    result.ticks.has(tick) == (@ticks.has(tick) and tick.facet() != facet)
+  }
+
+  Filters { ..self, ticks: @ticks.filter(tick => tick.facet() != facet) }
+}

@@ -1,13 +1,18 @@
 // What a shopper has asked for, and what it means for a variant to meet that.
 import ./facets { Facet, Tick }
 import ./garments { Garment, Variant }
+import ./sizing { Body }
 
-pub data Filters { ticks: List<Tick> = [] }
+pub data Filters { ticks: List<Tick> = [], body: Body = Body {} }
 
 // This is the brief's rule, against which the results and the counts are proved. The variant is in
-// stock, and in every facet that has any ticks, one of those ticks describes it.
+// stock, it's in the shopper's size if they've given a measurement that decides that, and in every
+// facet that has any ticks, one of those ticks describes it.
 pub spec fn meets(filters: Filters, garment: Garment, variant: Variant) -> Bool {
-  variant.stock > 0 and every facet: Facet { meets_facet(filters.ticks, facet, garment, variant) }
+  fitting = filters.body.fitting(garment)
+  variant.stock > 0
+    and (not fitting.is_measured() or fitting.best_size() == variant.size)
+    and every facet: Facet { meets_facet(filters.ticks, facet, garment, variant) }
 }
 
 pub spec fn meets_facet(ticks: [Tick], facet: Facet, garment: Garment, variant: Variant) -> Bool {
@@ -18,7 +23,12 @@ pub spec fn meets_facet(ticks: [Tick], facet: Facet, garment: Garment, variant: 
 pub fn Filters.matching_variants(self, garment: Garment) -> List<Variant> {
   claim result == garment.variants.filter(variant => meets(self, garment, variant))
 
-  garment.variants.filter(variant => variant.stock > 0 and passes_ticks(@ticks, garment, variant))
+  fitting = @body.fitting(garment)
+  (is_measured, best_size) = (fitting.is_measured(), fitting.best_size())
+  garment.variants.filter(variant => {
+    fits = not is_measured or best_size == variant.size
+    variant.stock > 0 and fits and passes_ticks(@ticks, garment, variant)
+  })
 }
 
 fn passes_ticks(ticks: [Tick], garment: Garment, variant: Variant) -> Bool {
@@ -38,6 +48,7 @@ pub fn Filters.without_tick(self, tick: Tick) -> Filters {
 }
 
 pub fn Filters.without_facet(self, facet: Facet) -> Filters {
+  claim result.body == @body
   claim every tick: Tick {
     result.ticks.has(tick) == (@ticks.has(tick) and tick.facet() != facet)
   }

@@ -1,5 +1,6 @@
 import ./facets { Tick }
 import ./samples { small_catalog }
+import ./sizing { Body }
 
 fn ids_found(ticks: List<Tick>) -> List<Int> {
   find(small_catalog(), Filters { ticks }).map(listing => listing.garment.id)
@@ -31,4 +32,13 @@ test "ticks widen within a facet and narrow across facets, in any order" {
 test "a listing holds only the variants that match" {
   listings = find(small_catalog(), Filters { ticks: [:size(:l), :color(:red)] })
   expect listings.flat_map(listing => listing.matches) == [samples.variant(:red, :l)]
+}
+
+test "measurements pick each maker's own size, and narrow the ticks" {
+  // This is an M at Alder & Ash, and an L at Kinu. It says nothing about the pants.
+  body = Body { chest: 950 }
+  matches = find(small_catalog(), Filters { body }).flat_map(listing => listing.matches)
+  expect matches.map(it => "{it.color.name} {it.size.name}")
+    == ["red m", "blue l", "red l", "green m"]
+  expect find(small_catalog(), Filters { body, ticks: [:color(:blue), :size(:m)] }).is_empty()
 }

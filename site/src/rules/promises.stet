@@ -1,0 +1,65 @@
+// What a shopper can rely on, in their terms. These are proved for every catalog and every filter.
+import ./counts { exact_count }
+import ./facets { Tick }
+import ./filters { Filters, meets }
+import ./garments { Color, Garment, LabelSize, Variant }
+import ./results { appears, find }
+import ./sizing { Body }
+
+// The complaint in the brief: whatever else is asked for, one color and one size never bring up
+// anything that can't be bought in that color and that size.
+pub proof fn blue_and_medium_means_both(
+  catalog: [Garment],
+  filters: Filters,
+  color: Color,
+  size: LabelSize,
+) {
+  require filters.ticks.has(:color(color)) and filters.ticks.has(:size(size))
+  require every tick in filters.ticks {
+    if tick is :color(other) { other == color }
+  }
+
+  require every tick in filters.ticks {
+    if tick is :size(other) { other == size }
+  }
+
+  claim every listing in find(catalog, filters) {
+    every variant in listing.matches {
+      variant.color == color and variant.size == size and variant.stock > 0
+    }
+  }
+}
+
+pub proof fn nothing_listed_is_tight_or_loose(catalog: [Garment], filters: Filters) {
+  claim every listing in find(catalog, filters) {
+    every variant in listing.matches {
+      sizing.is_wearable(filters.body.fitting(listing.garment), variant.size)
+    }
+  }
+}
+
+pub proof fn another_tick_in_a_facet_widens(filters: Filters, tick: Tick, garment: Garment) {
+  require any other in filters.ticks { other.facet() == tick.facet() }
+  claim if appears(filters, garment) { appears(filters.with_tick(tick), garment) }
+}
+
+pub proof fn the_first_tick_in_a_facet_narrows(filters: Filters, tick: Tick, garment: Garment) {
+  require every other in filters.ticks { other.facet() != tick.facet() }
+  claim if appears(filters.with_tick(tick), garment) { appears(filters, garment) }
+}
+
+// A count is the number of results that you get by making that value its facet's only tick.
+pub proof fn a_count_is_what_its_tick_gives(catalog: [Garment], filters: Filters, tick: Tick) {
+  spec others = filters.without_facet(tick.facet())
+  spec ticked = others.with_tick(tick)
+  claim exact_count(catalog, filters, tick) == find(catalog, ticked).size
+
+  prove every garment: Garment {
+    every variant: Variant {
+      meets(ticked, garment, variant)
+        == (meets(others, garment, variant) and tick.describes(garment, variant))
+    }
+  }
+
+  prove exact_count(catalog, filters, tick) == catalog.count(garment => appears(ticked, garment))
+}

@@ -1,16 +1,19 @@
-import ./art/drawing { Drawing }
+import widgets/tooltips
 import ./art/textiles { Textiles }
-import ./rules/catalog
-import ./rules/garments { Style }
-
-live all_garments = catalog.make()
+import ./views/rack { Rack }
 
 view Page() {
+  <div class="page">
+    <main>
+      <h1>"Clothes in Your Size"</h1>
+      <div class="shop">
+        <Rack/>
+      </div>
+    </main>
+    <footer class="muted">
+      "The garments, makers and prices are all made up, and nothing is for sale."
+    </footer>
+  </div>
   <Textiles/>
-  <main style.display="grid" style.grid-template-columns="repeat(6, 1fr)">
-    for style in Style.all {
-      garment = @all_garments.first_where(it => it.style == style) else continue
-      <Drawing garment={garment} color={garment.variants[0].color}/>
-    }
-  </main>
+  <tooltips.Tooltips/>
 }

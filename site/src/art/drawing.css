@@ -20,3 +20,7 @@
 
 .ink-button { stroke: #c9a871; stroke-width: 4.4 }
 .ink-cord { fill: none; stroke: #cdbb9a; stroke-width: 1.8 }
+
+@media (prefers-reduced-motion: no-preference) {
+  .drawing { transition: color 0.25s }
+}

@@ -1,0 +1,18 @@
+import ./filters { Filters }
+import ./samples { small_catalog, variant }
+
+test "a card shows its cheapest match until something else is chosen" {
+  shirt = results.find(small_catalog(), Filters {})[1]
+  expect shown_variant(shirt) == variant(:blue, :l)
+  expect shown_variant(shirt, Choice { size: :m }) == variant(:blue, :m, price: 80)
+  expect shown_variant(shirt, Choice { color: :red, size: :m }) == variant(:red, :l)
+  expect shown_variant(shirt, Choice { color: :pink }) == variant(:blue, :l)
+}
+
+test "cards are sorted by the price that matches, and not by the garment's lowest" {
+  // In medium they cost $50, $80 and $60, though the second costs only $50 in large.
+  mediums = results.find(small_catalog(), Filters { ticks: [:size(:m)] })
+  expect in_order(mediums, :featured).map(it => it.garment.id) == [1, 2, 3]
+  expect in_order(mediums, :cheapest).map(it => it.garment.id) == [1, 3, 2]
+  expect in_order(mediums, :dearest).map(it => it.garment.id) == [2, 3, 1]
+}

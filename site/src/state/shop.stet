@@ -1,0 +1,33 @@
+// The catalog, and what the shopper is seeing of it.
+import ../rules/catalog
+import ../rules/filters { Filters }
+import ../rules/results
+import ../rules/showing { Choice, Order }
+
+const cards_per_batch = 24
+
+pub live garments = catalog.make()
+pub live wanted = Filters {}
+pub var order = Order.featured
+pub live listings = showing.in_order(results.find(@garments, @wanted), @order)
+
+// The color and the size that have been chosen on each card, by garment.
+pub var choices = Map<Int, Choice>()
+var batches = 1
+
+pub live visible_listings: List<results.Listing> =
+  @listings[..min(@listings.size, @batches * cards_per_batch)]
+
+// A choice that outlived a new sort would leave its card's price out of order.
+task start_afresh {
+  restart on @wanted, @order
+
+  @choices.clear()
+  @batches = 1
+}
+
+pub fn choose(garment_id: Int, choice: Choice) { @choices[garment_id] = choice }
+
+pub fn show_more() { @batches += 1 }
+
+pub fn sort(chosen: Order) { @order = chosen }

@@ -1,0 +1,23 @@
+.garment { position: relative; display: flex; flex-direction: column; gap: 0.2rem; min-width: 0 }
+.picture { display: block; width: 100%; padding: 12% 8%; margin-bottom: 0.45rem }
+
+.line { display: flex; justify-content: space-between; align-items: baseline; gap: 0 0.5rem }
+h3 { font: inherit; font-weight: 600 }
+p { flex-wrap: wrap; font-size: 0.8rem }
+
+.colors, .sizes { display: flex; flex-wrap: wrap; gap: 0.2rem }
+.colors { --swatch: 1.15rem; margin-top: 0.2rem }
+.colors label { padding: 2px; border: 1.5px solid transparent; border-radius: 50% }
+
+.sizes label {
+  justify-content: center;
+  min-width: 1.7rem;
+  height: 1.55rem;
+  padding: 0 0.2rem;
+  border: 1px solid var(--border);
+  border-radius: 0.3rem;
+  color: var(--muted-foreground);
+  font-size: 0.72rem;
+}
+
+:is(.colors, .sizes) label:has(:checked) { border-color: var(--foreground); color: var(--foreground) }

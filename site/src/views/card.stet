@@ -1,0 +1,69 @@
+import ../art/drawing { Drawing }
+import ../rules/garments { LabelSize, Variant }
+import ../rules/results { Listing }
+import ../rules/showing { Choice }
+import ../state/shop
+import ./parts { Price, Stock, Swatch }
+
+// All that a card says is about one variant, and it only offers others that match as well.
+pub view Card(listing: Listing) {
+  live garment = listing.garment
+  live shown = showing.shown_variant(listing, shop.choices.get(@garment.id) else Choice {})
+
+  <li class="garment">
+    <div class="picture backdrop">
+      <Drawing garment={@garment} color={@shown.color}/>
+    </div>
+    <div class="line">
+      <h3>{@garment.name}</h3>
+      <Price variant={@shown}/>
+    </div>
+    <p class="line muted">
+      <span class="variant">
+        "{@garment.maker.label} · {@shown.color.label}, {@shown.size.label}"
+      </span>
+      <Stock variant={@shown}/>
+    </p>
+    <Colors listing={listing} shown={@shown}/>
+    <Sizes listing={listing} shown={@shown}/>
+  </li>
+}
+
+view Colors(listing: Listing, shown: Variant) {
+  live id = listing.garment.id
+
+  <div class="colors" role="radiogroup" aria-label="Color of {listing.garment.name}">
+    for color in showing.colors_of(listing.matches) {
+      <label class="choice" data-tip={color.label}>
+        <input
+          type="radio"
+          name="color-{@id}"
+          aria-label="Show {listing.garment.name} in {color.name}"
+          checked={color == shown.color}
+          on.change={shop.choose(@id, Choice { color, size: shown.size })}
+        />
+        <Swatch color={color}/>
+      </label>
+    }
+  </div>
+}
+
+view Sizes(listing: Listing, shown: Variant) {
+  live id = listing.garment.id
+
+  <div class="sizes" role="radiogroup" aria-label="Size of {listing.garment.name}">
+    for size in LabelSize.all
+        if listing.matches.any(it => it.color == shown.color and it.size == size) {
+      <label class="choice">
+        <input
+          type="radio"
+          name="size-{@id}"
+          aria-label="Show {listing.garment.name} in {size.label}"
+          checked={size == shown.size}
+          on.change={shop.choose(@id, Choice { color: shown.color, size })}
+        />
+        {size.label}
+      </label>
+    }
+  </div>
+}

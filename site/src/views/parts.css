@@ -1,0 +1,12 @@
+.swatch {
+  display: inline-block;
+  flex: none;
+  width: var(--swatch, 1rem);
+  height: var(--swatch, 1rem);
+  border-radius: 50%;
+  box-shadow: inset 0 0 0 1px var(--swatch-edge);
+}
+
+.price { display: inline-flex; gap: 0.35em; align-items: baseline; white-space: nowrap }
+.price s { color: var(--muted-foreground); font-size: 0.8em }
+.reduced, .low { color: var(--sale) }

@@ -1,0 +1,27 @@
+// Small things that several views draw.
+import ../rules/garments { Color, Variant }
+
+const low_stock = 3
+
+pub view Swatch(color: Color) {
+  <span class="swatch" style.background-color={color.paint}></span>
+}
+
+pub view Price(variant: Variant) {
+  <span class="price">
+    <strong class.reduced={variant.is_on_sale()}>"${variant.price}"</strong>
+    if variant.is_on_sale() {
+      <s><span class="sr-only">" was "</span>"${variant.full_price}"</s>
+    }
+  </span>
+}
+
+pub view Stock(variant: Variant) {
+  if variant.stock == 0 {
+    <span class="stock low">"Sold out"</span>
+  } else if variant.stock <= low_stock {
+    <span class="stock low">"Only {variant.stock} left"</span>
+  } else {
+    <span class="stock">"{variant.stock} in stock"</span>
+  }
+}

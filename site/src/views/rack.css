@@ -1,0 +1,14 @@
+.rack { display: flex; flex-direction: column; gap: 1rem; min-width: 0; outline: none }
+header { display: flex; align-items: center; gap: 0.5rem }
+h2 { margin-inline-end: auto; font-size: 1.6rem; white-space: nowrap }
+select { width: auto; min-width: 0 }
+footer { display: grid; justify-items: center; gap: 0.6rem; padding-top: 1.5rem }
+
+.cards {
+  display: grid;
+  grid-template-columns: repeat(auto-fill, minmax(min(14rem, 44%), 1fr));
+  gap: 2rem clamp(0.75rem, 2vw, 1.4rem);
+  margin: 0;
+  padding: 0;
+  list-style: none;
+}

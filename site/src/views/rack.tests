@@ -1,0 +1,36 @@
+import test_tabs { css, open_tab }
+import ./reading { first_card, is_painted }
+
+with test_tabs
+
+test "the cards come 24 at a time" {
+  tab = open_tab("/")
+  expect tab.texts(css(".total")) == ["360 garments"]
+  expect tab.count(css(".garment .drawing")) == 24
+  tab.click("Show more")
+  expect tab.count(css(".garment .drawing")) == 48 and tab.is_visible("Showing 48 of 360")
+}
+
+test "sorting puts the prices on the cards in order" {
+  tab = open_tab("/")
+  tab.type("Sort by", "Price, low to high")
+  rising = tab.texts(css(".price strong")).filter_map(text => text[1..].to_int())
+  expect rising.size == 24 and rising == rising.sorted()
+  tab.type("Sort by", "Price, high to low")
+  falling = tab.texts(css(".price strong")).filter_map(text => text[1..].to_int())
+  expect falling == falling.sorted().reversed() and falling[23] > rising[23]
+}
+
+test "a card redraws in the color and size that are chosen, with their price and stock" {
+  tab = open_tab("/")
+  expect first_card(tab) == "Noon Tapered Pants | $92 | Alder & Ash · Teal, M | 7 in stock"
+  tab.click("Show Noon Tapered Pants in 2XL")
+  expect first_card(tab) == "Noon Tapered Pants | $92 | Alder & Ash · Teal, 2XL | Only 2 left"
+
+  // Green isn't made in 2XL, and its S and L have sold out.
+  tab.click("Show Noon Tapered Pants in green")
+  expect first_card(tab) == "Noon Tapered Pants | $103 | Alder & Ash · Green, M | 13 in stock"
+  expect tab.texts(css(".garment:first-child .sizes label")) == ["XS", "M"]
+  expect tab.is_checked("Show Noon Tapered Pants in M")
+  expect is_painted(tab, ".garment:first-child", :green)
+}

@@ -1,0 +1,14 @@
+// Helpers that read the page back, for the page tests.
+import test_tabs { BrowserTab, css }
+import ../rules/garments { Color }
+
+pub fn first_card(tab: BrowserTab) -> Text {
+  tab.texts(css(".garment:first-child :is(h3, .price, .variant, .stock)")).join(" | ")
+}
+
+// The browser reports a color as rgb(…), however it was written.
+pub fn is_painted(tab: BrowserTab, selector: Str, color: Color) -> Bool {
+  style = tab.attribute(css("{selector} .drawing"), "style") else return false
+  channels = [1, 3, 5].filter_map(at => color.paint[at..at + 2].parse_digits(16)).map(n => "{n}")
+  style.contains("rgb({channels.join(", ")})")
+}

@@ -1,5 +1,6 @@
 import widgets/tooltips
 import ./art/textiles { Textiles }
+import ./views/facet_panel { FacetPanel }
 import ./views/rack { Rack }
 
 view Page() {
@@ -7,6 +8,7 @@ view Page() {
     <main>
       <h1>"Clothes in Your Size"</h1>
       <div class="shop">
+        <aside aria-label="Filters"><FacetPanel/></aside>
         <Rack/>
       </div>
     </main>

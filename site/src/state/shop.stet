@@ -1,14 +1,17 @@
 // The catalog, and what the shopper is seeing of it.
+import ../rules/address { Address }
 import ../rules/catalog
+import ../rules/facets { Facet, Tick }
 import ../rules/filters { Filters }
 import ../rules/results
 import ../rules/showing { Choice, Order }
+import ./place
 
 const cards_per_batch = 24
 
 pub live garments = catalog.make()
-pub live wanted = Filters {}
-pub var order = Order.featured
+pub live wanted = Filters { ticks: place.here.ticks }
+pub live order = place.here.order
 pub live listings = showing.in_order(results.find(@garments, @wanted), @order)
 
 // The color and the size that have been chosen on each card, by garment.
@@ -30,4 +33,13 @@ pub fn choose(garment_id: Int, choice: Choice) { @choices[garment_id] = choice }
 
 pub fn show_more() { @batches += 1 }
 
-pub fn sort(chosen: Order) { @order = chosen }
+pub fn sort(chosen: Order) { place.go(Address { ..place.here, order: chosen }) }
+
+pub fn set_tick(tick: Tick, is_ticked: Bool) {
+  changed = if is_ticked { @wanted.with_tick(tick) } else { @wanted.without_tick(tick) }
+  set_ticks(changed.ticks)
+}
+
+pub fn clear_facet(facet: Facet) { set_ticks(@wanted.without_facet(facet).ticks) }
+
+pub fn set_ticks(ticks: List<Tick>) { place.go(Address { ..place.here, ticks }) }

@@ -12,3 +12,6 @@ footer { display: grid; justify-items: center; gap: 0.6rem; padding-top: 1.5rem 
   padding: 0;
   list-style: none;
 }
+
+.ticked { display: flex; flex-wrap: wrap; gap: 0.4rem }
+.tag { border-radius: 2rem }

@@ -12,3 +12,8 @@ pub fn is_painted(tab: BrowserTab, selector: Str, color: Color) -> Bool {
   channels = [1, 3, 5].filter_map(at => color.paint[at..at + 2].parse_digits(16)).map(n => "{n}")
   style.contains("rgb({channels.join(", ")})")
 }
+
+pub fn total(tab: BrowserTab) -> Text { tab.texts(css(".total")).join("") }
+
+// A checkbox's label ends in its count, so this finds it by how that begins.
+pub fn checkbox(label: Str) -> Text { css("input[type=checkbox][aria-label^=\"{label},\"]") }

@@ -1,0 +1,52 @@
+// The part of the page's state that's kept in its address, so that Back and shared links work.
+import ./facets { Facet, Tick }
+import ./showing { Order }
+
+pub data Address { ticks: List<Tick> = [], order: Order = :featured }
+
+pub fn Address.text(self) -> Text {
+  var parts = List<Text>()
+  for facet in Facet.all {
+    words = facet.ticks().filter(tick => @ticks.has(tick)).map(word_for)
+    if not words.is_empty() { parts.push("{facet.name}={words.join(".")}") }
+  }
+
+  if @order != :featured { parts.push("sort={@order.name}") }
+  if parts.is_empty() { "/" } else { "/?{parts.join("&")}" }
+}
+
+// Anyone can edit an address, so a word that means nothing is passed over.
+pub fn parse(text: Str) -> Address {
+  var address = Address {}
+  query = text.cut('#').0.cut('?').1 else ""
+  for part in query.split('&') {
+    (name, some(value)) = part.cut('=') else continue
+    match name {
+      "sort" => address.order = Order.from_name(value) else :featured
+      else => address.add_ticks(name, value)
+    }
+  }
+
+  address
+}
+
+fn Address.add_ticks(edit self, facet_name: Str, value: Str) {
+  facet = Facet.from_name(facet_name) else return
+  words = value.split('.').list()
+  for tick in facet.ticks() {
+    if words.has(word_for(tick)) and not @ticks.has(tick) { @ticks.push(tick) }
+  }
+}
+
+fn word_for(tick: Tick) -> Text {
+  match tick {
+    :size(size) => size.name
+    :color(color) => color.name
+    :kind(kind) => kind.name
+    :price(band) => band.name
+    :on_sale => "sale"
+    :maker(maker) => maker.name
+    :fabric(fabric) => fabric.name
+    :pattern(pattern) => pattern.name
+  }
+}

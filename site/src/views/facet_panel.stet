@@ -1,0 +1,49 @@
+// The facets, with a count beside each value.
+import ../rules/counts { Count }
+import ../rules/facets { Facet }
+import ../state/shop
+import ./parts { Swatch }
+
+pub view FacetPanel() {
+  <div class="facets">
+    for facet in Facet.all { <FacetGroup facet={facet}/> }
+  </div>
+}
+
+view FacetGroup(facet: Facet) {
+  live tallies = counts.count_facet(shop.garments, shop.wanted, facet)
+
+  <div class="facet-{facet.name}" role="group" aria-label={facet.label} tabindex="-1">
+    <header>
+      <h2>{facet.label}</h2>
+      if shop.wanted.ticks.any(tick => tick.facet() == facet) {
+        <button class="link" aria-label="Clear {facet.label}" on.click={shop.clear_facet(facet)}>
+          "Clear"
+        </button>
+      }
+    </header>
+    <div class="values">
+      for count in @tallies key count.tick.label() {
+        <Value count={count} is_tile={facet is :size | :color}/>
+      }
+    </div>
+  </div>
+}
+
+// A value with nothing behind it can't be ticked, but one that's ticked can always be unticked.
+view Value(count: Count, is_tile: Bool) {
+  live is_ticked = shop.wanted.ticks.has(count.tick)
+
+  <label class="value" class.choice={is_tile}>
+    <input
+      type="checkbox"
+      aria-label="{count.tick.label()}, {count.garments.with_noun("garment", "garments")}"
+      checked={@is_ticked}
+      disabled={count.garments == 0 and not @is_ticked}
+      on.change={shop.set_tick(count.tick, checked)}
+    />
+    if count.tick is :color(color) { <Swatch color={color}/> }
+    <span class="name">{count.tick.label()}</span>
+    <span class="count">"{count.garments}"</span>
+  </label>
+}

@@ -1,0 +1,51 @@
+import test_tabs { css, open_tab }
+import ./reading { checkbox, first_card, is_painted, total }
+
+with test_tabs
+
+test "cards redraw in the color and the price that match" {
+  tab = open_tab("/")
+  tab.click(checkbox("Green"))
+  expect first_card(tab) == "Noon Tapered Pants | $103 | Alder & Ash · Green, M | 13 in stock"
+  expect is_painted(tab, ".garment:first-child", :green)
+  expect tab.count(css(".garment:first-child .swatch")) == 1
+
+  // Those pants come in L, but their green L has sold out.
+  tab.click(checkbox("L"))
+  expect first_card(tab) == "Heath Shirt Dress | $125 | Kinu · Green, L | 13 in stock"
+  expect tab.texts(css(".variant")).count(text => text.ends_with("Green, L")) == 24
+}
+
+test "a choice on a card gives way to a tick" {
+  tab = open_tab("/")
+  tab.click("Show Noon Tapered Pants in pink")
+  tab.click(checkbox("Teal"))
+  expect first_card(tab) == "Noon Tapered Pants | $92 | Alder & Ash · Teal, M | 7 in stock"
+}
+
+test "ticks are in the address, so they outlast a reload and Back undoes them" {
+  tab = open_tab("/")
+  tab.click(checkbox("Blue"))
+  tab.click(checkbox("M"))
+  expect tab.address() == "/?size=m&color=blue"
+  tab.reload()
+  expect tab.is_checked(checkbox("M"))
+  tab.back()
+  expect tab.is_checked(checkbox("Blue")) and not tab.is_checked(checkbox("M"))
+}
+
+test "ticks come off one at a time, by facet, or all at once" {
+  tab = open_tab("/?size=s.m.l&color=red.blue&fabric=wool")
+  tab.click(checkbox("S"))
+  tab.click("Remove L")
+  expect tab.texts(css(".tag")) == ["M", "Red", "Blue", "Wool"]
+  tab.click("Clear Color")
+  expect tab.texts(css(".tag")) == ["M", "Wool"]
+  tab.click("Untick all")
+  expect total(tab) == "360 garments" and tab.address() == "/"
+}
+
+test "a value with no garments can't be ticked, but can be unticked" {
+  expect open_tab("/?kind=tees").is_disabled("Wool, 0 garments")
+  expect open_tab("/?kind=tees&fabric=wool").is_enabled("Wool, 0 garments")
+}

@@ -25,7 +25,8 @@
   }
 }
 
-h1, h2 { font-weight: 500; letter-spacing: -0.015em }
+h1, h2, h3, p { margin: 0 }
+h1, h2 { font-family: var(--font-heading); font-weight: 500; letter-spacing: -0.015em }
 
 .backdrop { border-radius: 0.8rem; background: var(--backdrop) }
 
@@ -34,3 +35,8 @@ h1, h2 { font-weight: 500; letter-spacing: -0.015em }
 .choice > input { position: absolute; inset: 0; width: 100%; height: 100%; margin: 0; opacity: 0 }
 .choice > input:enabled { cursor: pointer }
 .choice:has(:focus-visible) { outline: 2px solid var(--ring); outline-offset: 2px }
+
+/* A data table without its box, for the small tables that sit inside a panel. */
+.quiet-table, .quiet-table :is(table, thead, tr, th, td) { border: 0; background: none; box-shadow: none }
+.quiet-table :is(th, td) { height: auto; padding: 0.3rem 0.35rem; font-size: 0.8rem; text-align: center }
+.quiet-table :is(th, td):first-child { padding-inline-start: 0; text-align: start }

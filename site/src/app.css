@@ -12,3 +12,10 @@ aside {
   padding: 0.6rem 0.6rem 2rem 0.3rem;
   scrollbar-width: thin;
 }
+
+.welcome { display: flex; flex-wrap: wrap; gap: 1.2rem 2.2rem; align-items: center; padding: 1.6rem 0 }
+.welcome > :global(section) { flex: 999 1 54rem }
+hgroup { flex: 1 1 16.5rem }
+h1 { font-size: clamp(2rem, 3.4vw, 3.1rem); line-height: 1.02 }
+h1 em { white-space: nowrap; color: var(--primary-text) }
+hgroup p { margin-top: 0.7rem; font-size: 0.98rem }

@@ -1,12 +1,19 @@
 import widgets/tooltips
 import ./art/textiles { Textiles }
 import ./views/facet_panel { FacetPanel }
+import ./views/fitting_room { FittingRoom }
 import ./views/rack { Rack }
 
 view Page() {
   <div class="page">
     <main>
-      <h1>"Clothes in Your Size"</h1>
+      <div class="welcome">
+        <hgroup>
+          <h1>"Clothes in " <em>"Your Size"</em></h1>
+          <p>"Tick blue and medium, and you'll only see what's in stock in a blue medium."</p>
+        </hgroup>
+        <FittingRoom/>
+      </div>
       <div class="shop">
         <aside aria-label="Filters"><FacetPanel/></aside>
         <Rack/>

@@ -11,8 +11,8 @@ pub table Measure | label: Str {
   hips            | "Hips"
 }
 
-// The range is far wider than any chart. It catches a number that's only half typed.
-pub type Millimeters = Int where 400 <= it <= 2500
+// The range is wider than any chart. It catches a number that's only half typed.
+pub type Millimeters = Int where 500 <= it <= 2000
 
 pub data Body { chest: Millimeters? = none, waist: Millimeters? = none, hips: Millimeters? = none }
 
@@ -21,6 +21,14 @@ pub fn Body.get(self, measure: Measure) -> Millimeters? {
     :chest => @chest
     :waist => @waist
     :hips => @hips
+  }
+}
+
+pub fn Body.set(edit self, measure: Measure, length: Millimeters?) {
+  match measure {
+    :chest => @chest = length
+    :waist => @waist = length
+    :hips => @hips = length
   }
 }
 

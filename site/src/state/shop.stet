@@ -5,12 +5,13 @@ import ../rules/facets { Facet, Tick }
 import ../rules/filters { Filters }
 import ../rules/results
 import ../rules/showing { Choice, Order }
+import ./measurements
 import ./place
 
 const cards_per_batch = 24
 
 pub live garments = catalog.make()
-pub live wanted = Filters { ticks: place.here.ticks }
+pub live wanted = Filters { ticks: place.here.ticks, body: measurements.body }
 pub live order = place.here.order
 pub live listings = showing.in_order(results.find(@garments, @wanted), @order)
 

@@ -2,8 +2,9 @@ import ../art/drawing { Drawing }
 import ../rules/garments { LabelSize, Variant }
 import ../rules/results { Listing }
 import ../rules/showing { Choice }
+import ../rules/sizing { Body }
 import ../state/shop
-import ./parts { Price, Stock, Swatch }
+import ./parts { FitNote, Price, Stock, Swatch }
 
 // All that a card says is about one variant, and it only offers others that match as well.
 pub view Card(listing: Listing) {
@@ -24,6 +25,7 @@ pub view Card(listing: Listing) {
       </span>
       <Stock variant={@shown}/>
     </p>
+    if shop.wanted.body != Body {} { <FitNote garment={@garment} size={@shown.size}/> }
     <Colors listing={listing} shown={@shown}/>
     <Sizes listing={listing} shown={@shown}/>
   </li>

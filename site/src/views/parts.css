@@ -10,3 +10,8 @@
 .price { display: inline-flex; gap: 0.35em; align-items: baseline; white-space: nowrap }
 .price s { color: var(--muted-foreground); font-size: 0.8em }
 .reduced, .low { color: var(--sale) }
+
+.fit { font-size: 0.8rem }
+.fit-unknown { color: var(--muted-foreground) }
+.fit-good { color: var(--fits) }
+.fit-poor { color: var(--sale) }

@@ -1,5 +1,7 @@
 // Small things that several views draw.
-import ../rules/garments { Color, Variant }
+import ../rules/garments { Color, Garment, LabelSize, Variant }
+import ../rules/fit_notes
+import ../state/measurements
 
 const low_stock = 3
 
@@ -24,4 +26,10 @@ pub view Stock(variant: Variant) {
   } else {
     <span class="stock">"{variant.stock} in stock"</span>
   }
+}
+
+pub view FitNote(garment: Garment, size: LabelSize) {
+  live note = fit_notes.describe(measurements.body.fitting(garment), size)
+
+  <span class="fit fit-{@note.verdict.name}">{@note.text}</span>
 }

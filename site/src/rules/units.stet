@@ -1,0 +1,23 @@
+// Reads and writes lengths in the shopper's unit.
+import ./sizing { Millimeters }
+
+pub table Unit | symbol: Str | micrometers: Int | accepts: Str {
+  centimeters  | "cm"        | 10_000           | "50 to 200 cm"
+  inches       | "in"        | 25_400           | "20 to 78 in"
+}
+
+type Typed = Decimal(3)
+
+// Reading rounds up and writing rounds down. So a number comes back as it was typed, and one that
+// a chart prints as the top of a size is never too large for that size.
+pub fn Unit.read(self, text: Str) -> Millimeters? {
+  entry = text.trim().lower_ascii().replace(",", ".")
+  digits = (entry.strip_suffix(@symbol) else entry).trim()
+  number = try Typed.read(digits.strip_suffix(".") else digits)
+  Millimeters.of((try number.units.checked_mul(@micrometers)).ceil_div(1_000_000))
+}
+
+pub fn Unit.write(self, millimeters: Int) -> Text {
+  tenths = millimeters * 10_000 / @micrometers
+  if tenths % 10 == 0 { "{tenths / 10}" } else { "{tenths / 10}.{tenths % 10}" }
+}

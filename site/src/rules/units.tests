@@ -1,0 +1,24 @@
+test "lengths are read as people write them" {
+  expect Unit.centimeters.read(each("92.5", " 92,5 ", "92.5 CM", "92.50")) == 925
+  expect Unit.centimeters.read(each("100.", "1e2")) == 1000
+  expect Unit.inches.read("40") == 1016
+  expect Unit.inches.read("36.25 in") == 921
+}
+
+test "what isn't a body's measurement is refused" {
+  text = each("", "9", "49.9", "200.1", "-92", "big", "92 in", "9000000000000000", "9 2")
+  expect Unit.centimeters.read(text) is none
+}
+
+test "every tenth of an inch comes back as it was typed" {
+  for tenths in 200..=780 {
+    typed = "{tenths / 10}.{tenths % 10}".replace(".0", "")
+    expect Unit.inches.read(typed).map(length => Unit.inches.write(length)) == typed
+  }
+}
+
+test "the inches that a chart prints for the top of a size are within that size" {
+  for top in 510..=2000 by 10 {
+    expect Unit.inches.read(Unit.inches.write(top)) is some(length) and top - 3 < length <= top
+  }
+}

@@ -1,0 +1,46 @@
+/* The strip along the top is a tape measure. */
+.fitting-room {
+  display: flex;
+  flex-wrap: wrap;
+  gap: 0.8rem 2rem;
+  align-items: center;
+  min-width: 0;
+  padding: 1.9rem 1.3rem 0.9rem;
+  border-radius: 0.8rem;
+  background:
+    repeating-linear-gradient(90deg, #0000 0 39px, #4a3a10 39px 40px) 0 0 / 100% 11px no-repeat,
+    repeating-linear-gradient(90deg, #0000 0 7px, #4a3a10 7px 8px) 0 0 / 100% 6px no-repeat,
+    linear-gradient(var(--tape), var(--tape)) 0 0 / 100% 17px no-repeat,
+    var(--panel);
+}
+
+.entries { flex: 1 1 19rem; display: grid; gap: 0.5rem; min-width: 0 }
+.your-sizes { flex: 1.4 1 29rem; min-width: 0 }
+
+header, footer { display: flex; justify-content: space-between; align-items: center; gap: 0.6rem }
+h2 { font-size: 1.25rem }
+footer, footer button { font-size: 0.75rem }
+footer p { color: var(--muted-foreground) }
+footer button { flex: none }
+
+.fields { display: grid; grid-template-columns: repeat(3, minmax(0, 1fr)); gap: 0.6rem }
+.fields label { gap: 0.2rem }
+.fields input { width: 100%; min-width: 0 }
+.fields small { font-size: 0.72rem }
+
+.best {
+  display: inline-block;
+  width: 2.7rem;
+  border: 1px solid transparent;
+  border-radius: 0.3rem;
+  background: var(--tape);
+  color: #2b2208;
+  line-height: 1.5rem;
+  text-align: center;
+}
+
+.unknown { border: 1px dashed var(--input); background: none; color: var(--muted-foreground) }
+
+@media (max-width: 52rem) {
+  .unmeasured { display: none }
+}

@@ -1,0 +1,117 @@
+// Where measurements are entered, and the sizes that they come to at each maker.
+import fields
+import extra/data_table
+import ../rules/garments { Maker }
+import ../rules/sizing { Body, Cut, Fitting, Measure }
+import ../rules/units { Unit }
+import ../state/measurements
+
+const example = Body { chest: 950, waist: 780, hips: 1010 }
+
+table how_to_take(measure: Measure) -> Str {
+  :chest => "Fullest part"
+  :waist => "Narrowest part"
+  :hips  => "Widest part"
+}
+
+pub view FittingRoom() {
+  <section class="fitting-room" aria-label="Your measurements">
+    <div class="entries">
+      <header>
+        <h2>"Your measurements"</h2>
+        <UnitSwitch/>
+      </header>
+      <div class="fields">
+        for measure in Measure.all { <Field measure={measure}/> }
+      </div>
+      <Advice/>
+    </div>
+    <div class="your-sizes" class.unmeasured={measurements.body == Body {}}><YourSizes/></div>
+  </section>
+}
+
+view UnitSwitch() {
+  <div class="segmented" role="group" aria-label="Unit">
+    for unit in Unit.all {
+      <button
+        class="small"
+        aria-pressed={unit == measurements.unit}
+        on.click={measurements.switch_to(unit)}
+      >
+        {unit.symbol}
+      </button>
+    }
+  </div>
+}
+
+view Field(measure: Measure) {
+  <label>
+    {measure.label}
+    <span class="input">
+      <input
+        inputmode="decimal"
+        autocomplete="off"
+        aria-label={measure.label}
+        aria-describedby="measuring-advice"
+        aria-invalid={measurements.unreadable.has(measure)}
+        value={measurements.entry(measure)}
+        on.input={measurements.enter(measure, value)}
+      />
+      <span class="muted">{measurements.unit.symbol}</span>
+    </span>
+    <small>{how_to_take(measure)}</small>
+  </label>
+}
+
+view Advice() {
+  <footer>
+    <p id="measuring-advice" role="status">
+      if measurements.unreadable.first() is some(measure) {
+        <span class="danger">"{measure.label} ignored. Enter {measurements.unit.accepts}."</span>
+      } else {
+        "They stay in this browser."
+      }
+    </p>
+    is_blank = measurements.body == Body {} and measurements.unreadable.is_empty()
+    <button
+      class="link"
+      on.click={measurements.replace_all(if is_blank { example } else { Body {} })}
+    >
+      if is_blank { "Try an example" } else { "Forget them" }
+    </button>
+  </footer>
+}
+
+data CutRow { cut: Cut }
+CutRow is fields.Fields
+
+view YourSizes() {
+  live columns = [data_table.column("cut", "Your size in", sortable: false)]
+    + Maker.all.map(maker => data_table.column(maker.name, maker.label, has_data: false))
+  live table = data_table.table(Cut.all.map(cut => CutRow { cut }), row => row.cut.name, @columns)
+
+  <data_table.Table
+    table={@table}
+    label="Your size at each maker"
+    cards={false}
+    class="quiet-table"
+  >
+    view cell(row, field) {
+      if Maker.from_name(field) is some(maker) {
+        <BestSize fitting={Fitting { body: measurements.body, maker, cut: row.cut }}/>
+      } else {
+        {row.cut.label}
+      }
+    }
+  </data_table.Table>
+}
+
+view BestSize(fitting: Fitting) {
+  if not fitting.is_measured() {
+    <span class="best unknown">"?"</span>
+  } else if fitting.best_size() is some(size) {
+    <strong class="best">{size.label}</strong>
+  } else {
+    <span class="best unknown">"None"</span>
+  }
+}

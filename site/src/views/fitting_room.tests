@@ -1,0 +1,71 @@
+import test_tabs { BrowserTab, css, open_tab }
+import ./reading { total }
+
+with test_tabs
+
+// The makers are Alder & Ash, Bruna, Fjellby, Kinu, Longacre and Odile.
+fn your_sizes(tab: BrowserTab) -> List<Text> {
+  var rows = List<Text>()
+  for row in tab.texts(css(".best")).chunks(6) { rows.push(row.join(" ")) }
+  rows
+}
+
+test "measurements give each maker's own size, in the table and on the cards" {
+  tab = open_tab("/")
+  tab.type("Chest", "95")
+  expect your_sizes(tab) == ["M M S L S L", "? ? ? ? ? ?", "M M S L S L"]
+  expect tab.texts(css(".garment .fit"))[..2]
+    == ["Add your waist or hips to check the fit", "Fits your chest"]
+  expect tab.texts(css(".garment:nth-child(2) .sizes label")) == ["L"]
+  expect tab.texts(css(".garment:nth-child(3) .sizes label")) == ["M"]
+
+  tab.type("Hips", "125")
+  expect your_sizes(tab)[1..] == ["2XL XL 3XL None XL 3XL", "None None None None None None"]
+}
+
+test "an entry that isn't a measurement is kept, explained and ignored" {
+  tab = open_tab("/")
+  tab.type("Waist", "130")
+  expect total(tab) != "360 garments"
+  tab.type("Waist", "13")
+  expect tab.is_visible("Waist ignored. Enter 50 to 200 cm.")
+  expect tab.value("Waist") == "13" and total(tab) == "360 garments"
+  tab.click("Forget them")
+  expect tab.value("Waist") == "" and tab.is_visible("They stay in this browser.")
+}
+
+test "switching units converts measurements, and doesn't wear them down" {
+  tab = open_tab("/")
+  tab.click("Try an example")
+  before = total(tab)
+  tab.click("in")
+  expect tab.value("Chest") == "37.4" and total(tab) == before
+  tab.click("cm")
+  expect tab.value("Chest") == "95"
+}
+
+test "inches that were typed before the switch are read as inches" {
+  tab = open_tab("/")
+  tab.type("Chest", "40")
+  tab.click("in")
+  expect tab.value("Chest") == "40" and your_sizes(tab)[0] == "L M M XL S XL"
+}
+
+test "measurements outlast a reload and follow another tab, but aren't in the address" {
+  tab = open_tab("/")
+  tab.type("Hips", "101.5")
+  other = open_tab("/")
+  expect other.value("Hips") == "101.5" and tab.address() == "/"
+  other.type("Hips", "99")
+  expect tab.value("Hips") == "99"
+  tab.reload()
+  expect tab.value("Hips") == "99"
+}
+
+test "measurements still work when they can't be saved" {
+  tab = open_tab("/")
+  tab.set_storage_full(true)
+  tab.type("Chest", "95")
+  tab.type("Hips", "125")
+  expect your_sizes(tab)[..2] == ["M M S L S L", "2XL XL 3XL None XL 3XL"]
+}

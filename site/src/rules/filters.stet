@@ -39,6 +39,10 @@ fn passes_ticks(ticks: [Tick], garment: Garment, variant: Variant) -> Bool {
   )
 }
 
+pub fn Filters.has_ticks_in(self, facet: Facet) -> Bool {
+  @ticks.any(tick => tick.facet() == facet)
+}
+
 pub fn Filters.with_tick(self, tick: Tick) -> Filters {
   if @ticks.has(tick) { self } else { Filters { ..self, ticks: @ticks + [tick] } }
 }

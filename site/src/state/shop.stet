@@ -43,4 +43,7 @@ pub fn set_tick(tick: Tick, is_ticked: Bool) {
 
 pub fn clear_facet(facet: Facet) { set_ticks(@wanted.without_facet(facet).ticks) }
 
-pub fn set_ticks(ticks: List<Tick>) { place.go(Address { ..place.here, ticks }) }
+pub fn set_ticks(ticks: List<Tick>) {
+  place.go(Address { ..place.here, ticks })
+  Window.scroll_into_view("rack-top")
+}

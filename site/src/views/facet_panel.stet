@@ -16,7 +16,7 @@ view FacetGroup(facet: Facet) {
   <div class="facet-{facet.name}" role="group" aria-label={facet.label} tabindex="-1">
     <header>
       <h2>{facet.label}</h2>
-      if shop.wanted.ticks.any(tick => tick.facet() == facet) {
+      if shop.wanted.has_ticks_in(facet) {
         <button class="link" aria-label="Clear {facet.label}" on.click={shop.clear_facet(facet)}>
           "Clear"
         </button>

@@ -49,6 +49,7 @@ view Field(measure: Measure) {
     {measure.label}
     <span class="input">
       <input
+        id={measure.name}
         inputmode="decimal"
         autocomplete="off"
         aria-label={measure.label}

@@ -1,5 +1,5 @@
 .rack { display: flex; flex-direction: column; gap: 1rem; min-width: 0; outline: none }
-header { display: flex; align-items: center; gap: 0.5rem }
+header { display: flex; align-items: center; gap: 0.5rem; scroll-margin-top: 0.5rem }
 h2 { margin-inline-end: auto; font-size: 1.6rem; white-space: nowrap }
 select { width: auto; min-width: 0 }
 footer { display: grid; justify-items: center; gap: 0.6rem; padding-top: 1.5rem }
@@ -15,3 +15,17 @@ footer { display: grid; justify-items: center; gap: 0.6rem; padding-top: 1.5rem 
 
 .ticked { display: flex; flex-wrap: wrap; gap: 0.4rem }
 .tag { border-radius: 2rem }
+.near-misses { margin-top: -0.3rem; font-size: 0.85rem }
+
+.nothing {
+  display: grid;
+  justify-items: center;
+  gap: 0.7rem;
+  padding: 4rem 1rem;
+  border-radius: 0.8rem;
+  background: var(--panel);
+  text-align: center;
+}
+
+.nothing > :global(svg) { width: 3rem; height: 3rem; stroke-width: 1 }
+.nothing .row { justify-content: center }

@@ -1,14 +1,15 @@
-import icons { Icon }
-
 // The results: how many there are, their order, and their cards.
+import icons { Icon }
+import ../rules/hints
 import ../rules/showing { Order }
+import ../rules/sizing { Body }
 import ../state/shop
 import ./card { Card }
 import ./parts { Swatch }
 
 pub view Rack() {
-  <section class="rack" id="rack" aria-label="Results" tabindex="-1">
-    <header>
+  <section class="rack" aria-label="Results" tabindex="-1">
+    <header id="rack-top">
       <h2 class="total" aria-live="polite">
         {shop.listings.size.with_noun("garment", "garments")}
       </h2>
@@ -16,7 +17,11 @@ pub view Rack() {
         for order in Order.all { <option value={order.name}>{order.label}</option> }
       </select>
     </header>
-    if not shop.wanted.ticks.is_empty() { <Ticked/> }
+    if not shop.wanted.ticks.is_empty() {
+      <Ticked/>
+      <NearMisses/>
+    }
+    if shop.listings.is_empty() { <NothingFound/> }
     <ul class="cards">
       for listing in shop.visible_listings key listing.garment.id { <Card listing={listing}/> }
     </ul>
@@ -43,5 +48,38 @@ view Ticked() {
       </button>
     }
     <button class="small ghost" on.click={shop.set_ticks([])}>"Untick all"</button>
+  </div>
+}
+
+view NearMisses() {
+  live count = hints.near_misses(shop.garments, shop.wanted.ticks)
+
+  if @count > 0 {
+    <p class="near-misses muted">
+      <strong>"{@count.with_noun("near miss", "near misses")} left out."</strong>
+      " Listed in what you ticked, but no single piece in stock matches."
+    </p>
+  }
+}
+
+view NothingFound() {
+  live is_measured = shop.wanted.body != Body {}
+
+  <div class="nothing">
+    <Icon name={icons.shirt}/>
+    <h3>"Nothing in stock is all of that at once"</h3>
+    <p class="muted">
+      if @is_measured { "Your measurements count as a filter too." } else { "Try ticking less." }
+    </p>
+    <div class="row">
+      for way in hints.ways_out(shop.garments, shop.wanted) {
+        <button on.click={shop.clear_facet(way.facet)}>
+          "Clear {way.facet.label} to see {way.garments}"
+        </button>
+      }
+      if @is_measured {
+        <button on.click={Window.focus("chest")}>"Check my measurements"</button>
+      }
+    </div>
   </div>
 }

@@ -1,5 +1,6 @@
 import test_tabs { css, open_tab }
-import ./reading { first_card, is_painted }
+import ../rules/catalog
+import ./reading { first_card, is_painted, total }
 
 with test_tabs
 
@@ -33,4 +34,39 @@ test "a card redraws in the color and size that are chosen, with their price and
   expect tab.texts(css(".garment:first-child .sizes label")) == ["XS", "M"]
   expect tab.is_checked("Show Noon Tapered Pants in M")
   expect is_painted(tab, ".garment:first-child", :green)
+}
+
+test "near misses are counted, and never shown" {
+  misses = catalog.make().count(garment => {
+    blues = garment.variants.filter(it => it.color == :blue)
+    is_listed = not blues.is_empty() and garment.variants.any(it => it.size == :m)
+    is_listed and not blues.any(it => it.size == :m and it.stock > 0)
+  })
+
+  tab = open_tab("/?color=blue&size=m")
+  expect tab.is_visible("{misses} near misses left out.")
+  expect tab.texts(css(".variant")).all(text => text.ends_with("Blue, M"))
+}
+
+test "an empty rack offers a way out, which gives what it promised" {
+  tab = open_tab("/?kind=tees&fabric=wool")
+  expect total(tab) == "0 garments"
+  tab.click("Clear Fabric to see 45")
+  expect total(tab) == "45 garments"
+}
+
+test "a rack that measurements have emptied points back to them" {
+  tab = open_tab("/")
+  tab.type("Waist", "190")
+  tab.click("Check my measurements")
+  expect tab.is_focused("Chest")
+}
+
+test "a tick that's made far down the page brings the first result into view" {
+  tab = open_tab("/")
+  tab.resize(1400, 900)
+  tab.click("Show more")
+  expect tab.bounding_box(css(".total")).y < -500.0
+  tab.click(reading.checkbox("Blue"))
+  expect 0.0 <= tab.bounding_box(css(".total")).y < 100.0
 }

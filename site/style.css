@@ -40,3 +40,6 @@ h1, h2 { font-family: var(--font-heading); font-weight: 500; letter-spacing: -0.
 .quiet-table, .quiet-table :is(table, thead, tr, th, td) { border: 0; background: none; box-shadow: none }
 .quiet-table :is(th, td) { height: auto; padding: 0.3rem 0.35rem; font-size: 0.8rem; text-align: center }
 .quiet-table :is(th, td):first-child { padding-inline-start: 0; text-align: start }
+
+:root:has(:modal) { overflow: hidden }
+:root { scrollbar-gutter: stable }

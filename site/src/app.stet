@@ -1,5 +1,7 @@
 import widgets/tooltips
 import ./art/textiles { Textiles }
+import ./state/shop
+import ./views/details { Details }
 import ./views/facet_panel { FacetPanel }
 import ./views/fitting_room { FittingRoom }
 import ./views/rack { Rack }
@@ -23,6 +25,7 @@ view Page() {
       "The garments, makers and prices are all made up, and nothing is for sale."
     </footer>
   </div>
+  if shop.opened is some(product) { <Details product={product}/> }
   <Textiles/>
   <tooltips.Tooltips/>
 }

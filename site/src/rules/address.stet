@@ -1,8 +1,9 @@
 // The part of the page's state that's kept in its address, so that Back and shared links work.
 import ./facets { Facet, Tick }
+import ./products { Sku }
 import ./showing { Order }
 
-pub data Address { ticks: List<Tick> = [], order: Order = :featured }
+pub data Address { ticks: List<Tick> = [], order: Order = :featured, item: Sku? = none }
 
 pub fn Address.text(self) -> Text {
   var parts = List<Text>()
@@ -12,6 +13,7 @@ pub fn Address.text(self) -> Text {
   }
 
   if @order != :featured { parts.push("sort={@order.name}") }
+  if @item is some(sku) { parts.push("item={sku.code()}") }
   if parts.is_empty() { "/" } else { "/?{parts.join("&")}" }
 }
 
@@ -23,6 +25,7 @@ pub fn parse(text: Str) -> Address {
     (name, some(value)) = part.cut('=') else continue
     match name {
       "sort" => address.order = Order.from_name(value) else :featured
+      "item" => address.item = Sku.from_code(value)
       else => address.add_ticks(name, value)
     }
   }

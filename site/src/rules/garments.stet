@@ -111,3 +111,7 @@ pub data Garment {
   pattern: Pattern,
   variants: List<Variant>,
 }
+
+pub fn Garment.variant_in(self, color: Color, size: LabelSize) -> Variant? {
+  @variants.first_where(variant => variant.color == color and variant.size == size)
+}

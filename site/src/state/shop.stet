@@ -3,6 +3,7 @@ import ../rules/address { Address }
 import ../rules/catalog
 import ../rules/facets { Facet, Tick }
 import ../rules/filters { Filters }
+import ../rules/products
 import ../rules/results
 import ../rules/showing { Choice, Order }
 import ./measurements
@@ -14,6 +15,7 @@ pub live garments = catalog.make()
 pub live wanted = Filters { ticks: place.here.ticks, body: measurements.body }
 pub live order = place.here.order
 pub live listings = showing.in_order(results.find(@garments, @wanted), @order)
+pub live opened = if place.here.item is some(sku) { products.look_up(@garments, sku) } else { none }
 
 // The color and the size that have been chosen on each card, by garment.
 pub var choices = Map<Int, Choice>()

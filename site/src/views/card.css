@@ -21,3 +21,8 @@ p { flex-wrap: wrap; font-size: 0.8rem }
 }
 
 :is(.colors, .sizes) label:has(:checked) { border-color: var(--foreground); color: var(--foreground) }
+
+@media (prefers-reduced-motion: no-preference) and (hover: hover) {
+  .picture :global(svg) { transition: color 0.25s, scale 0.25s, rotate 0.25s }
+  .picture:hover :global(svg) { scale: 1.06; rotate: -1.5deg }
+}

@@ -1,8 +1,10 @@
 import ../art/drawing { Drawing }
 import ../rules/garments { LabelSize, Variant }
+import ../rules/products { Product }
 import ../rules/results { Listing }
 import ../rules/showing { Choice }
 import ../rules/sizing { Body }
+import ../state/place
 import ../state/shop
 import ./parts { FitNote, Price, Stock, Swatch }
 
@@ -10,11 +12,16 @@ import ./parts { FitNote, Price, Stock, Swatch }
 pub view Card(listing: Listing) {
   live garment = listing.garment
   live shown = showing.shown_variant(listing, shop.choices.get(@garment.id) else Choice {})
+  live product = Product { garment: @garment, variant: @shown }
 
   <li class="garment">
-    <div class="picture backdrop">
+    <button
+      class="picture backdrop plain"
+      aria-label="Details of {@garment.name}"
+      on.click={place.open_details(@product.sku())}
+    >
       <Drawing garment={@garment} color={@shown.color}/>
-    </div>
+    </button>
     <div class="line">
       <h3>{@garment.name}</h3>
       <Price variant={@shown}/>

@@ -1,4 +1,5 @@
 // Small things that several views draw.
+import icons { Icon }
 import ../rules/garments { Color, Garment, LabelSize, Variant }
 import ../rules/fit_notes
 import ../state/measurements
@@ -32,4 +33,8 @@ pub view FitNote(garment: Garment, size: LabelSize) {
   live note = fit_notes.describe(measurements.body.fitting(garment), size)
 
   <span class="fit fit-{@note.verdict.name}">{@note.text}</span>
+}
+
+pub view CloseButton(...button) {
+  <button class="close icon ghost" aria-label="Close" ...><Icon name={icons.x}/></button>
 }

@@ -1,0 +1,49 @@
+import test_tabs { css, open_tab, role }
+import ./reading { is_painted }
+
+with test_tabs
+
+test "the grid has every variant's price, and marks those that meet the filters" {
+  tab = open_tab("/?size=xs.xl&color=green.pink")
+  tab.click("Details of Noon Tapered Pants")
+  cells = tab.texts(css(".stock-grid td"))
+  expect cells[..8] == ["Green", "$103", "Sold out", "$103", "Sold out", "–", "–", "–"]
+  expect cells[8..16] == ["Teal", "$92", "Sold out", "$92", "$92", "$92", "$92", "–"]
+  expect tab.texts(css("button.matching")) == ["$103", "$92", "$92"]
+
+  tab.click("Teal, 2XL, $92, outside your filters")
+  expect tab.texts(css(".summary :is(.price, p)")) == ["$92", "Teal, 2XL · Only 2 left"]
+  expect is_painted(tab, "dialog", :teal)
+}
+
+test "the chart is the maker's own, with the shopper marked on it" {
+  tab = open_tab("/")
+  tab.click("Try an example")
+  tab.click("Details of Heath Shirt Dress")
+  expect tab.texts(css("mark")) == ["you: 95", "90–96", "you: 78", "74–80", "you: 101", "96–102"]
+  tab.click("Blue, M, $125, outside your filters")
+  expect tab.is_visible("Too tight at the chest, waist and hips")
+}
+
+test "closing the dialog in any way leaves the rack as it was" {
+  tab = open_tab("/?color=green")
+  tab.click("Show more")
+  tab.click("Details of Noon Tapered Pants")
+  tab.click("Green, XS, $103")
+  match each(1, 2, 3) {
+    1 => tab.click("Close")
+    2 => tab.press("escape")
+    else => tab.back()
+  }
+
+  expect not tab.is_visible(role(:dialog))
+  expect tab.address() == "/?color=green" and tab.count(css(".garment")) == 48
+}
+
+test "a link opens its variant, says if it's sold out, and opens nothing if it isn't made" {
+  tab = open_tab("/?item=306.green.l")
+  expect tab.texts(css(".summary p")) == ["Green, L · Sold out"]
+  tab.click("Close")
+  expect tab.address() == "/"
+  expect not open_tab("/?item=306.black.l").is_visible(role(:dialog))
+}

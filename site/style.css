@@ -41,5 +41,4 @@ h1, h2 { font-family: var(--font-heading); font-weight: 500; letter-spacing: -0.
 .quiet-table :is(th, td) { height: auto; padding: 0.3rem 0.35rem; font-size: 0.8rem; text-align: center }
 .quiet-table :is(th, td):first-child { padding-inline-start: 0; text-align: start }
 
-:root:has(:modal) { overflow: hidden }
-:root { scrollbar-gutter: stable }
+dialog { overscroll-behavior: contain }

@@ -1,10 +1,15 @@
+import widgets/toasts
 import widgets/tooltips
 import ./art/textiles { Textiles }
+import ./state/favorites
+import ./state/place
 import ./state/shop
+import ./views/comparison { Comparison }
 import ./views/details { Details }
 import ./views/facet_panel { FacetPanel }
 import ./views/fitting_room { FittingRoom }
 import ./views/rack { Rack }
+import ./views/tray { Tray }
 
 view Page() {
   <div class="page">
@@ -25,7 +30,10 @@ view Page() {
       "The garments, makers and prices are all made up, and nothing is for sale."
     </footer>
   </div>
+  if not favorites.all.is_empty() { <Tray/> }
+  if place.here.is_comparing { <Comparison/> }
   if shop.opened is some(product) { <Details product={product}/> }
   <Textiles/>
+  <toasts.ToastList/>
   <tooltips.Tooltips/>
 }

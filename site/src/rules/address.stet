@@ -3,7 +3,12 @@ import ./facets { Facet, Tick }
 import ./products { Sku }
 import ./showing { Order }
 
-pub data Address { ticks: List<Tick> = [], order: Order = :featured, item: Sku? = none }
+pub data Address {
+  ticks: List<Tick> = [],
+  order: Order = :featured,
+  item: Sku? = none,
+  is_comparing: Bool = false,
+}
 
 pub fn Address.text(self) -> Text {
   var parts = List<Text>()
@@ -14,6 +19,7 @@ pub fn Address.text(self) -> Text {
 
   if @order != :featured { parts.push("sort={@order.name}") }
   if @item is some(sku) { parts.push("item={sku.code()}") }
+  if @is_comparing { parts.push("view=compare") }
   if parts.is_empty() { "/" } else { "/?{parts.join("&")}" }
 }
 
@@ -26,6 +32,7 @@ pub fn parse(text: Str) -> Address {
     match name {
       "sort" => address.order = Order.from_name(value) else :featured
       "item" => address.item = Sku.from_code(value)
+      "view" => address.is_comparing = value == "compare"
       else => address.add_ticks(name, value)
     }
   }

@@ -34,3 +34,17 @@ pub fn look_up(catalog: [Garment], sku: Sku) -> Product? {
   garment = try catalog.first_where(it => it.id == sku.garment_id)
   Product { garment, variant: try garment.variant_in(sku.color, sku.size) }
 }
+
+// The other colors that are in stock in the same size.
+pub fn Product.alternatives(self) -> List<Variant> {
+  @garment.variants.filter(
+    other => other.size == @variant.size and other.color != @variant.color and other.stock > 0
+  )
+}
+
+// Products that tie are each the cheapest, unless there's nothing dearer to be cheaper than.
+pub fn is_cheapest(product: Product, among: [Product]) -> Bool {
+  price = product.variant.price
+  among.all(other => price <= other.variant.price)
+    and among.any(other => price < other.variant.price)
+}

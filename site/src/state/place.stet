@@ -15,6 +15,12 @@ pub fn switch_details(sku: Sku) { router.replace(link(Address { ..@here, item: s
 
 pub fn close_details() { router.return_to(link(Address { ..@here, item: none })) }
 
+pub fn open_comparison() { go(Address { ..@here, is_comparing: true }) }
+
+pub fn close_comparison() {
+  router.return_to(link(Address { ..@here, is_comparing: false }))
+}
+
 fn link(to: Address) -> Href {
   Href.on_this_site(to.text()) else panic("an address is always a path on this site")
 }

@@ -26,3 +26,5 @@ p { flex-wrap: wrap; font-size: 0.8rem }
   .picture :global(svg) { transition: color 0.25s, scale 0.25s, rotate 0.25s }
   .picture:hover :global(svg) { scale: 1.06; rotate: -1.5deg }
 }
+
+.heart { position: absolute; top: 0.5rem; inset-inline-end: 0.5rem }

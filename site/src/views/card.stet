@@ -6,6 +6,7 @@ import ../rules/showing { Choice }
 import ../rules/sizing { Body }
 import ../state/place
 import ../state/shop
+import ./heart { Heart }
 import ./parts { FitNote, Price, Stock, Swatch }
 
 // All that a card says is about one variant, and it only offers others that match as well.
@@ -22,6 +23,7 @@ pub view Card(listing: Listing) {
     >
       <Drawing garment={@garment} color={@shown.color}/>
     </button>
+    <div class="heart"><Heart product={@product}/></div>
     <div class="line">
       <h3>{@garment.name}</h3>
       <Price variant={@shown}/>

@@ -3,6 +3,7 @@ import widgets/dialog
 import ../art/drawing { Drawing }
 import ../rules/products { Product }
 import ../state/place
+import ./heart { Heart }
 import ./parts { CloseButton, FitNote, Price, Stock }
 import ./size_chart { SizeChart }
 import ./stock_grid { StockGrid }
@@ -26,6 +27,7 @@ pub view Details(product: Product) {
             <p>"{@variant.color.label}, {@variant.size.label} · " <Stock variant={@variant}/></p>
             <FitNote garment={@garment} size={@variant.size}/>
           </div>
+          if @variant.stock > 0 { <Heart product={product}/> }
         </div>
         <section>
           <h3>"Every color and size"</h3>

@@ -59,3 +59,9 @@ pub fn Filters.without_facet(self, facet: Facet) -> Filters {
 
   Filters { ..self, ticks: @ticks.filter(tick => tick.facet() != facet) }
 }
+
+// These ticks take the place of any others in their facets.
+pub fn Filters.switched_to(self, ticks: [Tick]) -> Filters {
+  kept = @ticks.filter(tick => ticks.all(other => other.facet() != tick.facet()))
+  Filters { ..self, ticks: kept + ticks }
+}

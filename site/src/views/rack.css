@@ -1,6 +1,8 @@
 .rack { display: flex; flex-direction: column; gap: 1rem; min-width: 0; outline: none }
 header { display: flex; align-items: center; gap: 0.5rem; scroll-margin-top: 0.5rem }
 h2 { margin-inline-end: auto; font-size: 1.6rem; white-space: nowrap }
+.search { flex: 0 1 22rem; min-width: 0 }
+.search :global(input) { width: 100% }
 select { width: auto; min-width: 0 }
 footer { display: grid; justify-items: center; gap: 0.6rem; padding-top: 1.5rem }
 

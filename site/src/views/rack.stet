@@ -6,6 +6,7 @@ import ../rules/sizing { Body }
 import ../state/shop
 import ./card { Card }
 import ./parts { Swatch }
+import ./search_box { SearchBox }
 
 pub view Rack() {
   <section class="rack" aria-label="Results" tabindex="-1">
@@ -13,6 +14,7 @@ pub view Rack() {
       <h2 class="total" aria-live="polite">
         {shop.listings.size.with_noun("garment", "garments")}
       </h2>
+      <div class="search"><SearchBox/></div>
       <select aria-label="Sort by" value={shop.order} on.change={shop.sort(value)}>
         for order in Order.all { <option value={order.name}>{order.label}</option> }
       </select>

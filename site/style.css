@@ -42,3 +42,7 @@ h1, h2 { font-family: var(--font-heading); font-weight: 500; letter-spacing: -0.
 .quiet-table :is(th, td):first-child { padding-inline-start: 0; text-align: start }
 
 dialog { overscroll-behavior: contain }
+
+@media (max-width: 34rem) {
+  .quiet-table :is(th, td) { padding-inline: 0.12rem; font-size: 0.7rem; line-height: 1.2; white-space: normal }
+}

@@ -19,3 +19,8 @@ hgroup { flex: 1 1 16.5rem }
 h1 { font-size: clamp(2rem, 3.4vw, 3.1rem); line-height: 1.02 }
 h1 em { white-space: nowrap; color: var(--primary-text) }
 hgroup p { margin-top: 0.7rem; font-size: 0.98rem }
+
+@media (max-width: 52rem) {
+  .shop { display: block }
+  aside { display: none }
+}

@@ -28,3 +28,12 @@ p { flex-wrap: wrap; font-size: 0.8rem }
 }
 
 .heart { position: absolute; top: 0.5rem; inset-inline-end: 0.5rem }
+
+@media (max-width: 34rem) {
+  p.line { flex-direction: column }
+}
+
+@media (pointer: coarse) {
+  .colors { --swatch: 1.45rem }
+  .sizes label { min-width: 2.2rem; height: 2rem }
+}

@@ -6,7 +6,7 @@ header button { font-size: 0.8rem }
 h2 { font: 700 0.72rem var(--font-sans); letter-spacing: 0.09em; text-transform: uppercase }
 
 .value { display: flex; align-items: center; gap: 0.5rem; min-height: 1.7rem; font-size: 0.88rem; font-weight: 400 }
-.value:has(:disabled) { opacity: 0.4 }
+.value:has(:disabled) { color: var(--muted-foreground); opacity: 0.7 }
 .value:has(:enabled) { cursor: pointer }
 .value input { margin: 0 }
 

@@ -44,3 +44,7 @@ footer button { flex: none }
 @media (max-width: 52rem) {
   .unmeasured { display: none }
 }
+
+@media (max-width: 34rem) {
+  .best { width: 2.2rem }
+}

@@ -1,5 +1,6 @@
-.rack { display: flex; flex-direction: column; gap: 1rem; min-width: 0; outline: none }
-header { display: flex; align-items: center; gap: 0.5rem; scroll-margin-top: 0.5rem }
+.rack { position: relative; display: flex; flex-direction: column; gap: 1rem; min-width: 0; min-height: 100dvh; outline: none }
+#rack-top { position: absolute; width: 1px; height: 1px; scroll-margin-top: 0.5rem }
+header { display: flex; align-items: center; gap: 0.5rem }
 h2 { margin-inline-end: auto; font-size: 1.6rem; white-space: nowrap }
 .search { flex: 0 1 22rem; min-width: 0 }
 .search :global(input) { width: 100% }
@@ -8,8 +9,8 @@ footer { display: grid; justify-items: center; gap: 0.6rem; padding-top: 1.5rem 
 
 .cards {
   display: grid;
-  grid-template-columns: repeat(auto-fill, minmax(min(14rem, 44%), 1fr));
-  gap: 2rem clamp(0.75rem, 2vw, 1.4rem);
+  grid-template-columns: repeat(auto-fill, minmax(min(13rem, 44%), 1fr));
+  gap: 2rem clamp(1rem, 2vw, 1.4rem);
   margin: 0;
   padding: 0;
   list-style: none;
@@ -31,3 +32,16 @@ footer { display: grid; justify-items: center; gap: 0.6rem; padding-top: 1.5rem 
 
 .nothing > :global(svg) { width: 3rem; height: 3rem; stroke-width: 1 }
 .nothing .row { justify-content: center }
+.nothing button { border-color: var(--input); background: var(--background) }
+
+@media (max-width: 52rem) {
+  header {
+    position: sticky;
+    top: 0;
+    z-index: 2;
+    display: grid;
+    grid-template-columns: minmax(0, 1fr) 8.5rem;
+    padding: 0.5rem 0;
+    background: var(--background);
+  }
+}

@@ -5,15 +5,20 @@ import ../rules/showing { Order }
 import ../rules/sizing { Body }
 import ../state/shop
 import ./card { Card }
+import ./filter_drawer { FilterDrawer }
 import ./parts { Swatch }
 import ./search_box { SearchBox }
 
 pub view Rack() {
   <section class="rack" aria-label="Results" tabindex="-1">
-    <header id="rack-top">
+    // A new tick scrolls back to here. The header wouldn't do, since on a phone it's always in
+    // view.
+    <div id="rack-top"></div>
+    <header>
       <h2 class="total" aria-live="polite">
         {shop.listings.size.with_noun("garment", "garments")}
       </h2>
+      <FilterDrawer/>
       <div class="search"><SearchBox/></div>
       <select aria-label="Sort by" value={shop.order} on.change={shop.sort(value)}>
         for order in Order.all { <option value={order.name}>{order.label}</option> }
@@ -59,7 +64,7 @@ view NearMisses() {
   if @count > 0 {
     <p class="near-misses muted">
       <strong>"{@count.with_noun("near miss", "near misses")} left out."</strong>
-      " Listed in what you ticked, but no single piece in stock matches."
+      " A near miss passes your ticks one by one, but has no single piece in stock that does."
     </p>
   }
 }

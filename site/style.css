@@ -4,13 +4,16 @@
 
 :root {
   --font-heading: "Iowan Old Style", "Palatino Linotype", Palatino, Georgia, "Liberation Serif", serif;
-  --background: #fdfbf7;
   --panel: #f4eee3;
   --backdrop: #f1ebdf;
   --swatch-edge: #0003;
   --sale: #b0361f;
   --fits: #23683f;
   --tape: #f3cd55;
+}
+
+@media (prefers-color-scheme: light) {
+  :root { --background: #fdfbf7 }
 }
 
 @media (prefers-color-scheme: dark) {

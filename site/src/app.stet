@@ -1,3 +1,4 @@
+import site
 import widgets/toasts
 import widgets/tooltips
 import ./art/textiles { Textiles }
@@ -10,6 +11,9 @@ import ./views/facet_panel { FacetPanel }
 import ./views/fitting_room { FittingRoom }
 import ./views/rack { Rack }
 import ./views/tray { Tray }
+
+// This lets the site be served from any folder.
+const config = site.Config { base: "./" }
 
 view Page() {
   <div class="page">

@@ -111,3 +111,9 @@ test "every count and every card agrees with the model" {
     expect shown?.price == variants.map(it => it.price).min()
   }
 }
+
+test "clicking and typing at random never breaks the page" {
+  set_time_limit(120s)
+
+  open_tab(each("/", "/?item=306.teal.m")).run_random_steps(60)
+}

@@ -10,7 +10,7 @@ pub data Address {
   is_comparing: Bool = false,
 }
 
-pub fn Address.text(self) -> Text {
+pub fn Address.query(self) -> Text {
   var parts = List<Text>()
   for facet in Facet.all {
     words = facet.ticks().filter(tick => @ticks.has(tick)).map(word_for)
@@ -20,7 +20,7 @@ pub fn Address.text(self) -> Text {
   if @order != :featured { parts.push("sort={@order.name}") }
   if @item is some(sku) { parts.push("item={sku.code()}") }
   if @is_comparing { parts.push("view=compare") }
-  if parts.is_empty() { "/" } else { "/?{parts.join("&")}" }
+  if parts.is_empty() { "" } else { "?{parts.join("&")}" }
 }
 
 // Anyone can edit an address, so a word that means nothing is passed over.

@@ -1,11 +1,11 @@
 test "an address can be read by a person" {
   address = Address { ticks: [:color(:navy), :size(:m), :color(:blue)], order: :cheapest }
-  expect address.text() == "/?size=m&color=blue.navy&sort=cheapest"
-  expect Address {}.text() == "/"
+  expect address.query() == "?size=m&color=blue.navy&sort=cheapest"
+  expect Address {}.query() == ""
 }
 
 test "an address reads back as it was written" (address: Address) {
-  found = parse(address.text())
+  found = parse(address.query())
   expect Set.of(found.ticks) == Set.of(address.ticks)
   expect found == Address { ..address, ticks: found.ticks }
 }

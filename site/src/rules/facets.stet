@@ -39,7 +39,7 @@ pub type Tick =
   | pattern(Pattern)
 
 pub fn Facet.ticks(self) -> List<Tick> {
-  claim every tick in result { tick.facet() == self }
+  claim every tick: Tick { result.has(tick) == (tick.facet() == self) }
 
   match self {
     :size => LabelSize.all.map(size => Tick.size(size))

@@ -43,7 +43,7 @@ pub fn Filters.has_ticks_in(self, facet: Facet) -> Bool {
   @ticks.any(tick => tick.facet() == facet)
 }
 
-pub fn Filters.with_tick(self, tick: Tick) -> Filters {
+pub fn Filters.with_tick(take self, tick: Tick) -> Filters {
   if @ticks.has(tick) { self } else { Filters { ..self, ticks: @ticks + [tick] } }
 }
 

@@ -38,7 +38,7 @@ fn readings(words: [Text]) -> List<List<Tick>> {
     earlier = earlier.with_tick(best)
   }
 
-  ticks_called(words[words.size - 1]).map(tick => earlier.with_tick(tick).ticks)
+  ticks_called(words[words.size - 1]).map(tick => (copy earlier).with_tick(tick).ticks)
 }
 
 // A whole word comes first, so that "l" is the size before it's linen.

@@ -49,3 +49,11 @@ test "a value with no garments can't be ticked, but can be unticked" {
   expect open_tab("/?kind=tees").is_disabled("Wool, 0 garments")
   expect open_tab("/?kind=tees&fabric=wool").is_enabled("Wool, 0 garments")
 }
+
+test "a tick keeps the path that the page is served from" {
+  tab = open_tab("/shop.html")
+  tab.click(checkbox("Blue"))
+  expect tab.address() == "/shop.html?color=blue"
+  tab.click("Untick all")
+  expect tab.address() == "/shop.html"
+}

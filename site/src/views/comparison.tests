@@ -27,6 +27,7 @@ test "favorites are compared as they were saved, whatever is ticked since" {
   expect row(tab, "price > *") == ["$118", "$92", "Lowest", "$103"]
   expect row(tab, "stock") == ["7 in stock", "7 in stock", "8 in stock"]
   expect row(tab, "fit") == ["Fits your waist", "Fits your waist", "Too tight at the waist"]
+  expect row(tab, "maker") == ["Alder & Ash", "Alder & Ash", "Alder & Ash"]
   expect row(tab, "cloth") == ["Plain linen", "Plain corduroy", "Plain corduroy"]
   expect row(tab, "other_colors") == ["Brown, Pink", "Green, Pink", "Teal, Pink"]
   expect row(tab, "filters") == ["Outside them", "Meets them", "Outside them"]

@@ -47,3 +47,14 @@ test "a link opens its variant, says if it's sold out, and opens nothing if it i
   expect tab.address() == "/"
   expect not open_tab("/?item=306.black.l").is_visible(role(:dialog))
 }
+
+test "the chart has just the measurements that matter, in the shopper's unit" {
+  tab = open_tab("/")
+  tab.click("in")
+  tab.click("Details of Noon Tapered Pants")
+  cells = tab.texts(css(".size-chart td"))
+  expect cells[..2] == ["Waist", "25.1–27.5"]
+    and cells[8] == "Hips"
+    and cells[15..] == ["49.6–53.5"]
+  expect tab.is_visible("Plain corduroy, by Alder & Ash")
+}

@@ -36,6 +36,12 @@ test "a card redraws in the color and size that are chosen, with their price and
   expect is_painted(tab, ".garment:first-child", :green)
 }
 
+test "a sale shows the old price beside the new one" {
+  tab = open_tab("/?offer=sale&size=m")
+  expect tab.texts(css(".garment:first-child :is(h3, .price strong)")) == ["Inlet V-Neck", "$18"]
+  expect tab.texts(css(".garment:first-child .price s"))[0].ends_with("$31")
+}
+
 test "near misses are counted, and never shown" {
   misses = catalog.make().count(garment => {
     blues = garment.variants.filter(it => it.color == :blue)

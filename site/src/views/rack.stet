@@ -64,7 +64,7 @@ view NearMisses() {
   if @count > 0 {
     <p class="near-misses muted">
       <strong>"{@count.with_noun("near miss", "near misses")} left out."</strong>
-      " A near miss passes your ticks one by one, but has no single piece in stock that does."
+      " A near miss seems to match, but has no single piece in stock that does."
     </p>
   }
 }

@@ -1,7 +1,13 @@
-import test_tabs { css, open_tab, role }
-import ./reading { total }
+import test_tabs { BrowserTab, css, open_tab, role }
+import ./reading { checkbox, total }
 
 with test_tabs
+
+// Types the phrase, and reads each suggestion followed by its number.
+fn offers(tab: BrowserTab, phrase: Str) -> List<Text> {
+  tab.type("Search", phrase)
+  tab.texts(css(".suggestion > :is(.what, .muted)"))
+}
 
 test "a phrase ticks its values, and gives the count that it showed" {
   tab = open_tab("/?color=red&fabric=linen")
@@ -14,7 +20,59 @@ test "a phrase ticks its values, and gives the count that it showed" {
 
 test "a name opens its garment" {
   tab = open_tab("/")
-  tab.type("Search", "noon taper")
+  tab.type("Search", each("noon taper", "noo taper"))
   tab.press("enter")
   expect tab.is_visible(role(:dialog, "Noon Tapered Pants"))
+}
+
+test "a t shirt is a tee, however it's spelled" {
+  tab = open_tab("/")
+  (phrase, offer) = each(
+    ("white t shirt", "White · Tees"),
+    ("White T-Shirts", "White · Tees"),
+    ("white tshirt", "White · Tees"),
+    ("t shirt white", "Tees · White"),
+  )
+  expect offers(tab, phrase) == [offer, "12 garments"]
+  tab.press("enter")
+  expect tab.texts(css(".tag")) == ["White", "Tees"] and total(tab) == "12 garments"
+}
+
+test "an article names no maker" {
+  tab = open_tab("/")
+  expect offers(tab, "a blue dress") == ["Blue · Dresses", "10 garments"]
+  expect offers(tab, "the blue dress in a medium") == ["Blue · Dresses · M", "5 garments"]
+}
+
+test "a size in two words is one size" {
+  tab = open_tab("/")
+  expect offers(tab, "x large coat") == ["XL · Coats", "30 garments"]
+  expect offers(tab, "xx-large coat") == ["2XL · Coats", "28 garments"]
+  expect offers(tab, "coat x small") == ["Coats · XS", "21 garments"]
+}
+
+test "an unfinished word before the last offers nothing, and Enter ticks nothing" {
+  tab = open_tab("/")
+  expect offers(tab, each("bl dress", "2 xl")) == []
+  tab.press("enter")
+  expect tab.count(css(".tag")) == 0 and total(tab) == "360 garments"
+}
+
+test "whole words come before a last word that may be unfinished" {
+  tab = open_tab("/")
+  expect offers(tab, "blue dr") == ["Blue · Dresses", "10 garments"]
+  expect offers(tab, "alder blue") == ["Alder & Ash · Blue", "17 garments"]
+  expect offers(tab, "teal shirt") == ["Teal · Shirts", "11 garments"]
+}
+
+test "a phrase keeps the measurements and the other facets' ticks, and counts under them" {
+  tab = open_tab("/")
+  for label in ["Red", "Linen"] { tab.click(checkbox(label)) }
+  for (measure, length) in [("Chest", "95"), ("Waist", "78"), ("Hips", "101")] {
+    tab.type(measure, length)
+  }
+
+  expect offers(tab, "white t shirt") == ["White · Tees", "3 garments"]
+  tab.press("enter")
+  expect tab.texts(css(".tag")) == ["White", "Tees", "Linen"] and total(tab) == "3 garments"
 }

@@ -1,3 +1,4 @@
+import sim
 import ./samples { small_catalog }
 
 fn offered(phrase: Str, ticks: List<Tick> = []) -> List<Text> {
@@ -18,4 +19,114 @@ test "a phrase becomes ticks, with the count that they would give" {
 test "a name finds only what meets the filters" {
   expect offered("crew", ticks: [:size(:m)]) == ["Sample Crew Tee, Red, M"]
   expect offered("crew", ticks: [:size(:m), :color(:blue)]) == []
+}
+
+// What a shopper may call a value besides its label. It's written from the ticket, and shares
+// nothing with the search's own words.
+const other_spellings: List<(Tick, Text)> = [
+  (:size(:xs), "x small/x-small/extra small"),
+  (:size(:s), "small"),
+  (:size(:m), "medium"),
+  (:size(:l), "large"),
+  (:size(:xl), "x large/x-large/extra large"),
+  (:size(:xxl), "xxl/xx large/xx-large"),
+  (:size(:xxxl), "xxxl/xxx large/xxx-large"),
+  (:color(:gray), "grey"),
+  (:kind(:tees), "tee/t shirt/t shirts/tshirt/tshirts/t-shirt/t-shirts"),
+  (:kind(:shirts), "shirt"),
+  (:kind(:knitwear), "sweater/sweaters"),
+  (:kind(:sweatshirts), "sweatshirt"),
+  (:kind(:jackets), "jacket"),
+  (:kind(:coats), "coat"),
+  (:kind(:dresses), "dress"),
+  (:kind(:overalls), "overall"),
+  (:kind(:skirts), "skirt"),
+  (:kind(:pants), "pant/trouser/trousers"),
+  (:kind(:shorts), "short"),
+  (:on_sale, "sale"),
+  (:maker(:alder), "alder/ash"),
+]
+
+// A term with no meaning is passed over.
+data Term { text: Text, meaning: Tick? }
+
+fn make_glossary() -> List<Term> {
+  var terms = List<Term>()
+  for text in "a an the in on and or & size".words() { terms.push(Term { text, meaning: none }) }
+  for tick in Facet.all.filter(facet => facet != :price).flat_map(facet => facet.ticks()) {
+    terms.push(Term { text: tick.label().lower_ascii(), meaning: tick })
+  }
+
+  for (tick, spellings) in other_spellings {
+    for text in spellings.split('/') { terms.push(Term { text, meaning: tick }) }
+  }
+
+  terms
+}
+
+const glossary = make_glossary()
+const single_words = glossary.filter(term => not term.text.has(' '))
+
+fn draw_terms(count: Size) -> List<Term> { List.filled_by(count, _ => sim.one_of(glossary)) }
+
+fn typed(terms: [Term]) -> Text { terms.map(term => term.text).join(" ") }
+
+fn meant(terms: [Term]) -> Set<Tick> { Set.of(terms.filter_map(term => term.meaning)) }
+
+// Every way to stop typing a word before it's a term.
+fn unfinished_words() -> Set<Text> {
+  starts =
+    single_words.flat_map(term => List.filled_by(term.text.size, n => "{term.text[..n + 1]}"))
+  Set.of(starts.filter(start => glossary.all(term => term.text != start)))
+}
+
+fn ticks_offered(phrase: Str) -> List<Set<Tick>> {
+  suggest([], Filters {}, phrase)
+    .filter_map(suggestion => if suggestion is :ticks(ticks, _) { Set.of(ticks) } else { none })
+}
+
+test "a phrase of whole terms first offers just what they name" (_seed: Int) {
+  terms = draw_terms(1 + Sim.below(6))
+  phrase = typed(terms).upper_ascii().replace(" ", sim.one_of([" ", "  ", ", "]))
+  if meant(terms).is_empty() {
+    expect ticks_offered(phrase) == []
+  } else {
+    expect ticks_offered(phrase).first() == meant(terms)
+  }
+}
+
+test "each term means the same wherever it stands" {
+  wool = Term { text: "wool", meaning: :fabric(:wool) }
+  for term in glossary {
+    expect ticks_offered(typed([term, wool])) == [meant([term, wool])]
+    expect ticks_offered(typed([wool, term])).first() == meant([term, wool])
+    expect ticks_offered("{typed([wool, term])} in") == [meant([term, wool])]
+  }
+}
+
+test "an unfinished last word offers the values that complete it, up to five" {
+  for start in unfinished_words() {
+    before = draw_terms(Sim.below(3))
+    completions = meant(single_words.filter(term => term.text.starts_with(start)))
+    var allowed = List<Set<Tick>>()
+    for tick in completions {
+      allowed.push(meant(before + [Term { text: start, meaning: tick }]))
+    }
+
+    offers = ticks_offered("{typed(before)} {start}")
+    expect offers.size == min(allowed.size, 5) and offers.all(offer => allowed.has(offer))
+    if allowed.size <= 5 { expect allowed.all(offer => offers.has(offer)) }
+  }
+}
+
+test "an unfinished word anywhere else offers no ticks" {
+  for start in unfinished_words() {
+    (before, after) = (draw_terms(Sim.below(3)), draw_terms(1 + Sim.below(2)))
+    expect ticks_offered("{typed(before)} {start} in") == []
+
+    // "x" isn't unfinished when "large" comes next.
+    if glossary.all(term => term.text != "{start} {after[0].text}") {
+      expect ticks_offered("{typed(before)} {start} {typed(after)}") == []
+    }
+  }
 }

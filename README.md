@@ -14,6 +14,22 @@ A catalog of 360 made-up garments, whose filters and counts look at single varia
 - **Open a garment** for the price of every color and size, what has sold out, and its maker's chart with you marked on it.
 - **Press a heart** to put that color and size in the tray, and then compare your favorites side by side.
 
+## The search
+
+**Only a phrase's last word may be unfinished.** Each earlier word must be a whole word for a value, or a word that's passed over. Otherwise no ticks are offered. A phrase replaces only the ticks in its own facets.
+
+- The whole words are those of the labels, a category's singular, and "small", "medium", "large", "xxl", "xxxl", "grey", "sweater(s)" and "trouser(s)".
+- "t shirt", "tshirt", "t-shirt" and their plurals mean Tees.
+- "x small", "x large", "xx large" and "xxx large" mean XS, XL, 2XL and 3XL, with a space or a hyphen. "extra small" and "extra large" mean XS and XL.
+- "a", "an", "the", "in", "on", "and", "or", "&" and "size" are passed over, even at the end, so "blue a" is just Blue. Capitals and commas don't matter.
+- A garment is also found by its name, any word of which may be shortened. A word that's passed over doesn't count there either, so Arbor takes at least "ar".
+
+**What it doesn't understand.** It knows those words, and no grammar.
+
+- It offers no ticks for prices, "not", misspellings or any other word, as in "under 100", "not blue", "2 xl" or "blue jeans". Nor can a phrase mix values with a name, as "blue cardigan" does.
+- A term with a space counts only once both its words are whole, so "t sh" and "x lar" offer no ticks yet.
+- Neighbors are otherwise read one by one, so "navy blue" offers Navy · Blue, and "short dress" offers Shorts · Dresses.
+
 ## The rules, and what's proved
 
 These are proved for every catalog and every set of filters. The files are in site/src/rules.

@@ -2,22 +2,24 @@
 // and can't get around the rule about single variants.
 import ./facets { Facet, Tick }
 import ./filters { Filters }
-import ./garments { Garment }
+import ./garments { Garment, Kind }
 import ./products { Product }
 import ./results
 import ./showing
 
 const most_of_each_kind = 5
+const all_ticks = Facet.all.flat_map(facet => facet.ticks())
 
 pub type Suggestion = ticks(ticks: List<Tick>, garments: Size) | product(Product)
 
 pub fn suggest(catalog: [Garment], filters: Filters, phrase: Str) -> List<Suggestion> {
   words = words_in(phrase)
-  if words.is_empty() { return [] }
+  name_words = words.filter(word => not is_passed_over(word))
+  if name_words.is_empty() { return [] }
 
   var tick_lists = readings(words)
   var named = results.find(catalog, filters)
-    .filter(listing => words.all(word => has_word_starting(listing.garment.name, word)))
+    .filter(listing => name_words.all(word => has_word_starting(listing.garment.name, word)))
   tick_lists.truncate(most_of_each_kind)
   named.truncate(most_of_each_kind)
 
@@ -30,39 +32,76 @@ pub fn suggest(catalog: [Garment], filters: Filters, phrase: Str) -> List<Sugges
     }))
 }
 
-// The last word may be unfinished, so there's a reading for each thing that it could become.
+// Only the last word may be unfinished, and there's a reading for each thing that it could become.
+// Any other word that isn't understood leaves no reading, since no offer is better than a wrong
+// one.
 fn readings(words: [Text]) -> List<List<Tick>> {
-  var earlier = Filters {}
-  for word in words[..words.size - 1] {
-    best = copy (ticks_called(word).first() else return [])
-    earlier = earlier.with_tick(best)
+  var earlier = Filters {}, at = 0
+  while at < words.size {
+    is_last = at == words.size - 1
+    if not is_last and tick_called("{words[at]} {words[at + 1]}") is some(tick) {
+      earlier = earlier.with_tick(tick)
+      at += 2
+    } else if is_passed_over(words[at]) {
+      at += 1
+    } else if is_last {
+      return completions(words[at]).map(tick => (copy earlier).with_tick(tick).ticks)
+    } else {
+      earlier = earlier.with_tick(tick_called(words[at]) else return [])
+      at += 1
+    }
   }
 
-  ticks_called(words[words.size - 1]).map(tick => (copy earlier).with_tick(tick).ticks)
+  [earlier.ticks]
 }
+
+fn tick_called(term: Str) -> Tick? { all_ticks.first_where(tick => terms_for(tick).has(term)) }
 
 // A whole word comes first, so that "l" is the size before it's linen.
-fn ticks_called(word: Str) -> List<Tick> {
-  Facet.all
-    .flat_map(facet => facet.ticks())
-    .filter(tick => has_word_starting(keywords(tick), word))
-    .sorted_by(tick => not words_in(keywords(tick)).has(word))
+fn completions(start: Str) -> List<Tick> {
+  all_ticks.filter(tick => completes(tick, start)).sorted_by(tick => not terms_for(tick).has(start))
 }
 
-fn keywords(tick: Tick) -> Text {
+fn completes(tick: Tick, start: Str) -> Bool {
+  terms_for(tick).any(term => term.starts_with(start) and not term.has(' '))
+}
+
+// Each way to name a value in full, in one word or in two.
+fn terms_for(tick: Tick) -> List<Text> {
   match tick {
     // A band's words would mislead, as "100" would for someone who meant "under 100".
-    :price(_) => ""
-    :size(:s) => "s small"
-    :size(:m) => "m medium"
-    :size(:l) => "l large"
-    :size(size) => "{size.label} {size.name}"
-    :color(:gray) => "gray grey"
-    :kind(:tees) => "tees t-shirts"
-    :kind(:knitwear) => "knitwear sweaters"
-    :kind(:pants) => "pants trousers"
-    else => tick.label()
+    :price(_) => []
+    :size(:xs) => ["xs", "x small", "x-small", "extra small"]
+    :size(:s) => ["s", "small"]
+    :size(:m) => ["m", "medium"]
+    :size(:l) => ["l", "large"]
+    :size(:xl) => ["xl", "x large", "x-large", "extra large"]
+    :size(:xxl) => ["2xl", "xxl", "xx large", "xx-large"]
+    :size(:xxxl) => ["3xl", "xxxl", "xxx large", "xxx-large"]
+    :color(:gray) => ["gray", "grey"]
+    :kind(kind) => terms_for_kind(kind)
+    :on_sale => ["sale"]
+    :maker(:alder) => ["alder", "ash"]
+    else => [tick.label().lower_ascii()]
   }
+}
+
+table terms_for_kind(kind: Kind) -> List<Text> {
+  :tees        => ["tee", "tees", "t shirt", "t shirts", "tshirt", "tshirts", "t-shirt", "t-shirts"]
+  :shirts      => ["shirt", "shirts"]
+  :knitwear    => ["knitwear", "sweater", "sweaters"]
+  :sweatshirts => ["sweatshirt", "sweatshirts"]
+  :jackets     => ["jacket", "jackets"]
+  :coats       => ["coat", "coats"]
+  :dresses     => ["dress", "dresses"]
+  :overalls    => ["overall", "overalls"]
+  :skirts      => ["skirt", "skirts"]
+  :pants       => ["pant", "pants", "trouser", "trousers"]
+  :shorts      => ["short", "shorts"]
+}
+
+fn is_passed_over(word: Str) -> Bool {
+  word is "a" | "an" | "the" | "in" | "on" | "and" | "or" | "&" | "size"
 }
 
 fn has_word_starting(text: Str, start: Str) -> Bool {
@@ -70,12 +109,9 @@ fn has_word_starting(text: Str, start: Str) -> Bool {
 }
 
 fn words_in(text: Str) -> List<Text> {
-  plain =
-    text.lower_ascii().replace(",", " ").replace("extra large", "xl").replace("extra small", "xs")
+  plain = text.lower_ascii().replace(",", " ")
   var words = List<Text>()
-  for word in plain.words() {
-    if word is not "in" | "on" | "and" | "or" | "&" | "size" { words.push(word) }
-  }
+  for word in plain.words() { words.push(word) }
 
   words
 }

@@ -21,6 +21,18 @@ test "a name finds only what meets the filters" {
   expect offered("crew", ticks: [:size(:m), :color(:blue)]) == []
 }
 
+test "any word of a name may be shortened, and articles are passed over" {
+  expect offered(each("sam cr t", "the crew tee")) == ["Sample Crew Tee, Blue, S"]
+  expect offered("s button-d") == ["Sample Button-Down, Blue, L"]
+}
+
+test "a term in two words needs both of them, whole and side by side" {
+  expect offered(each("t sh", "x lar", "extra", "x in large", "t a shirt", "x larger")) == []
+  expect offered(each("xx small", "2 x large", "xxxx large", "extra extra large", "xextra large"))
+    == []
+  expect offered("coat shirt") == ["Coats Shirts: 1"]
+}
+
 // What a shopper may call a value besides its label. It's written from the ticket, and shares
 // nothing with the search's own words.
 const other_spellings: List<(Tick, Text)> = [

@@ -42,13 +42,17 @@ These are proved for every catalog and every set of filters. The files are in si
 | Each count is the exact number of garments that match that value under the other facets' filters and your measurements. It's the number of results that you'd get with that value as its facet's only tick. | counts.stet, promises.stet |
 | A card's variant is one that meets the filters, and the cheapest of those until you choose another. Sorting neither loses nor repeats a card. | showing.stet |
 | Your size is the smallest for which no measurement that matters is over the chart's range, or more than 6 cm under it. If there is such a size it's found, and nothing tighter or looser is listed. | sizing.stet, promises.stet |
+| Every tick that the search offers was named in full, or completes the last word typed. It offers none unless each earlier word is whole or passed over. | search.stet |
+| The number beside a suggestion is the number of garments that meet your filters once its ticks are switched in. | search.stet |
 | No favorite is in the tray twice, and adding or removing one leaves the others there. | shortlist.stet |
 
 ## What's only tested
 
 The proofs share some definitions with the code, so these are only tested: which price band, category or other value a variant belongs to, reading a range from a chart, and which measurements matter to which garments.
 
-So is all that the page draws and saves, along with the order of a sort, units, the notes on fit, the address, the search, the number of near misses and Undo. site/src/app.tests compares every count and every card on the page with a separate, slow model, for five sets of filters.
+So is all that the page draws and saves, along with the order of a sort, units, the notes on fit, the address, the number of near misses and Undo. site/src/app.tests compares every count and every card on the page with a separate, slow model, for five sets of filters.
+
+The search's proofs say what it never offers. That it does offer what a phrase names is only tested, against a separate glossary in site/src/rules/search.tests. So are splitting a phrase into words, which words name a value or are passed over, which ticks a phrase replaces, finding a garment by name, and that choosing a suggestion puts its ticks on the page.
 
 ## Where the brief was silent
 

@@ -13,6 +13,25 @@ const all_ticks = Facet.all.flat_map(facet => facet.ticks())
 pub type Suggestion = ticks(ticks: List<Tick>, garments: Size) | product(Product)
 
 pub fn suggest(catalog: [Garment], filters: Filters, phrase: Str) -> List<Suggestion> {
+  spec typed = words_in(phrase)
+  claim every suggestion in result {
+    if suggestion is :ticks(ticks, _) {
+      every tick in ticks { was_asked_for(typed, tick) }
+    }
+  }
+
+  claim every suggestion in result {
+    if suggestion is :ticks(_, _) {
+      every at in 0..typed.size - 1 { is_understood(typed, at) }
+    }
+  }
+
+  claim every suggestion in result {
+    if suggestion is :ticks(ticks, count) {
+      count == catalog.count(garment => results.appears(filters.switched_to(ticks), garment))
+    }
+  }
+
   words = words_in(phrase)
   name_words = words.filter(word => not is_passed_over(word))
   if name_words.is_empty() { return [] }
@@ -32,12 +51,41 @@ pub fn suggest(catalog: [Garment], filters: Filters, phrase: Str) -> List<Sugges
     }))
 }
 
+// The shopper named the tick in full, in one word or in two, or it completes their last word.
+spec fn was_asked_for(words: [Text], tick: Tick) -> Bool {
+  any at in 0..words.size {
+    terms_for(tick).has(words[at])
+      or (at + 1 < words.size and terms_for(tick).has("{words[at]} {words[at + 1]}"))
+      or (at + 1 == words.size and any term in terms_for(tick) { term.starts_with(words[at]) })
+  }
+}
+
+// The word is passed over, or names a value, either alone or with the word on one side of it.
+spec fn is_understood(words: [Text], at: Int) -> Bool {
+  require 0 <= at < words.size
+
+  is_passed_over(words[at])
+    or is_term(words[at])
+    or (at + 1 < words.size and is_term("{words[at]} {words[at + 1]}"))
+    or (at > 0 and is_term("{words[at - 1]} {words[at]}"))
+}
+
+spec fn is_term(text: Str) -> Bool { any tick: Tick { terms_for(tick).has(text) } }
+
 // Only the last word may be unfinished, and there's a reading for each thing that it could become.
-// Any other word that isn't understood leaves no reading, since no offer is better than a wrong
-// one.
+// Any other word that isn't understood leaves no reading, since a guess could tick the wrong thing.
 fn readings(words: [Text]) -> List<List<Tick>> {
+  claim every ticks in result {
+    every tick in ticks { was_asked_for(words, tick) }
+  }
+
+  claim result.is_empty() or every i in 0..words.size - 1 { is_understood(words, i) }
+
   var earlier = Filters {}, at = 0
   while at < words.size {
+    invariant every tick in earlier.ticks { was_asked_for(words, tick) }
+
+    invariant 0 <= at <= words.size and every i in 0..at { is_understood(words, i) }
     is_last = at == words.size - 1
     if not is_last and tick_called("{words[at]} {words[at + 1]}") is some(tick) {
       earlier = earlier.with_tick(tick)

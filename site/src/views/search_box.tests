@@ -76,3 +76,15 @@ test "a phrase keeps the measurements and the other facets' ticks, and counts un
   tab.press("enter")
   expect tab.texts(css(".tag")) == ["White", "Tees", "Linen"] and total(tab) == "3 garments"
 }
+
+test "whichever suggestion is chosen, the page shows the number that was beside it" {
+  tab = open_tab("/?size=m&color=red&kind=coats.skirts&fabric=wool")
+  tab.type("Waist", "78")
+  for offer in ["Navy · L", "Navy · Longacre", "Navy · Linen"] {
+    shown = offers(tab, "navy l")
+    promised = shown[(shown.find(offer) else panic("it wasn't offered")) + 1]
+    tab.click(css(".suggestion .what", text: offer))
+    expect total(tab) == promised
+    tab.back()
+  }
+}

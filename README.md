@@ -59,6 +59,7 @@ The search's proofs say what it never offers. That it does offer what a phrase n
 - Tops go by chest and waist, bottoms by waist and hips, and dresses, coats and overalls by all three. If you've given none that matter to a garment, it appears in all its sizes, and its card says what to add.
 - The 6 cm to spare is for people whose measurements fall in different sizes. The card then says where there's room. On the line between two sizes, you get the smaller.
 - Measurements and ticked sizes are separate filters, and a variant has to meet both.
+- Measurements are rounded up to a whole millimeter.
 - An entry that isn't a length from 50 to 200 cm is ignored, and the page says so.
 - A value whose count is zero can't be ticked in the panel.
 - The filters decide the results, but not the tray or a garment's own dialog. Those also show variants that are outside the filters, and mark them.

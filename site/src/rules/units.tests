@@ -5,6 +5,11 @@ test "lengths are read as people write them" {
   expect Unit.inches.read("36.25 in") == 921
 }
 
+test "a measurement is rounded up to a whole millimeter" {
+  expect Unit.centimeters.read("92.01") == 921
+  expect Unit.inches.read("36") == 915
+}
+
 test "what isn't a body's measurement is refused" {
   text = each("", "9", "49.9", "200.1", "-92", "big", "92 in", "9000000000000000", "9 2")
   expect Unit.centimeters.read(text) is none

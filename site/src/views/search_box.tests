@@ -78,13 +78,13 @@ test "a phrase keeps the measurements and the other facets' ticks, and counts un
 }
 
 test "whichever suggestion is chosen, the page shows the number that was beside it" {
-  tab = open_tab("/?size=m&color=red&kind=coats.skirts&fabric=wool")
+  tab = open_tab("/?size=xs.m&color=red&fabric=cotton.wool")
   tab.type("Waist", "78")
   for offer in ["Navy · L", "Navy · Longacre", "Navy · Linen"] {
     shown = offers(tab, "navy l")
     promised = shown[(shown.find(offer) else panic("it wasn't offered")) + 1]
     tab.click(css(".suggestion .what", text: offer))
-    expect total(tab) == promised
+    expect total(tab) == promised and promised != "0 garments"
     tab.back()
   }
 }

@@ -70,10 +70,12 @@ spec fn is_understood(words: [Text], at: Int) -> Bool {
     or (at > 0 and is_term("{words[at - 1]} {words[at]}"))
 }
 
-spec fn is_term(text: Str) -> Bool { any tick: Tick { terms_for(tick).has(text) } }
+spec fn is_term(text: Str) -> Bool {
+  any tick: Tick { terms_for(tick).has(text) }
+}
 
 // Only the last word may be unfinished, and there's a reading for each thing that it could become.
-// Any other word that isn't understood leaves no reading, since a guess could tick the wrong thing.
+// Any other word that isn't understood leaves no reading, since a guess could be wrong.
 fn readings(words: [Text]) -> List<List<Tick>> {
   claim every ticks in result {
     every tick in ticks { was_asked_for(words, tick) }
@@ -86,6 +88,7 @@ fn readings(words: [Text]) -> List<List<Tick>> {
     invariant every tick in earlier.ticks { was_asked_for(words, tick) }
 
     invariant 0 <= at <= words.size and every i in 0..at { is_understood(words, i) }
+
     is_last = at == words.size - 1
     if not is_last and tick_called("{words[at]} {words[at + 1]}") is some(tick) {
       earlier = earlier.with_tick(tick)

@@ -1,6 +1,7 @@
 import ./facets { Facet }
 import ./filters { Filters }
 import ./counts
+import ./products { Product, Sku }
 
 test "there are 360 garments, each with its own id and name" {
   catalog = make()
@@ -24,4 +25,34 @@ test "every value of every facet has something to show" {
 test "the catalog is the same at every visit" {
   expect make()[..2].map(garment => "{garment.id} {garment.name}")
     == ["306 Noon Tapered Pants", "226 Heath Shirt Dress"]
+}
+
+// Each garment's id, name, colors and sizes, in the words that links and favorites use. People
+// already hold those, so if this list stops matching, mend the catalog and not the list.
+const published: [u8] = embed "published.txt"
+
+fn entry_for(garment: Garment) -> Text {
+  runs = Color.all.filter_map(color => {
+    sizes = garment.variants.filter(it => it.color == color).map(it => it.size.name)
+    if sizes.is_empty() { none } else { "{color.name} {sizes.join(" ")}" }
+  })
+
+  "{garment.id} {garment.name}: {runs.join(", ")}"
+}
+
+test "every id still names the garment, colors and sizes that were published" {
+  (entries, garments) = (published.utf8_lossy(), make().sorted_by(garment => garment.id))
+  expect entries.lines().size == garments.size
+  for i, entry in entries.lines() { expect entry_for(garments[i]) == entry }
+}
+
+test "every variant's code leads back to that variant" {
+  catalog = make()
+  for garment in catalog {
+    for variant in garment.variants {
+      product = Product { garment, variant }
+      sku = Sku.from_code(product.sku().code()) else panic("its code can't be read")
+      expect products.look_up(catalog, sku) == product
+    }
+  }
 }

@@ -1,5 +1,5 @@
 // The number beside each value.
-import ./facets { Facet, Tick }
+import ./facets { Facet, Tick, is_true_of }
 import ./filters { Filters, meets }
 import ./garments { Garment }
 
@@ -9,7 +9,7 @@ pub data Count { tick: Tick, garments: Size }
 pub spec fn exact_count(catalog: [Garment], filters: Filters, tick: Tick) -> Int {
   others = filters.without_facet(tick.facet())
   catalog.count(garment => any variant in garment.variants {
-    meets(others, garment, variant) and tick.describes(garment, variant)
+    meets(others, garment, variant) and is_true_of(tick, garment, variant)
   })
 }
 

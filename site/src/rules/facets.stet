@@ -79,7 +79,26 @@ pub fn Tick.label(self) -> Text {
   }
 }
 
+// What a tick says about a variant. The claims use this, so it calls none of the code.
+pub spec fn is_true_of(tick: Tick, garment: Garment, variant: Variant) -> Bool {
+  price = variant.price
+  tick == :size(variant.size)
+    or tick == :color(variant.color)
+    or tick == :kind(garment.style.kind)
+    or tick == :maker(garment.maker)
+    or tick == :fabric(garment.fabric)
+    or tick == :pattern(garment.pattern)
+    or (tick == :on_sale and price < variant.full_price)
+    or (tick == :price(:under_40) and price < 40)
+    or (tick == :price(:from_40) and 40 <= price < 70)
+    or (tick == :price(:from_70) and 70 <= price < 100)
+    or (tick == :price(:from_100) and 100 <= price < 150)
+    or (tick == :price(:from_150) and 150 <= price)
+}
+
 pub fn Tick.describes(self, garment: Garment, variant: Variant) -> Bool {
+  claim result == is_true_of(self, garment, variant)
+
   match self {
     :size(size) => variant.size == size
     :color(color) => variant.color == color

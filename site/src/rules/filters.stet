@@ -1,5 +1,5 @@
 // What a shopper has asked for, and what it means for a variant to meet that.
-import ./facets { Facet, Tick }
+import ./facets { Facet, Tick, is_true_of }
 import ./garments { Garment, Variant }
 import ./sizing { Body }
 
@@ -9,20 +9,20 @@ pub data Filters { ticks: List<Tick> = [], body: Body = Body {} }
 // stock, it's in the shopper's size if they've given a measurement that decides that, and in every
 // facet that has any ticks, one of those ticks describes it.
 pub spec fn meets(filters: Filters, garment: Garment, variant: Variant) -> Bool {
-  fitting = filters.body.fitting(garment)
   variant.stock > 0
-    and (not fitting.is_measured() or fitting.best_size() == variant.size)
+    and sizing.is_their_size(filters.body, garment, variant.size)
     and every facet: Facet { meets_facet(filters.ticks, facet, garment, variant) }
 }
 
 pub spec fn meets_facet(ticks: [Tick], facet: Facet, garment: Garment, variant: Variant) -> Bool {
   (every tick in ticks { tick.facet() != facet })
-    or any tick in ticks { tick.facet() == facet and tick.describes(garment, variant) }
+    or any tick in ticks { tick.facet() == facet and is_true_of(tick, garment, variant) }
 }
 
 pub fn Filters.matching_variants(self, garment: Garment) -> List<Variant> {
   claim result == garment.variants.filter(variant => meets(self, garment, variant))
 
+  proof sizing.fitting_finds_their_size(@body, garment)
   fitting = @body.fitting(garment)
   (is_measured, best_size) = (fitting.is_measured(), fitting.best_size())
   garment.variants.filter(variant => {

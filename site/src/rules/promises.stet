@@ -1,6 +1,6 @@
 // What a shopper can rely on, in their terms. These are proved for every catalog and every filter.
 import ./counts { exact_count }
-import ./facets { Tick }
+import ./facets { Tick, is_true_of }
 import ./filters { Filters, meets }
 import ./garments { Color, Garment, LabelSize, Variant }
 import ./results { appears, find }
@@ -34,6 +34,7 @@ pub proof fn nothing_listed_is_tight_or_loose(catalog: [Garment], filters: Filte
   claim every listing in find(catalog, filters) {
     every variant in listing.matches {
       sizing.is_wearable(filters.body.fitting(listing.garment), variant.size)
+        and sizing.can_wear(filters.body, listing.garment, variant.size)
     }
   }
 }
@@ -57,7 +58,7 @@ pub proof fn a_count_is_what_its_tick_gives(catalog: [Garment], filters: Filters
   prove every garment: Garment {
     every variant: Variant {
       meets(ticked, garment, variant)
-        == (meets(others, garment, variant) and tick.describes(garment, variant))
+        == (meets(others, garment, variant) and is_true_of(tick, garment, variant))
     }
   }
 

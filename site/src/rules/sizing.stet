@@ -25,6 +25,10 @@ pub fn Body.get(self, measure: Measure) -> Millimeters? {
 }
 
 pub fn Body.set(edit self, measure: Measure, length: Millimeters?) {
+  claim every other: Measure {
+    given(self, other) == if other == measure { length } else { given(old self, other) }
+  }
+
   match measure {
     :chest => @chest = length
     :waist => @waist = length
@@ -94,6 +98,11 @@ fn Span.ease(self, length: Millimeters) -> Ease {
 pub data Fitting { body: Body, maker: Maker, cut: Cut }
 
 pub fn Body.fitting(self, garment: Garment) -> Fitting {
+  claim result.body == self and result.maker == garment.maker
+  claim every measure: Measure {
+    result.length(measure) == if matters(measure, garment) { given(self, measure) } else { none }
+  }
+
   Fitting { body: self, maker: garment.maker, cut: cut_of(garment.style.kind) }
 }
 
@@ -107,6 +116,11 @@ pub fn Fitting.ease(self, size: LabelSize, measure: Measure) -> Ease? {
 }
 
 pub fn Fitting.is_measured(self) -> Bool {
+  claim result
+    == (@body.waist is not none
+      or (@body.chest is not none and @cut != :bottom)
+      or (@body.hips is not none and @cut != :top))
+
   Measure.all.any(measure => @length(measure) is not none)
 }
 
@@ -135,5 +149,47 @@ pub spec fn is_wearable(fitting: Fitting, size: LabelSize) -> Bool {
         <= length
         <= span(fitting.maker, size, measure).most
     }
+  }
+}
+
+// The rule about sizes, as the README gives it. The claims use these definitions, so they call none
+// of the code above, and share only the charts' numbers with it. Without a measurement that
+// matters, every size is the shopper's.
+pub spec fn is_their_size(body: Body, garment: Garment, size: LabelSize) -> Bool {
+  (every measure: Measure {
+    not matters(measure, garment) or given(body, measure) is none
+  })
+    or (can_wear(body, garment, size) and every other: LabelSize {
+      if can_wear(body, garment, other) { Int(size) <= Int(other) }
+    })
+}
+
+pub spec fn can_wear(body: Body, garment: Garment, size: LabelSize) -> Bool {
+  every measure: Measure {
+    if matters(measure, garment) and given(body, measure) is some(length) {
+      10 * (Int(chart(garment.maker, measure)[Int(size)]) - 6)
+        <= length
+        <= 10 * Int(chart(garment.maker, measure)[Int(size) + 1])
+    }
+  }
+}
+
+spec fn matters(measure: Measure, garment: Garment) -> Bool {
+  match measure {
+    :chest => garment.style.kind is not (:skirts | :pants | :shorts)
+    :waist => true
+    :hips => garment.style.kind is :skirts | :pants | :shorts | :dresses | :coats | :overalls
+  }
+}
+
+spec fn given(body: Body, measure: Measure) -> Millimeters? {
+  if measure == :chest { body.chest } else if measure == :waist { body.waist } else { body.hips }
+}
+
+pub proof fn fitting_finds_their_size(body: Body, garment: Garment) {
+  spec fitting = body.fitting(garment)
+  claim every size: LabelSize { is_wearable(fitting, size) == can_wear(body, garment, size) }
+  claim every size: LabelSize {
+    is_their_size(body, garment, size) == (not fitting.is_measured() or fitting.best_size() == size)
   }
 }

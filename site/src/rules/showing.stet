@@ -13,6 +13,25 @@ pub fn shown_variant(listing: Listing, choice: Choice = Choice {}) -> Variant {
     every other in listing.matches { result.price <= other.price }
   }
 
+  // A chosen color is honored if it matches at all, and a size unless that would cost the color.
+  claim every other in listing.matches {
+    if choice.color == other.color { result.color == other.color }
+  }
+
+  claim every other in listing.matches {
+    if choice.size == other.size and (other.color == result.color or choice.color != result.color) {
+      result.size == other.size
+    }
+  }
+
+  claim every other in listing.matches {
+    if are_equally_chosen(choice, other, result) {
+      result.price < other.price
+        or (result.price == other.price
+          and steps_from_medium(result.size) <= steps_from_medium(other.size))
+    }
+  }
+
   best = listing.matches.min_by(variant => {
     from_medium = (Int(variant.size) - Int(LabelSize.m)).abs()
     (choice.color != variant.color, choice.size != variant.size, variant.price, from_medium)
@@ -21,7 +40,26 @@ pub fn shown_variant(listing: Listing, choice: Choice = Choice {}) -> Variant {
   best else panic("a listing always has a match")
 }
 
+spec fn are_equally_chosen(choice: Choice, a: Variant, b: Variant) -> Bool {
+  (choice.color == a.color) == (choice.color == b.color)
+    and (choice.size == a.size) == (choice.size == b.size)
+}
+
+spec fn steps_from_medium(size: LabelSize) -> Int {
+  match size {
+    :m => 0
+    :s | :l => 1
+    :xs | :xl => 2
+    :xxl => 3
+    :xxxl => 4
+  }
+}
+
 pub fn colors_of(variants: [Variant]) -> List<Color> {
+  claim every color: Color {
+    result.has(color) == any variant in variants { variant.color == color }
+  }
+
   Color.all.filter(color => variants.any(variant => variant.color == color))
 }
 
@@ -33,10 +71,27 @@ pub table Order | label: Str {
 
 pub fn in_order(listings: [Listing], order: Order) -> List<Listing> {
   claim is_permutation(result, listings)
+  claim every later in 0..result.size {
+    every earlier in 0..later { not goes_before(order, result[later], result[earlier]) }
+  }
+
+  claim keeps_ties(result, listings, (a, b) => goes_before(order, a, b))
+  claim if order == :featured { result == listings }
 
   listings.sorted_by(listing => match order {
     :featured => 0
     :cheapest => shown_variant(listing).price
     :dearest => -shown_variant(listing).price
   })
+}
+
+// A card is placed by the lowest price among its matches, whichever way the prices run.
+spec fn goes_before(order: Order, a: Listing, b: Listing) -> Bool {
+  (order == :cheapest and undercuts(a, b)) or (order == :dearest and undercuts(b, a))
+}
+
+spec fn undercuts(a: Listing, b: Listing) -> Bool {
+  any variant in a.matches {
+    every other in b.matches { variant.price < other.price }
+  }
 }

@@ -44,10 +44,16 @@ pub fn Filters.has_ticks_in(self, facet: Facet) -> Bool {
 }
 
 pub fn Filters.with_tick(take self, tick: Tick) -> Filters {
+  claim result.body == @body
+  claim every other: Tick { result.ticks.has(other) == (@ticks.has(other) or other == tick) }
+
   if @ticks.has(tick) { self } else { Filters { ..self, ticks: @ticks + [tick] } }
 }
 
 pub fn Filters.without_tick(self, tick: Tick) -> Filters {
+  claim result.body == @body
+  claim every other: Tick { result.ticks.has(other) == (@ticks.has(other) and other != tick) }
+
   Filters { ..self, ticks: @ticks.filter(other => other != tick) }
 }
 
@@ -62,6 +68,15 @@ pub fn Filters.without_facet(self, facet: Facet) -> Filters {
 
 // These ticks take the place of any others in their facets.
 pub fn Filters.switched_to(self, ticks: [Tick]) -> Filters {
+  claim result.body == @body
+  claim every tick: Tick {
+    if any other in ticks { other.facet() == tick.facet() } {
+      result.ticks.has(tick) == ticks.has(tick)
+    } else {
+      result.ticks.has(tick) == @ticks.has(tick)
+    }
+  }
+
   kept = @ticks.filter(tick => ticks.all(other => other.facet() != tick.facet()))
   Filters { ..self, ticks: kept + ticks }
 }

@@ -49,6 +49,12 @@ pub proof fn the_first_tick_in_a_facet_narrows(filters: Filters, tick: Tick, gar
   claim if appears(filters.with_tick(tick), garment) { appears(filters, garment) }
 }
 
+// The address puts the ticks in its own order and drops repeats, which mustn't change the results.
+pub proof fn the_order_of_ticks_makes_no_difference(a: Filters, b: Filters, garment: Garment) {
+  require a.body == b.body and every tick: Tick { a.ticks.has(tick) == b.ticks.has(tick) }
+  claim every variant: Variant { meets(a, garment, variant) == meets(b, garment, variant) }
+}
+
 // A count is the number of results that you get by making that value its facet's only tick.
 pub proof fn a_count_is_what_its_tick_gives(catalog: [Garment], filters: Filters, tick: Tick) {
   spec others = filters.without_facet(tick.facet())

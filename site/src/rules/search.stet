@@ -1,7 +1,7 @@
 // Turns a phrase such as "blue medium dress" into ticks. Searching is then no filter of its own,
 // and can't get around the rule about single variants.
 import ./facets { Facet, Tick }
-import ./filters { Filters }
+import ./filters { Filters, meets }
 import ./garments { Garment, Kind }
 import ./products { Product }
 import ./results
@@ -32,6 +32,15 @@ pub fn suggest(catalog: [Garment], filters: Filters, phrase: Str) -> List<Sugges
     }
   }
 
+  // A name can't get around the filters.
+  claim every suggestion in result {
+    if suggestion is :product(product) {
+      catalog.has(product.garment)
+        and is_named(typed, product.garment)
+        and is_cheapest_match(filters, product)
+    }
+  }
+
   words = words_in(phrase)
   name_words = words.filter(word => not is_passed_over(word))
   if name_words.is_empty() { return [] }
@@ -49,6 +58,20 @@ pub fn suggest(catalog: [Garment], filters: Filters, phrase: Str) -> List<Sugges
       garment: it.garment,
       variant: showing.shown_variant(it),
     }))
+}
+
+spec fn is_named(words: [Text], garment: Garment) -> Bool {
+  every word in words {
+    is_passed_over(word) or any part in words_in(garment.name) { part.starts_with(word) }
+  }
+}
+
+spec fn is_cheapest_match(filters: Filters, product: Product) -> Bool {
+  product.garment.variants.has(product.variant)
+    and meets(filters, product.garment, product.variant)
+    and every other in product.garment.variants {
+      if meets(filters, product.garment, other) { product.variant.price <= other.price }
+    }
 }
 
 // The shopper named the tick in full, in one word or in two, or it completes their last word.

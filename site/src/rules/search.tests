@@ -142,3 +142,12 @@ test "an unfinished word anywhere else offers no ticks" {
     }
   }
 }
+
+test "a name offers its first five garments that meet the filters" {
+  sold_out = samples.garment(0, :cardigan, :kinu, [samples.variant(:red, :m, stock: 0)])
+  catalog = [sold_out]
+    + List.filled_by(6, i => samples.garment(i + 1, :cardigan, :kinu, [samples.variant(:red, :m)]))
+  ids = suggest(catalog, Filters {}, "cardigan")
+    .filter_map(it => if it is :product(product) { product.garment.id } else { none })
+  expect ids == [1, 2, 3, 4, 5]
+}

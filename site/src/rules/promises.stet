@@ -3,6 +3,7 @@ import ./counts { exact_count }
 import ./facets { Tick, is_true_of }
 import ./filters { Filters, meets }
 import ./garments { Color, Garment, LabelSize, Variant }
+import ./hints
 import ./results { appears, find }
 import ./sizing { Body }
 
@@ -36,6 +37,13 @@ pub proof fn nothing_listed_is_tight_or_loose(catalog: [Garment], filters: Filte
       sizing.is_wearable(filters.body.fitting(listing.garment), variant.size)
         and sizing.can_wear(filters.body, listing.garment, variant.size)
     }
+  }
+}
+
+// The page says that near misses were left out, which has to be so whatever the measurements are.
+pub proof fn no_near_miss_is_listed(catalog: [Garment], filters: Filters) {
+  claim every listing in find(catalog, filters) {
+    not hints.is_near_miss(filters.ticks, listing.garment)
   }
 }
 

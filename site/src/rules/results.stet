@@ -12,6 +12,7 @@ pub spec fn appears(filters: Filters, garment: Garment) -> Bool {
 pub fn find(catalog: [Garment], filters: Filters) -> List<Listing> {
   claim result.map(listing => listing.garment)
     == catalog.filter(garment => appears(filters, garment))
+  claim result.size == catalog.count(garment => appears(filters, garment))
   claim every listing in result {
     listing.matches
       == listing.garment.variants.filter(variant => meets(filters, listing.garment, variant))

@@ -6,6 +6,15 @@ pub type Verdict = unknown | good | poor
 pub data Note { verdict: Verdict, text: Text }
 
 pub fn describe(fitting: Fitting, size: LabelSize) -> Note {
+  claim (result.verdict == :unknown) == not fitting.is_measured()
+  claim (result.verdict == :poor) == not sizing.is_wearable(fitting, size)
+  claim result.text.starts_with("Fits") == (result.verdict == :good)
+  claim result.text.starts_with("Too tight")
+    == any measure: Measure { fitting.ease(size, measure) == :tight }
+  claim if result.verdict == :poor {
+    result.text.starts_with("Too tight") or result.text.starts_with("Too loose")
+  }
+
   missing = Measure.all.filter(
     measure => sizing.depends_on(fitting.cut, measure) and fitting.length(measure) is none
   )

@@ -2,6 +2,7 @@
 import ./counts { exact_count }
 import ./facets { Tick, is_true_of }
 import ./filters { Filters, meets }
+import ./fit_notes
 import ./garments { Color, Garment, LabelSize, Variant }
 import ./hints
 import ./results { appears, find }
@@ -38,6 +39,15 @@ pub proof fn nothing_listed_is_tight_or_loose(catalog: [Garment], filters: Filte
         and sizing.can_wear(filters.body, listing.garment, variant.size)
     }
   }
+}
+
+pub proof fn no_card_warns_of_a_poor_fit(filters: Filters, garment: Garment, variant: Variant) {
+  require meets(filters, garment, variant)
+  claim if fit_notes.describe(filters.body.fitting(garment), variant.size) returns note {
+    note.verdict != :poor
+  }
+
+  sizing.fitting_finds_their_size(filters.body, garment)
 }
 
 // The page says that near misses were left out, which has to be so whatever the measurements are.

@@ -112,6 +112,15 @@ pub fn Fitting.length(self, measure: Measure) -> Millimeters? {
 }
 
 pub fn Fitting.ease(self, size: LabelSize, measure: Measure) -> Ease? {
+  spec least = 10 * Int(chart(@maker, measure)[Int(size)])
+  spec most = 10 * Int(chart(@maker, measure)[Int(size) + 1])
+  claim (result is none) == (@length(measure) is none)
+  claim if @length(measure) is some(length) {
+    (result == :tight) == (length > most)
+      and (result == :right) == (least <= length <= most)
+      and (result == :loose) == (length < least - 60)
+  }
+
   span(@maker, size, measure).ease(try @length(measure))
 }
 

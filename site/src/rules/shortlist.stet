@@ -12,6 +12,12 @@ pub fn Shortlist.new() -> Shortlist { Shortlist { skus: [] } }
 // Puts a favorite at `position`, or at the end if the list is shorter than that.
 pub fn Shortlist.insert(edit self, position: Size, sku: Sku) {
   claim every other: Sku { @skus.has(other) == (other == sku or (old @skus).has(other)) }
+  spec at = min(position, (old @skus).size)
+  claim if (old @skus).has(sku) {
+    @skus == old @skus
+  } else {
+    @skus == (old @skus)[..at] + [sku] + (old @skus)[at..]
+  }
 
   if not @skus.has(sku) { @skus.insert(min(position, @skus.size), sku) }
 }
@@ -22,10 +28,38 @@ pub fn Shortlist.remove(edit self, unwanted: [Sku]) {
   @skus.retain(sku => not unwanted.has(sku))
 }
 
-// Undoes a removal from the list `before`, and keeps any changes that have been made since.
+// Undoes a removal from the list `before`, and keeps any changes that have been made since. Each
+// favorite goes back behind the nearest one that was ahead of it and is still here.
 pub fn Shortlist.restore(edit self, removed: [Sku], before: Shortlist) {
-  for position, sku in before.skus {
+  spec kept = old @skus
+  claim every sku: Sku {
+    @skus.has(sku) == (kept.has(sku) or (removed.has(sku) and before.skus.has(sku)))
+  }
+
+  claim @skus.filter(sku => kept.has(sku)) == kept
+
+  // If nothing has been added since, they're all in their first order.
+  spec has_only_shrunk = kept == before.skus.filter(sku => kept.has(sku))
+  claim if has_only_shrunk {
+    @skus == before.skus.filter(sku => kept.has(sku) or removed.has(sku))
+  }
+
+  var position = 0
+  for done, sku in before.skus {
+    invariant 0 <= position <= @skus.size
+    invariant every other: Sku {
+      @skus.has(other)
+        == (kept.has(other) or (removed.has(other) and before.skus[..done].has(other)))
+    }
+
+    invariant if has_only_shrunk {
+      @skus[..position] == before.skus[..done].filter(it => kept.has(it) or removed.has(it))
+        and @skus[position..] == before.skus[done..].filter(it => kept.has(it))
+    }
+
     if removed.has(sku) { @insert(position, sku) }
+    prove if has_only_shrunk and @skus.has(sku) { position < @skus.size and @skus[position] == sku }
+    if @skus.find(sku) is some(at) { position = at + 1 }
   }
 }
 

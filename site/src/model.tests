@@ -1,0 +1,90 @@
+// A slow model of the brief. It works on the words that the page prints, and shares only the
+// catalog and the charts' numbers with the real code.
+import ./rules/garments { Garment, LabelSize, Variant }
+import ./rules/sizing { Measure }
+
+// The facets are in the order that the page lists them.
+pub const facet_names: List<Text> = [
+  "size", "color", "kind", "price", "offer", "maker", "fabric", "pattern",
+]
+
+// Each tick is a facet's name and a value's label. The body is in millimeters.
+pub data Wish { ticks: List<(Text, Text)> = [], body: List<(Measure, Int)> = [] }
+
+pub fn value_in(facet: Str, garment: Garment, variant: Variant) -> Text {
+  match facet {
+    "size" => variant.size.label
+    "color" => variant.color.label
+    "kind" => garment.style.kind.label
+    "price" if variant.price < 40 => "Under $40"
+    "price" if variant.price < 70 => "$40 to $69"
+    "price" if variant.price < 100 => "$70 to $99"
+    "price" if variant.price < 150 => "$100 to $149"
+    "price" => "$150 and up"
+    "offer" => if variant.price == variant.full_price { "Full price" } else { "On sale" }
+    "maker" => garment.maker.label
+    "fabric" => garment.fabric.label
+    else => garment.pattern.label
+  }
+}
+
+fn Wish.sizes_for(self, garment: Garment) -> List<LabelSize> {
+  ignored: Measure? = match garment.style.kind {
+    :coats | :dresses | :overalls => none
+    :skirts | :pants | :shorts => :chest
+    else => :hips
+  }
+
+  given = @body.filter(((measure, _)) => ignored != measure)
+  var sizes = LabelSize.all.filter(size => given.all(((measure, length)) => {
+    cell = sizing.span(garment.maker, size, measure)
+    cell.least - 60 <= length <= cell.most
+  }))
+
+  if not given.is_empty() { sizes.truncate(1) }
+  sizes
+}
+
+pub fn Wish.buyable(self, garment: Garment) -> List<Variant> {
+  sizes = @sizes_for(garment)
+  var variants = garment.variants.filter(it => it.stock > 0 and sizes.has(it.size))
+  for (facet, _) in @ticks {
+    variants.retain(it => @ticks.has((facet, value_in(facet, garment, it))))
+  }
+
+  variants
+}
+
+pub fn Wish.found(self, garments: [Garment]) -> List<Garment> {
+  garments.filter(garment => not @buyable(garment).is_empty())
+}
+
+// The values that can be ticked.
+pub fn values_in(facet: Str, garments: [Garment]) -> List<Text> {
+  var labels = List<Text>()
+  for garment in garments {
+    for label in garment.variants.map(variant => value_in(facet, garment, variant)) {
+      if label != "Full price" and not labels.has(label) { labels.push(label) }
+    }
+  }
+
+  labels.sorted()
+}
+
+pub fn Wish.without(self, facet: Str) -> Wish {
+  Wish { ..self, ticks: @ticks.filter(tick => tick.0 != facet) }
+}
+
+pub fn Wish.counts(self, garments: [Garment], facet: Str, labels: [Text]) -> List<Int> {
+  others = @without(facet)
+  on_offer =
+    garments.map(garment => others.buyable(garment).map(it => value_in(facet, garment, it)))
+  labels.map(label => on_offer.count(values => values.has(label)))
+}
+
+pub fn Wish.near_misses(self, garments: [Garment]) -> Int {
+  seeming = garments.filter(garment => @ticks.all(
+    ((facet, _)) => garment.variants.any(it => @ticks.has((facet, value_in(facet, garment, it))))
+  ))
+  seeming.size - Wish { ticks: @ticks }.found(seeming).size
+}

@@ -1,0 +1,112 @@
+// A model of what the page remembers, written from the README: the filters, the order, the
+// browser's history, what's been typed and what's been chosen on the cards.
+import ./model { Wish }
+import ./rules/garments { Color, Garment, LabelSize, Variant }
+import ./rules/sizing { Measure }
+
+pub const orders: List<Text> = ["Featured", "Price, low to high", "Price, high to low"]
+
+// Back and Forward bring back these, and leave the measurements as they are.
+pub data Place { ticks: List<(Text, Text)> = [], order: Text = "Featured" }
+
+// The number in a measurement's field, and its length if it's one that a body could have.
+data Entry { tenths: Int, millimeters: Int? }
+
+pub type Shopper {
+  pub readonly here: Place = Place {},
+  pub readonly behind: List<Place> = [],
+  pub readonly ahead: List<Place> = [],
+  pub readonly is_in_inches: Bool = false,
+  entries: Map<Measure, Entry> = Map(),
+  chosen: Map<Int, Variant> = Map(),
+  most_cards: Int = 24,
+}
+
+pub fn Shopper.new() -> Shopper { Shopper {} }
+
+pub fn Shopper.wish(self) -> Wish {
+  body = Measure.all.filter_map(measure => (measure, try (try @entries.get(measure)).millimeters))
+  Wish { ticks: @here.ticks.sorted(), body }
+}
+
+pub fn Shopper.go(edit self, take place: Place) {
+  place.ticks.sort()
+  if place == @here { return }
+  @behind.push(replace(edit @here, place))
+  @ahead.clear()
+}
+
+pub fn Shopper.set_ticks(edit self, ticks: List<(Text, Text)>) { @go(Place { ..@here, ticks }) }
+
+pub fn Shopper.back(edit self) {
+  if @behind.pop() is some(place) { @ahead.push(replace(edit @here, place)) }
+}
+
+pub fn Shopper.forward(edit self) {
+  if @ahead.pop() is some(place) { @behind.push(replace(edit @here, place)) }
+}
+
+pub fn Shopper.enter(edit self, measure: Measure, tenths: Int) {
+  length = if @is_in_inches { (tenths * 254 + 99) / 100 } else { tenths }
+  @entries[measure] =
+    Entry { tenths, millimeters: if 500 <= length <= 2000 { length } else { none } }
+}
+
+pub fn Shopper.erase(edit self, measure: Measure) { _ = @entries.swap_remove(measure) }
+
+pub fn Shopper.field(self, measure: Measure) -> Text {
+  entry = @entries.get(measure) else return ""
+  as_typed(entry.tenths)
+}
+
+pub fn as_typed(tenths: Int) -> Text { "{tenths / 10}.{tenths % 10}".replace(".0", "") }
+
+pub fn Shopper.switch_unit(edit self) {
+  @is_in_inches = not @is_in_inches
+  for measure, entry in copy @entries {
+    if entry.millimeters is some(length) {
+      @entries[measure] =
+        Entry { ..entry, tenths: if @is_in_inches { length * 100 / 254 } else { length } }
+    } else {
+      @enter(measure, entry.tenths)
+    }
+  }
+}
+
+pub fn Shopper.show_more(edit self) { @most_cards += 24 }
+
+pub fn Shopper.reset_rack(edit self) {
+  @chosen.clear()
+  @most_cards = 24
+}
+
+pub data Card { garment: Garment, matches: List<Variant>, shown: Variant }
+
+pub fn Shopper.cards(self, garments: [Garment]) -> List<Card> {
+  wish = @wish()
+  direction = match @here.order {
+    "Price, low to high" => 1
+    "Price, high to low" => -1
+    else => 0
+  }
+
+  var cards = wish.found(garments).map(garment => {
+    matches = wish.buyable(garment)
+    Card { garment, matches, shown: @chosen.get(garment.id) else cheapest(matches) }
+  })
+
+  cards.sort_by(card => direction * cheapest(card.matches).price)
+  cards.truncate(@most_cards)
+  cards
+}
+
+// A new color keeps the card's size, if it can be had in that size.
+pub fn Shopper.choose(edit self, card: Card, color: Color, size: LabelSize) {
+  in_color = card.matches.filter(it => it.color == color)
+  @chosen[card.garment.id] = in_color.first_where(it => it.size == size) else cheapest(in_color)
+}
+
+fn cheapest(variants: [Variant]) -> Variant {
+  steps_from_medium = [2, 1, 0, 1, 2, 3, 4]
+  variants.sorted_by(it => (it.price, steps_from_medium[Int(it.size)]))[0]
+}

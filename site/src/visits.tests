@@ -1,0 +1,202 @@
+// Takes the same steps on the page and in the model, and compares the two after each one.
+import test_tabs { BrowserTab, css, open_tab }
+import ./model { facet_names }
+import ./rules/catalog
+import ./rules/garments { Color, Garment, LabelSize }
+import ./rules/showing { Order }
+import ./rules/sizing { Measure }
+import ./shopper { Card, Place, Shopper }
+import ./views/reading { checkbox, total }
+
+with test_tabs
+
+// A length is in tenths of the unit that's showing, and a card is given by its position.
+pub type Step =
+  | toggle(facet: Text, label: Text)
+  | remove_tag(label: Text)
+  | clear(facet: Text)
+  | way_out(facet: Text)
+  | untick_all
+  | search(List<(Text, Text)>)
+  | sort(Text)
+  | enter(Measure, tenths: Int)
+  | erase(Measure)
+  | switch_unit
+  | choose_color(card: Int, Color)
+  | choose_size(card: Int, LabelSize)
+  | show_more
+  | back
+  | forward
+  | reload
+
+pub data Visit { tab: BrowserTab, shopper: Shopper, garments: List<Garment> }
+
+pub fn Visit.new() -> Visit {
+  Visit { tab: open_tab("/"), shopper: Shopper(), garments: catalog.make() }
+}
+
+pub fn Visit.step(edit self, step: Step) {
+  before = (@shopper.wish(), copy @shopper.here.order)
+  @act_on_page(step)
+  @act_on_model(step)
+  if before != (@shopper.wish(), copy @shopper.here.order) { @shopper.reset_rack() }
+
+  @compare_controls()
+  @compare_counts()
+  @compare_cards()
+  @compare_hints()
+}
+
+pub fn Visit.cards(self) -> List<Card> { @shopper.cards(@garments) }
+
+fn Visit.read(self, selector: Str) -> List<Text> { @tab.texts(css(selector)) }
+
+fn Visit.act_on_page(self, step: Step) {
+  match step {
+    :toggle(_, label) => @tab.click(checkbox(label))
+    :remove_tag(label) => @tab.click("Remove {label}")
+    :clear(facet) => @tab.click("Clear {heading(facet)}")
+    :way_out(facet) => @tab.click(@way_out(facet) else panic("that's no way out"))
+    :untick_all => @tab.click("Untick all")
+    :search(ticks) => {
+      @tab.type("Search", ticks.map(tick => tick.1).join(" "))
+      promised = @read(".suggestion .muted")
+      @tab.press("enter")
+      expect promised.first() == total(@tab)
+    }
+    :sort(order) => @tab.type("Sort by", order)
+    :enter(measure, tenths) => @tab.type(measure.label, shopper.as_typed(tenths))
+    :erase(measure) => @tab.type(measure.label, "")
+    :switch_unit => @tab.click(if @shopper.is_in_inches { "cm" } else { "in" })
+    :choose_color(at, color) => @tab.click("Show {@cards()[at].garment.name} in {color.name}")
+    :choose_size(at, size) => @tab.click("Show {@cards()[at].garment.name} in {size.label}")
+    :show_more => @tab.click("Show more")
+    :back => @tab.back()
+    :forward => @tab.forward()
+    :reload => @tab.reload()
+  }
+}
+
+fn Visit.act_on_model(edit self, step: Step) {
+  ticks = copy @shopper.here.ticks
+  match step {
+    :toggle(facet, label) if not ticks.has((facet, label)) =>
+      @shopper.set_ticks(ticks + [(facet, label)])
+    :toggle(_, label) | :remove_tag(label) => @shopper.set_ticks(ticks.filter(it => it.1 != label))
+    :clear(facet) | :way_out(facet) => @shopper.set_ticks(ticks.filter(it => it.0 != facet))
+    :untick_all => @shopper.set_ticks([])
+    :search(named) =>
+      @shopper.set_ticks(named + ticks.filter(it => not named.any(other => other.0 == it.0)))
+    :sort(order) => @shopper.go(Place { ticks, order })
+    :enter(measure, tenths) => @shopper.enter(measure, tenths)
+    :erase(measure) => @shopper.erase(measure)
+    :switch_unit => @shopper.switch_unit()
+    :choose_color(at, color) => {
+      card = @cards()[at]
+      @shopper.choose(card, color, card.shown.size)
+    }
+    :choose_size(at, size) => {
+      card = @cards()[at]
+      @shopper.choose(card, card.shown.color, size)
+    }
+    :show_more => @shopper.show_more()
+    :back => @shopper.back()
+    :forward => @shopper.forward()
+    :reload => @shopper.reset_rack()
+  }
+}
+
+fn Visit.compare_controls(self) {
+  labels = @shopper.here.ticks.map(tick => tick.1).sorted()
+  expect @read(".value input:checked ~ .name").sorted() == labels
+  expect Order.from_name(@tab.value("Sort by"))?.label == @shopper.here.order
+  expect @read(".tag").sorted() == labels
+  expect @read(".segmented [aria-pressed=true]")
+    == [if @shopper.is_in_inches { "in" } else { "cm" }]
+  for measure in Measure.all {
+    expect @tab.value(css("#{measure.name}")) == @shopper.field(measure)
+  }
+}
+
+fn Visit.compare_counts(self) {
+  for facet in facet_names {
+    labels = @read(".facet-{facet} .name")
+    expect labels.sorted() == model.values_in(facet, @garments)
+    counts = @shopper.wish().counts(@garments, facet, labels)
+    expect @read(".facet-{facet} .count") == counts.map(count => "{count}")
+  }
+}
+
+fn Visit.compare_cards(self) {
+  expect total(@tab) == @shopper.wish().found(@garments).size.with_noun("garment", "garments")
+  cards = @cards()
+  expect @read(".garment h3") == cards.map(card => card.garment.name)
+  expect @read(".garment .price strong") == cards.map(card => "${card.shown.price}")
+  expect @read(".garment .variant")
+    == cards.map(it => "{it.garment.maker.label} · {it.shown.color.label}, {it.shown.size.label}")
+  expect @read(".garment .sizes label")
+    == cards
+      .flat_map(card => card.matches.filter(it => it.color == card.shown.color))
+      .map(it => "{it.size.label}")
+  expect @tab.count(css(".garment .colors label"))
+    == cards.sum(card => Set.of(card.matches.map(it => it.color)).size)
+}
+
+fn Visit.compare_hints(self) {
+  misses = @shopper.wish().near_misses(@garments)
+  expect @read(".near-misses strong").join("")
+    == if misses == 0 { "" } else { "{misses.with_noun("near miss", "near misses")} left out." }
+  expect @read(".nothing button").filter(text => text != "Check my measurements")
+    == facet_names.filter_map(facet => @way_out(facet))
+}
+
+// What an empty rack should offer for this facet, if anything.
+pub fn Visit.way_out(self, facet: Str) -> Text? {
+  wish = @shopper.wish()
+  if not wish.found(@garments).is_empty() { return none }
+  count = wish.without(facet).found(@garments).size
+  if count == 0 { none } else { "Clear {heading(facet)} to see {count}" }
+}
+
+fn heading(facet: Str) -> Text {
+  match facet {
+    "kind" => "Category"
+    "offer" => "Offers"
+    else => facet[..1].upper_ascii() + facet[1..]
+  }
+}
+
+test "the page agrees with the model through a visit that takes every kind of step" {
+  set_time_limit(120s)
+
+  steps: List<Step> = [
+    :toggle("color", "Blue"),
+    :toggle("color", "Green"),
+    :show_more,
+    :choose_color(1, :green),
+    :choose_size(0, :xs),
+    :sort("Price, high to low"),
+    :back,
+    :forward,
+    // This is no chest in centimeters, but it becomes one in inches.
+    :enter(:chest, 374),
+    :switch_unit,
+    :enter(:hips, 398),
+    :toggle("size", "M"),
+    :search([("color", "Red"), ("kind", "Tees"), ("fabric", "Wool")]),
+    :way_out("fabric"),
+    :switch_unit,
+    :back,
+    :back,
+    :sort("Price, low to high"),
+    :reload,
+    :remove_tag("Blue"),
+    :toggle("offer", "On sale"),
+    :toggle("size", "M"),
+    :erase(:chest),
+    :clear("color"),
+    :untick_all,
+  ]
+  var visit = Visit()
+  for step in steps { visit.step(step) }
+}

@@ -80,6 +80,12 @@ pub fn Shopper.reset_rack(edit self) {
   @most_cards = 24
 }
 
+// Measurements are saved, but an entry that was ignored isn't.
+pub fn Shopper.reload(edit self) {
+  @entries.retain((_, entry) => entry.millimeters is not none)
+  @reset_rack()
+}
+
 pub data Card { garment: Garment, matches: List<Variant>, shown: Variant }
 
 pub fn Shopper.cards(self, garments: [Garment]) -> List<Card> {

@@ -36,6 +36,7 @@ pub fn Visit.new() -> Visit {
 }
 
 pub fn Visit.step(edit self, step: Step) {
+  Log.line("{step}")  // A failure then shows the steps that led to it.
   before = (@shopper.wish(), copy @shopper.here.order)
   @act_on_page(step)
   @act_on_model(step)
@@ -102,7 +103,7 @@ fn Visit.act_on_model(edit self, step: Step) {
     :show_more => @shopper.show_more()
     :back => @shopper.back()
     :forward => @shopper.forward()
-    :reload => @shopper.reset_rack()
+    :reload => @shopper.reload()
   }
 }
 
@@ -189,6 +190,10 @@ test "the page agrees with the model through a visit that takes every kind of st
     :back,
     :back,
     :sort("Price, low to high"),
+    // The sort is undone, since a search that changes nothing is no step for Back.
+    :search([("size", "M")]),
+    :back,
+    :enter(:waist, 332),
     :reload,
     :remove_tag("Blue"),
     :toggle("offer", "On sale"),

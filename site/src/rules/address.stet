@@ -37,6 +37,8 @@ pub fn parse(text: Str) -> Address {
     }
   }
 
+  // `query` writes them in this order, and any other would then look like a change of filters.
+  address.ticks = Facet.all.flat_map(facet => facet.ticks()).filter(tick => address.ticks.has(tick))
   address
 }
 

@@ -10,6 +10,10 @@ test "an address reads back as it was written" (address: Address) {
   expect found == Address { ..address, ticks: found.ticks }
 }
 
+test "the same ticks read the same, however a link orders them" {
+  expect parse("?color=navy&size=m.xs&color=blue") == parse("?size=xs.m&color=blue.navy")
+}
+
 test "nonsense and repeats are passed over" {
   expect parse("/?color=plaid.blue.blue&color=blue&size&sort=up&=&x=m#size=s")
     == Address { ticks: [:color(:blue)] }

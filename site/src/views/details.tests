@@ -40,6 +40,15 @@ test "closing the dialog in any way leaves the rack as it was" {
   expect tab.address() == "/?color=green" and tab.count(css(".garment")) == 48
 }
 
+test "opening a garment leaves the rack as it was, whatever the order of a link's facets" {
+  tab = open_tab("/?color=green&size=xs.m")
+  tab.click("Show more")
+  tab.click("Show Noon Tapered Pants in XS")
+  tab.click("Details of Noon Tapered Pants")
+  tab.click("Close")
+  expect tab.count(css(".garment")) == 48 and tab.is_checked("Show Noon Tapered Pants in XS")
+}
+
 test "a link opens its variant, says if it's sold out, and opens nothing if it isn't made" {
   tab = open_tab("/?item=306.green.l")
   expect tab.texts(css(".summary p")) == ["Green, L · Sold out"]

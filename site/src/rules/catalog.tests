@@ -21,6 +21,26 @@ test "every value of every facet has something to show" {
   expect counts.count_facet(make(), Filters {}, each(Facet.all)).all(count => count.garments > 0)
 }
 
+// The claims and the model both take a garment's category from its style.
+test "each garment is in the category that its name suggests" {
+  for garment in make() {
+    expect garment.style.kind.label == match garment.name.cut_last(' ').1 else "" {
+      "Tee" | "V-Neck" | "Tank" => "Tees"
+      "Button-Down" | "Shirt" => "Shirts"
+      "Sweater" | "Turtleneck" | "Cardigan" => "Knitwear"
+      "Hoodie" | "Raglan" => "Sweatshirts"
+      "Jacket" | "Bomber" => "Jackets"
+      "Trench" | "Coat" => "Coats"
+      "Sundress" | "Dress" => "Dresses"
+      "Overalls" => "Overalls"
+      "Skirt" => "Skirts"
+      "Pants" => "Pants"
+      "Shorts" => "Shorts"
+      else => "no category"
+    }
+  }
+}
+
 // Saved favorites and shared links name garments by id, so a reshuffle would change what they mean.
 test "the catalog is the same at every visit" {
   expect make()[..2].map(garment => "{garment.id} {garment.name}")

@@ -31,12 +31,28 @@ pub fn look_up(catalog: [Garment], sku: Sku) -> Product? {
       and product.garment.variants.has(product.variant)
   }
 
+  // Whatever is made is found, as long as no two garments share its id.
+  claim if result is none {
+    (every other in catalog { other.id != sku.garment_id }) or any other in catalog {
+      other.id == sku.garment_id
+        and every it in other.variants { it.color != sku.color or it.size != sku.size }
+    }
+  }
+
   garment = try catalog.first_where(it => it.id == sku.garment_id)
   Product { garment, variant: try garment.variant_in(sku.color, sku.size) }
 }
 
 // The other colors that are in stock in the same size.
 pub fn Product.alternatives(self) -> List<Variant> {
+  claim every other: Variant {
+    result.has(other)
+      == (@garment.variants.has(other)
+        and other.stock > 0
+        and other.size == @variant.size
+        and other.color != @variant.color)
+  }
+
   @garment.variants.filter(
     other => other.size == @variant.size and other.color != @variant.color and other.stock > 0
   )

@@ -62,6 +62,19 @@ test "measurements outlast a reload and follow another tab, but aren't in the ad
   expect tab.value("Hips") == "99"
 }
 
+test "no later step puts the measurements in the address" {
+  tab = open_tab("/")
+  tab.click("Try an example")
+  tab.click(reading.checkbox("Teal"))
+  tab.click("Details of Noon Tapered Pants")
+  expect tab.address() == "/?color=teal&item=306.teal.m"
+  tab.click("Close")
+  tab.click("Favorite Noon Tapered Pants, Teal, M")
+  tab.type("Sort by", "Price, low to high")
+  tab.click("Compare 1")
+  expect tab.address() == "/?color=teal&sort=cheapest&view=compare"
+}
+
 test "measurements still work when they can't be saved" {
   tab = open_tab("/")
   tab.set_storage_full(true)

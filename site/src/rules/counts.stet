@@ -20,6 +20,7 @@ pub fn count_facet(catalog: [Garment], filters: Filters, facet: Facet) -> List<C
   others = filters.without_facet(facet)
   var counts = facet.ticks().map(tick => Count { tick, garments: 0 })
   for done, garment in catalog {
+    // Each value keeps its place, and its count is exact for the garments so far.
     invariant counts.map(count => count.tick) == facet.ticks()
     invariant every count in counts {
       count.garments == exact_count(catalog[..done], filters, count.tick)

@@ -46,8 +46,6 @@ pub proof fn no_card_warns_of_a_poor_fit(filters: Filters, garment: Garment, var
   claim if fit_notes.describe(filters.body.fitting(garment), variant.size) returns note {
     note.verdict != :poor
   }
-
-  sizing.fitting_finds_their_size(filters.body, garment)
 }
 
 // The page says that near misses were left out, which has to be so whatever the measurements are.

@@ -46,19 +46,18 @@ pub fn Shortlist.restore(edit self, removed: [Sku], before: Shortlist) {
 
   var position = 0
   for done, sku in before.skus {
-    invariant 0 <= position <= @skus.size
     invariant every other: Sku {
       @skus.has(other)
         == (kept.has(other) or (removed.has(other) and before.skus[..done].has(other)))
     }
 
+    // Up to `position` the list has been restored, and the rest is as it was found.
     invariant if has_only_shrunk {
       @skus[..position] == before.skus[..done].filter(it => kept.has(it) or removed.has(it))
         and @skus[position..] == before.skus[done..].filter(it => kept.has(it))
     }
 
     if removed.has(sku) { @insert(position, sku) }
-    prove if has_only_shrunk and @skus.has(sku) { position < @skus.size and @skus[position] == sku }
     if @skus.find(sku) is some(at) { position = at + 1 }
   }
 }

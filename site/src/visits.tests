@@ -205,3 +205,12 @@ test "the page agrees with the model through a visit that takes every kind of st
   var visit = Visit()
   for step in steps { visit.step(step) }
 }
+
+test "a card's color and size outlast a change of the other, but not a new measurement" {
+  // The first card is a pair of pants that's dearer in green, and whose size no chest decides.
+  var visit = Visit()
+  visit.step(:choose_size(0, :xs))
+  visit.step(:choose_color(0, :green))
+  visit.step(:choose_size(0, :m))
+  visit.step(:enter(:chest, 950))
+}

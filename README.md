@@ -37,22 +37,42 @@ These are proved for every catalog and every set of filters. The files are in si
 | Rule | Where |
 |-|-|
 | A garment appears if, and only if, one single variant in stock meets every filter. | results.stet, filters.stet |
+| A tick matches just the variants that have its value. A price band goes by the price you'd pay, and "On sale" means below the full price. | facets.stet |
 | With one color and one size ticked, every variant that's listed is in stock in that color and size. | promises.stet |
-| Another tick in a facet never removes a garment, and the first tick in a facet never adds one. | promises.stet |
+| Another tick in a facet never removes a garment, and the first tick in a facet never adds one. The order of the ticks makes no difference. | promises.stet |
+| Ticking or unticking a value changes no other tick. Clearing a facet, or switching in a phrase's ticks, changes no other facet. None of them changes your measurements. | filters.stet |
 | Each count is the exact number of garments that match that value under the other facets' filters and your measurements. It's the number of results that you'd get with that value as its facet's only tick. | counts.stet, promises.stet |
-| A card's variant is one that meets the filters, and the cheapest of those until you choose another. Sorting neither loses nor repeats a card. | showing.stet |
+| A card's variant meets the filters. It's in the color you chose if any match is, and in the size you chose unless that would lose the color. Within that it's the cheapest, and then the nearest to M. | showing.stet |
+| A sort by price goes by each card's cheapest match. Ties, and Featured, keep the catalog's order. No card is lost or repeated. | showing.stet |
 | Your size is the smallest for which no measurement that matters is over the chart's range, or more than 6 cm under it. If there is such a size it's found, and nothing tighter or looser is listed. | sizing.stet, promises.stet |
+| Once you've given a measurement that matters, a note begins "Fits" just when the size is within those limits, "Too tight" just when you're over somewhere, and otherwise "Too loose". No variant that meets the filters gets either warning. | fit_notes.stet, promises.stet |
+| The number of near misses is exact, and none of them is listed. | hints.stet, promises.stet |
+| The ways out of an empty rack are just the ticked facets whose clearing brings something back, each with the exact number. | hints.stet |
 | Every tick that the search offers was named in full, or completes the last word typed. It offers none unless each earlier word is whole or passed over. | search.stet |
-| The number beside a suggestion is the number of garments that meet your filters once its ticks are switched in. | search.stet |
-| No favorite is in the tray twice, and adding or removing one leaves the others there. | shortlist.stet |
+| The number beside a suggestion is the number of garments that meet your filters once its ticks replace those in their facets. | search.stet, filters.stet |
+| A garment that's suggested by name matches every word that isn't passed over, and is offered in its cheapest variant that meets your filters. | search.stet |
+| An id, a color and a size lead to that variant or to nothing. If ids are unique, they lead to nothing only when it isn't made. | products.stet |
+| No favorite is in the tray twice, and adding or removing one leaves the others there, in their order. | shortlist.stet |
+| Undo brings back just what was removed, and keeps the rest in their order. If favorites have only been removed since, it comes back to its old place among them. | shortlist.stet |
+
+### Where the proofs stop
+
+- **They're about what those functions return.** None says that the page calls them with the right values, or draws and saves their answers. Nor do they rule out a panic: overflows, indexes and ranges that the compiler can't prove safe are checked at run time.
+- **They take the data as given:** the catalog, the charts' numbers, each style's category and the labels.
+- **The search's proofs say what it never offers,** and not that it offers anything. They share with the code how a phrase is split into words, and which words name a value or are passed over.
+- **A note's proof ends at its first words.** It doesn't cover which places the note names, or whether it says that there's room.
 
 ## What's only tested
 
-The proofs share some definitions with the code, so these are only tested: which price band, category or other value a variant belongs to, reading a range from a chart, and which measurements matter to which garments.
+The files are in site/src.
 
-So is all that the page draws and saves, along with the order of a sort, units, the notes on fit, the address, the number of near misses and Undo. site/src/app.tests compares every count and every card on the page with a separate, slow model, for five sets of filters.
-
-The search's proofs say what it never offers. That it does offer what a phrase names is only tested, against a separate glossary in site/src/rules/search.tests. So are splitting a phrase into words, which words name a value or are passed over, which ticks a phrase replaces, finding a garment by name, and that choosing a suggestion puts its ticks on the page.
+| What | How |
+|-|-|
+| The cards, counts, near misses and ways out on the page stay right as you use it. | visits.tests and random_visits.tests compare them with a separate, slow model after every step of two written visits and eight random ones, which are the same at each run. Those tick, untick, measure, change units, sort, search, choose on a card, reload, and go Back and Forward. They read the cards that are showing, and app.tests reads the whole rack for five sets of filters. |
+| Old links and saved favorites keep their meaning. | rules/published.txt pins all 360 ids with their names, colors and sizes, though not their prices or stock. rules/address.tests pins every word of an address. |
+| The search does offer what a phrase names, and choosing a suggestion puts its ticks on the page. | rules/search.tests has a separate glossary, and views/search_box.tests tries the page. |
+| A note names the right places. | rules/fit_notes.tests tries every mix of tight, loose, roomy, right and not given, in one maker's M. |
+| Units, categories, saving, keeping measurements out of links, and all that the dialogs and the tray show. | Examples, beside the code that they test. |
 
 ## Where the brief was silent
 
@@ -60,8 +80,11 @@ The search's proofs say what it never offers. That it does offer what a phrase n
 - The 6 cm to spare is for people whose measurements fall in different sizes. The card then says where there's room. On the line between two sizes, you get the smaller.
 - Measurements and ticked sizes are separate filters, and a variant has to meet both.
 - Measurements are rounded up to a whole millimeter.
-- An entry that isn't a length from 50 to 200 cm is ignored, and the page says so.
+- An entry that isn't a length from 50 to 200 cm is ignored, and the page says so. It's read again if you change the unit, and is gone after a reload.
 - A value whose count is zero can't be ticked in the panel.
+- A change of filters or order forgets what was chosen on the cards, and goes back to the first 24.
+- A near miss has a variant for each ticked facet, even a sold-out one, but none in stock for all of them. Measurements play no part in that number.
+- Undo puts a favorite behind the nearest one that was ahead of it and is still there, or else first. So undoing the removals of two neighbors, oldest first, can swap them.
 - The filters decide the results, but not the tray or a garment's own dialog. Those also show variants that are outside the filters, and mark them.
 
 ## The code

@@ -11,9 +11,8 @@ pub fn describe(fitting: Fitting, size: LabelSize) -> Note {
   claim result.text.starts_with("Fits") == (result.verdict == :good)
   claim result.text.starts_with("Too tight")
     == any measure: Measure { fitting.ease(size, measure) == :tight }
-  claim if result.verdict == :poor {
-    result.text.starts_with("Too tight") or result.text.starts_with("Too loose")
-  }
+  claim (result.verdict == :poor)
+    == (result.text.starts_with("Too tight") or result.text.starts_with("Too loose"))
 
   missing = Measure.all.filter(
     measure => sizing.depends_on(fitting.cut, measure) and fitting.length(measure) is none

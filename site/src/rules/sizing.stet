@@ -86,6 +86,18 @@ pub fn span(maker: Maker, size: LabelSize, measure: Measure) -> Span {
   Span { least: Int(edges[Int(size)]) * 10, most: Int(edges[Int(size) + 1]) * 10 }
 }
 
+proof fn charts_rise(maker: Maker) {
+  claim every measure: Measure {
+    every a: LabelSize {
+      every b: LabelSize {
+        if Int(a) < Int(b) {
+          span(maker, a, measure).least < span(maker, b, measure).least
+        }
+      }
+    }
+  }
+}
+
 pub type Ease = tight | right | roomy | loose
 
 fn Span.ease(self, length: Millimeters) -> Ease {
@@ -144,6 +156,12 @@ pub fn Fitting.best_size(self) -> LabelSize? {
   // Nobody is told that there's no size for them, or sent to a larger one, when this one would do.
   claim every size: LabelSize {
     if is_wearable(self, size) { result is some(best) and Int(best) <= Int(size) }
+  }
+
+  // Charts only rise, so if the first size that isn't tight is loose, so are all the larger ones.
+  proof charts_rise(@maker)
+  prove every other: LabelSize {
+    is_wearable(self, other) == not (@is_anywhere(other, :tight) or @is_anywhere(other, :loose))
   }
 
   size = try LabelSize.all.first_where(candidate => not @is_anywhere(candidate, :tight))

@@ -83,8 +83,10 @@ pub fn Wish.counts(self, garments: [Garment], facet: Str, labels: [Text]) -> Lis
 }
 
 pub fn Wish.near_misses(self, garments: [Garment]) -> Int {
-  seeming = garments.filter(garment => @ticks.all(
-    ((facet, _)) => garment.variants.any(it => @ticks.has((facet, value_in(facet, garment, it))))
-  ))
+  seeming = garments.filter(
+    garment => @ticks.all(
+      ((facet, _)) => garment.variants.any(it => @ticks.has((facet, value_in(facet, garment, it))))
+    )
+  )
   seeming.size - Wish { ticks: @ticks }.found(seeming).size
 }

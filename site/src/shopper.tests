@@ -48,8 +48,10 @@ pub fn Shopper.forward(edit self) {
 
 pub fn Shopper.enter(edit self, measure: Measure, tenths: Int) {
   length = if @is_in_inches { (tenths * 254 + 99) / 100 } else { tenths }
-  @entries[measure] =
-    Entry { tenths, millimeters: if 500 <= length <= 2000 { length } else { none } }
+  @entries[measure] = Entry {
+    tenths,
+    millimeters: if 500 <= length <= 2000 { length } else { none },
+  }
 }
 
 pub fn Shopper.erase(edit self, measure: Measure) { _ = @entries.swap_remove(measure) }
@@ -65,8 +67,10 @@ pub fn Shopper.switch_unit(edit self) {
   @is_in_inches = not @is_in_inches
   for measure, entry in copy @entries {
     if entry.millimeters is some(length) {
-      @entries[measure] =
-        Entry { ..entry, tenths: if @is_in_inches { length * 100 / 254 } else { length } }
+      @entries[measure] = Entry {
+        ..entry,
+        tenths: if @is_in_inches { length * 100 / 254 } else { length },
+      }
     } else {
       @enter(measure, entry.tenths)
     }

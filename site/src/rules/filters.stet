@@ -45,14 +45,18 @@ pub fn Filters.has_ticks_in(self, facet: Facet) -> Bool {
 
 pub fn Filters.with_tick(take self, tick: Tick) -> Filters {
   claim result.body == @body
-  claim every other: Tick { result.ticks.has(other) == (@ticks.has(other) or other == tick) }
+  claim every other: Tick {
+    result.ticks.has(other) == (@ticks.has(other) or other == tick)
+  }
 
   if @ticks.has(tick) { self } else { Filters { ..self, ticks: @ticks + [tick] } }
 }
 
 pub fn Filters.without_tick(self, tick: Tick) -> Filters {
   claim result.body == @body
-  claim every other: Tick { result.ticks.has(other) == (@ticks.has(other) and other != tick) }
+  claim every other: Tick {
+    result.ticks.has(other) == (@ticks.has(other) and other != tick)
+  }
 
   Filters { ..self, ticks: @ticks.filter(other => other != tick) }
 }

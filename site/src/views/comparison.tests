@@ -1,5 +1,5 @@
 import test_tabs { BrowserTab, css, open_tab }
-import ./reading { checkbox, is_painted }
+import ./reading { checkbox, is_painted, undo_button }
 
 with test_tabs
 
@@ -53,6 +53,16 @@ test "a removal can be undone, and so can emptying the tray" {
   tab.click("Empty the tray")
   expect tab.is_visible("Press the heart on a garment, and it will be here to compare.")
   tab.click("Undo")
+  expect row(tab, "variant") == ["Blue, M", "Teal, M", "Green, XS"]
+}
+
+test "two neighbors come back in their order, whichever is undone first" {
+  tab = with_three_favorites()
+  tab.click("Compare 3")
+  tab.click("Remove Birch Shirt Dress, Blue, M")
+  tab.click("Remove Noon Tapered Pants, Teal, M")
+  tab.click(undo_button(each(0, 1)))
+  tab.click(undo_button(0))
   expect row(tab, "variant") == ["Blue, M", "Teal, M", "Green, XS"]
 }
 

@@ -17,3 +17,6 @@ pub fn total(tab: BrowserTab) -> Text { tab.texts(css(".total")).join("") }
 
 // A checkbox's label ends in its count, so this finds it by how that begins.
 pub fn checkbox(label: Str) -> Text { css("input[type=checkbox][aria-label^=\"{label},\"]") }
+
+// Counts from 0, which is the oldest toast that's showing.
+pub fn undo_button(at: Int) -> Text { css(".toast:nth-last-child({at + 1}) button", text: "Undo") }

@@ -69,6 +69,7 @@ The files are in site/src.
 | What | How |
 |-|-|
 | The cards, counts, near misses and ways out on the page stay right as you use it. | visits.tests and random_visits.tests compare them with a separate, slow model after every step of two written visits and eight random ones, which are the same at each run. Those tick, untick, measure, change units, sort, search, choose on a card, reload, and go Back and Forward. They read the cards that are showing, and app.tests reads the whole rack for five sets of filters. |
+| The tray keeps its order through several removals and undos. | state/favorites.tests compares it with a model after each step of four random runs, which are the same each time. |
 | Old links and saved favorites keep their meaning. | rules/published.txt pins all 360 ids with their names, colors and sizes, though not their prices or stock. rules/address.tests pins every word of an address. |
 | The search does offer what a phrase names, and choosing a suggestion puts its ticks on the page. | rules/search.tests has a separate glossary, and views/search_box.tests tries the page. |
 | A note names the right places. | rules/fit_notes.tests tries every mix of tight, loose, roomy, right and not given, in one maker's M. |
@@ -84,7 +85,7 @@ The files are in site/src.
 - A value whose count is zero can't be ticked in the panel.
 - A change of filters or order forgets what was chosen on the cards, and goes back to the first 24.
 - A near miss has a variant for each ticked facet, even a sold-out one, but none in stock for all of them. Measurements play no part in that number.
-- Undo puts a favorite behind the nearest one that was ahead of it and is still there, or else first. So undoing the removals of two neighbors, oldest first, can swap them.
+- Favorites stand in the order that they were added, and Undo keeps to that, whichever removal is undone first. Each tab remembers the places by itself, so if another changes the tray meanwhile, a favorite may come back elsewhere.
 - The filters decide the results, but not the tray or a garment's own dialog. Those also show variants that are outside the filters, and mark them.
 
 ## The code

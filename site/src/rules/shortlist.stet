@@ -62,6 +62,20 @@ pub fn Shortlist.restore(edit self, removed: [Sku], before: Shortlist) {
   }
 }
 
+// This list, with each favorite that has gone since `earlier` back in its place.
+pub fn Shortlist.with_all_of(self, earlier: Shortlist) -> Shortlist {
+  claim every sku: Sku {
+    result.skus.has(sku) == (@skus.has(sku) or earlier.skus.has(sku))
+  }
+
+  claim result.skus.filter(sku => @skus.has(sku)) == @skus
+  claim if @skus == earlier.skus.filter(sku => @skus.has(sku)) { result.skus == earlier.skus }
+
+  var all = copy self
+  all.restore(earlier.skus, earlier)
+  all
+}
+
 // It's saved as a list of codes.
 pub Shortlist is StandIn {
   fn stand_in(self) -> List<Text> { @skus.map(sku => sku.code()) }

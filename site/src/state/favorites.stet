@@ -11,6 +11,10 @@ Saved is Json
 
 live saved = storage.slot("favorites", Saved {})
 
+// The favorites in the order that they were added, with those that have gone, so that Undo knows
+// each one's place.
+var history = Shortlist()
+
 pub live all = @saved.value.list.skus.filter_map(sku => products.look_up(shop.garments, sku))
 
 pub fn has(product: Product) -> Bool { @saved.value.list.skus.has(product.sku()) }
@@ -21,6 +25,8 @@ pub fn toggle(product: Product) {
     @saved.change(it => it.list.remove([sku]))
   } else {
     @saved.change(it => it.list.insert(it.list.skus.size, sku))
+    @history.remove([sku])
+    update_history()
   }
 }
 
@@ -35,9 +41,12 @@ pub fn remove_all() {
 action remove_with_undo(skus: List<Sku>, message: Text) {
   overlap if running
 
-  before = copy @saved.value.list
+  update_history()
   @saved.change(it => it.list.remove(skus))
   if await toasts.show_with_button(message, "Undo") {
+    before = copy @history
     @saved.change(it => it.list.restore(skus, before))
   }
 }
+
+fn update_history() { @history = @saved.value.list.with_all_of(@history) }

@@ -88,3 +88,10 @@ test "whichever suggestion is chosen, the page shows the number that was beside 
     tab.back()
   }
 }
+
+test "the arrow keys reach every suggestion, though the last word could repeat earlier ones" {
+  tab = open_tab("/")
+  tab.type("Search", "xs xl x")
+  for key in ["down", "down", "enter"] { tab.press(key) }
+  expect tab.texts(css(".tag")) == ["XS", "XL", "3XL"]
+}

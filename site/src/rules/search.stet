@@ -32,6 +32,13 @@ pub fn suggest(catalog: [Garment], filters: Filters, phrase: Str) -> List<Sugges
     }
   }
 
+  // The same ticks are never offered twice. The arrow keys would stick at the repeat.
+  claim every later in 0..result.size {
+    every earlier in 0..later {
+      result[later] is :product(_) or result[earlier] != result[later]
+    }
+  }
+
   // A name can't get around the filters.
   claim every suggestion in result {
     if suggestion is :product(product) {

@@ -117,12 +117,16 @@ test "each term means the same wherever it stands" {
 }
 
 test "an unfinished last word offers the values that complete it, up to five" {
+  // How many of the earlier words are themselves ways to finish the last.
+  repeats = each(0, 2, 4)
   for start in unfinished_words() {
-    before = draw_terms(Sim.below(3))
-    completions = meant(single_words.filter(term => term.text.starts_with(start)))
+    finished = single_words.filter(term => term.text.starts_with(start))
+    before = draw_terms(Sim.below(3)) + List.filled_by(repeats, _ => sim.one_of(finished))
+    completions = meant(finished)
     var allowed = List<Set<Tick>>()
     for tick in completions {
-      allowed.push(meant(before + [Term { text: start, meaning: tick }]))
+      offer = meant(before + [Term { text: start, meaning: tick }])
+      if not allowed.has(offer) { allowed.push(offer) }
     }
 
     offers = ticks_offered("{typed(before)} {start}")

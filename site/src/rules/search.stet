@@ -52,7 +52,7 @@ pub fn suggest(catalog: [Garment], filters: Filters, phrase: Str) -> List<Sugges
   name_words = words.filter(word => not is_passed_over(word))
   if name_words.is_empty() { return [] }
 
-  var tick_lists = readings(words)
+  var tick_lists = without_repeats(readings(words))
   var named = results.find(catalog, filters)
     .filter(listing => name_words.all(word => has_word_starting(listing.garment.name, word)))
   tick_lists.truncate(most_of_each_kind)
@@ -134,6 +134,19 @@ fn readings(words: [Text]) -> List<List<Tick>> {
   }
 
   [earlier.ticks]
+}
+
+// A last word that could become either of two earlier ones gives the same reading twice.
+fn without_repeats(tick_lists: [List<Tick>]) -> List<List<Tick>> {
+  claim every ticks in result { tick_lists.has(ticks) }
+  claim every later in 0..result.size {
+    every earlier in 0..later { result[earlier] != result[later] }
+  }
+
+  var kept = List<List<Tick>>()
+  for ticks in tick_lists { kept.push_unique(ticks) }
+
+  kept
 }
 
 fn tick_called(term: Str) -> Tick? { all_ticks.first_where(tick => terms_for(tick).has(term)) }

@@ -26,6 +26,10 @@ test "any word of a name may be shortened, and articles are passed over" {
   expect offered("s button-d") == ["Sample Button-Down, Blue, L"]
 }
 
+test "a name is found without its hyphen" {
+  expect offered("button down") == ["Sample Button-Down, Blue, L"]
+}
+
 test "a term in two words needs both of them, whole and side by side" {
   expect offered(each("t sh", "x lar", "extra", "x in large", "t a shirt", "x larger")) == []
   expect offered(each("xx small", "2 x large", "xxxx large", "extra extra large", "xextra large"))

@@ -1,4 +1,5 @@
 import sim
+import ./catalog
 import ./samples { small_catalog }
 
 fn offered(phrase: Str, ticks: List<Tick> = []) -> List<Text> {
@@ -153,9 +154,27 @@ test "an unfinished word anywhere else offers no ticks" {
 
 test "a name offers its first five garments that meet the filters" {
   sold_out = samples.garment(0, :cardigan, :kinu, [samples.variant(:red, :m, stock: 0)])
-  catalog = [sold_out]
+  cardigans = [sold_out]
     + List.filled_by(6, i => samples.garment(i + 1, :cardigan, :kinu, [samples.variant(:red, :m)]))
-  ids = suggest(catalog, Filters {}, "cardigan")
+  expect garments_offered(cardigans, "cardigan") == [1, 2, 3, 4, 5]
+}
+
+fn garments_offered(among: [Garment], phrase: Str) -> List<Int> {
+  suggest(among, Filters {}, phrase)
     .filter_map(it => if it is :product(product) { product.garment.id } else { none })
-  expect ids == [1, 2, 3, 4, 5]
+}
+
+// This splits a name by itself, and not as the search does.
+const not_letters = ascii_set_where(c => c is not ('a'..='z'))
+
+test "every garment is found by its name, by its words, and by any start of any one of them" {
+  for garment in catalog.make() {
+    name = garment.name.lower_ascii()
+    words = name.split_in(not_letters)
+    starts = words.flat_map(word => List.filled_by(word.size, n => "{word[..n + 1]}"))
+    for phrase in starts + [copy garment.name, words.join(" ")] {
+      if glossary.has(Term { text: phrase, meaning: none }) { continue }
+      expect garments_offered([garment], phrase) == [garment.id]
+    }
+  }
 }

@@ -22,7 +22,7 @@ A catalog of 360 made-up garments, whose filters and counts look at single varia
 - "t shirt", "tshirt", "t-shirt" and their plurals mean Tees.
 - "x small", "x large", "xx large" and "xxx large" mean XS, XL, 2XL and 3XL, with a space or a hyphen. "extra small" and "extra large" mean XS and XL.
 - "a", "an", "the", "in", "on", "and", "or", "&" and "size" are passed over, even at the end, so "blue a" is just Blue. Capitals and commas don't matter.
-- A garment is also found by its name, any word of which may be shortened. A word that's passed over doesn't count there either, so Arbor takes at least "ar".
+- A garment is also found by its name, any word of which may be shortened. A hyphen in a name may be typed as a space, as in "v neck". A word that's passed over doesn't count there either, so Arbor takes at least "ar".
 
 **What it doesn't understand.** It knows those words, and no grammar.
 
@@ -71,7 +71,7 @@ The files are in site/src.
 | The cards, counts, near misses and ways out on the page stay right as you use it. | visits.tests and random_visits.tests compare them with a separate, slow model after every step of two written visits and eight random ones, which are the same at each run. Those tick, untick, measure, change units, sort, search, choose on a card, reload, and go Back and Forward. They read the cards that are showing, and app.tests reads the whole rack for five sets of filters. |
 | The tray keeps its order through several removals and undos. | state/favorites.tests compares it with a model after each step of four random runs, which are the same each time. |
 | Old links and saved favorites keep their meaning. | rules/published.txt pins all 360 ids with their names, colors and sizes, though not their prices or stock. rules/address.tests pins every word of an address. |
-| The search does offer what a phrase names, and choosing a suggestion puts its ticks on the page. | rules/search.tests has a separate glossary, and views/search_box.tests tries the page. |
+| The search does offer what a phrase names, and choosing a suggestion puts its ticks on the page. | rules/search.tests has a separate glossary and tries every word of every name, and views/search_box.tests tries the page. |
 | A note names the right places. | rules/fit_notes.tests tries every mix of tight, loose, roomy, right and not given, in one maker's M. |
 | Units, categories, saving, keeping measurements out of links, and all that the dialogs and the tray show. | Examples, beside the code that they test. |
 

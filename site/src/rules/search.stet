@@ -69,7 +69,7 @@ pub fn suggest(catalog: [Garment], filters: Filters, phrase: Str) -> List<Sugges
 
 spec fn is_named(words: [Text], garment: Garment) -> Bool {
   every word in words {
-    is_passed_over(word) or any part in words_in(garment.name) { part.starts_with(word) }
+    is_passed_over(word) or any part in words_in_name(garment.name) { part.starts_with(word) }
   }
 }
 
@@ -198,9 +198,12 @@ fn is_passed_over(word: Str) -> Bool {
   word is "a" | "an" | "the" | "in" | "on" | "and" | "or" | "&" | "size"
 }
 
-fn has_word_starting(text: Str, start: Str) -> Bool {
-  words_in(text).any(word => word.starts_with(start))
+fn has_word_starting(name: Str, start: Str) -> Bool {
+  words_in_name(name).any(word => word.starts_with(start))
 }
+
+// "V-Neck" counts both as one word and as two.
+fn words_in_name(name: Str) -> List<Text> { words_in(name) + words_in(name.replace("-", " ")) }
 
 fn words_in(text: Str) -> List<Text> {
   plain = text.lower_ascii().replace(",", " ")

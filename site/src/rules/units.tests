@@ -10,6 +10,12 @@ test "a measurement is rounded up to a whole millimeter" {
   expect Unit.inches.read("36") == 915
 }
 
+test "a sixteenth of an inch can be given, and so can a calculator's answer" {
+  expect Unit.inches.read("37.0625") == 942
+  expect Unit.centimeters.read("94.2975") == 943
+  expect Unit.inches.read("37.40157480314") == 950
+}
+
 test "what isn't a body's measurement is refused" {
   text = each("", "9", "49.9", "200.1", "-92", "big", "92 in", "9000000000000000", "9 2")
   expect Unit.centimeters.read(text) is none

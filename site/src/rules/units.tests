@@ -1,3 +1,5 @@
+import sim
+
 test "lengths are read as people write them" {
   expect Unit.centimeters.read(each("92.5", " 92,5 ", "92.5 CM", "92.50")) == 925
   expect Unit.centimeters.read(each("100.", "1e2")) == 1000
@@ -31,5 +33,21 @@ test "every tenth of an inch comes back as it was typed" {
 test "the inches that a chart prints for the top of a size are within that size" {
   for top in 510..=2000 by 10 {
     expect Unit.inches.read(Unit.inches.write(top)) is some(length) and top - 3 < length <= top
+  }
+}
+
+type Places = Int where 1 <= it <= 12
+
+test "a number is read as the first millimeter that isn't less" (unit: Unit, places: Places) {
+  scale = 10.pow(places)
+  (whole, fraction) = (Sim.below(210), Sim.below(scale))
+
+  // These are in tenths of a millimeter, times `scale`.
+  exact = (whole * scale + fraction) * if unit == :inches { 254 } else { 100 }
+  millimeter = 10 * scale
+  if unit.read("{whole}.{fraction.zero_pad(places)}") is some(length) {
+    expect (length - 1) * millimeter < exact <= length * millimeter
+  } else {
+    expect exact <= 499 * millimeter or exact > 2000 * millimeter
   }
 }

@@ -80,7 +80,7 @@ The files are in site/src.
 - Tops go by chest and waist, bottoms by waist and hips, and dresses, coats and overalls by all three. If you've given none that matter to a garment, it appears in all its sizes, and its card says what to add.
 - The 6 cm to spare is for people whose measurements fall in different sizes. The card then says where there's room. On the line between two sizes, you get the smaller.
 - Measurements and ticked sizes are separate filters, and a variant has to meet both.
-- Measurements are rounded up to a whole millimeter.
+- Measurements are rounded up to a whole millimeter. Decimal places past the twelfth don't count.
 - An entry that isn't a length from 50 to 200 cm is ignored, and the page says so. It's read again if you change the unit, and is gone after a reload.
 - A value whose count is zero can't be ticked in the panel.
 - A change of filters or order forgets what was chosen on the cards, and goes back to the first 24.

@@ -6,15 +6,16 @@ pub table Unit | symbol: Str | micrometers: Int | accepts: Str {
   inches       | "in"        | 25_400           | "20 to 78 in"
 }
 
-type Typed = Decimal(3)
+// Any further places are dropped.
+type Typed = Decimal(12)
 
 // Reading rounds up and writing rounds down. So a number comes back as it was typed, and one that
 // a chart prints as the top of a size is never too large for that size.
 pub fn Unit.read(self, text: Str) -> Millimeters? {
   entry = text.trim().lower_ascii().replace(",", ".")
   digits = (entry.strip_suffix(@symbol) else entry).trim()
-  number = try Typed.read(digits.strip_suffix(".") else digits)
-  Millimeters.of((try number.units.checked_mul(@micrometers)).ceil_div(1_000_000))
+  number = try Typed.from_float(try digits.trim_suffix(".").to_float(), :down)
+  Millimeters.of((try number.units.checked_mul(@micrometers)).ceil_div(1000 * 10.pow(Typed.places)))
 }
 
 pub fn Unit.write(self, millimeters: Int) -> Text {

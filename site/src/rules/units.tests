@@ -51,3 +51,7 @@ test "a number is read as the first millimeter that isn't less" (unit: Unit, pla
     expect exact <= 499 * millimeter or exact > 2000 * millimeter
   }
 }
+
+test "places past the twelfth are dropped" {
+  expect Unit.centimeters.read(each("94.00000000000001", "93.99999999999999999999999")) == 940
+}

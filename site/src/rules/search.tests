@@ -17,6 +17,10 @@ test "a phrase becomes ticks, with the count that they would give" {
   expect offered(each("", "in", "zebra blue")) == []
 }
 
+test "any kind of space comes between words" {
+  expect offered(each("blue\u{a0}medium", "blue\u{3000}medium\u{202f}")) == ["Blue M: 1"]
+}
+
 test "a name finds only what meets the filters" {
   expect offered("crew", ticks: [:size(:m)]) == ["Sample Crew Tee, Red, M"]
   expect offered("crew", ticks: [:size(:m), :color(:blue)]) == []

@@ -7,6 +7,10 @@ test "lengths are read as people write them" {
   expect Unit.inches.read("36.25 in") == 921
 }
 
+test "a pasted length may have no-break spaces" {
+  expect Unit.centimeters.read(each("92.5\u{a0}cm", "\u{a0}92,5\u{202f}cm\u{a0}")) == 925
+}
+
 test "a measurement is rounded up to a whole millimeter" {
   expect Unit.centimeters.read("92.01") == 921
   expect Unit.inches.read("36") == 915

@@ -1,5 +1,6 @@
 // Turns a phrase such as "blue medium dress" into ticks. Searching is then no filter of its own,
 // and can't get around the rule about single variants.
+import unicode
 import ./facets { Facet, Tick }
 import ./filters { Filters, meets }
 import ./garments { Garment, Kind }
@@ -208,7 +209,7 @@ fn words_in_name(name: Str) -> List<Text> { words_in(name) + words_in(name.repla
 fn words_in(text: Str) -> List<Text> {
   plain = text.lower_ascii().replace(",", " ")
   var words = List<Text>()
-  for word in plain.words() { words.push(word) }
+  for word in unicode.words(plain) { words.push(word) }
 
   words
 }

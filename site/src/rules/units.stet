@@ -1,4 +1,5 @@
 // Reads and writes lengths in the shopper's unit.
+import unicode
 import ./sizing { Millimeters }
 
 pub table Unit | symbol: Str | micrometers: Int | accepts: Str {
@@ -12,8 +13,8 @@ type Typed = Decimal(12)
 // Reading rounds up and writing rounds down. So a number comes back as it was typed, and one that
 // a chart prints as the top of a size is never too large for that size.
 pub fn Unit.read(self, text: Str) -> Millimeters? {
-  entry = text.trim().lower_ascii().replace(",", ".")
-  digits = (entry.strip_suffix(@symbol) else entry).trim()
+  entry = unicode.trim(text).lower_ascii().replace(",", ".")
+  digits = unicode.trim(entry.trim_suffix(@symbol))
   number = try Typed.from_float(try digits.trim_suffix(".").to_float(), :down)
   Millimeters.of((try number.units.checked_mul(@micrometers)).ceil_div(1000 * 10.pow(Typed.places)))
 }

@@ -23,6 +23,12 @@ pub fn Address.query(self) -> Text {
   if parts.is_empty() { "" } else { "?{parts.join("&")}" }
 }
 
+// The path stays as it is, since the site may be served from any folder.
+pub fn Address.link_from(self, url: Str) -> Href {
+  path = url.cut('#').0.cut('?').0.replace("//", "/")
+  Href.on_this_site(path + @query()) else panic("an address is always a path on this site")
+}
+
 // Anyone can edit an address, so a word that means nothing is passed over.
 pub fn parse(text: Str) -> Address {
   var address = Address {}

@@ -46,3 +46,7 @@ test "a link's order, garment and comparison keep their words too" {
   expect parse("?item=7.navy.xxl&view=compare")
     == Address { item: Sku { garment_id: 7, color: :navy, size: :xxl }, is_comparing: true }
 }
+
+test "a tick works on a page whose address begins with three slashes" {
+  expect Address { ticks: [:color(:blue)] }.link_from("///") == "/?color=blue"
+}

@@ -21,8 +21,4 @@ pub fn close_comparison() {
   router.return_to(link(Address { ..@here, is_comparing: false }))
 }
 
-// The path stays as it is, since the site may be served from any folder.
-fn link(to: Address) -> Href {
-  path = router.url.cut('#').0.cut('?').0.replace("//", "/")
-  Href.on_this_site(path + to.query()) else panic("an address is always a path on this site")
-}
+fn link(to: Address) -> Href { to.link_from(router.url) }

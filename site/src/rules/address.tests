@@ -1,3 +1,5 @@
+import sim
+
 test "an address can be read by a person" {
   address = Address { ticks: [:color(:navy), :size(:m), :color(:blue)], order: :cheapest }
   expect address.query() == "?size=m&color=blue.navy&sort=cheapest"
@@ -49,4 +51,14 @@ test "a link's order, garment and comparison keep their words too" {
 
 test "a tick works on a page whose address begins with three slashes" {
   expect Address { ticks: [:color(:blue)] }.link_from("///") == "/?color=blue"
+}
+
+const path_pieces: List<Text> = ["/", "/", "/", "shop", "index.html", "%5C", "a.example", ":", "@"]
+
+test "from any path, a link leads to the same file on this site" (address: Address) {
+  path = "/" + List.filled_by(Sim.below(7), _ => sim.one_of(path_pieces)).join("")
+  link = address.link_from(path + sim.one_of(["", "?size=m", "#a?b", "?to=//c#d"]))
+  new_path = link.strip_suffix(address.query()) else panic("the link lost its query")
+  expect new_path.starts_with("/") and not new_path.starts_with("//")
+  expect path.strip_suffix(new_path) is some(dropped) and dropped == "/".repeat(dropped.size)
 }

@@ -23,9 +23,10 @@ pub fn Address.query(self) -> Text {
   if parts.is_empty() { "" } else { "?{parts.join("&")}" }
 }
 
-// The path stays as it is, since the site may be served from any folder.
+// The path stays as it is, since the site may be served from any folder. But it begins with
+// just one slash, since two would name another site.
 pub fn Address.link_from(self, url: Str) -> Href {
-  path = url.cut('#').0.cut('?').0.replace("//", "/")
+  path = "/" + url.cut('#').0.cut('?').0.trim_start_chars(ascii_set("/"))
   Href.on_this_site(path + @query()) else panic("an address is always a path on this site")
 }
 

@@ -1,0 +1,34 @@
+// The tray floats over the page, and so does the rack's header on a phone.
+import test_tabs { BrowserTab, css, open_tab }
+import ./reading { checkbox }
+
+with test_tabs
+
+fn with_a_full_tray(width: Int, height: Int) -> BrowserTab {
+  tab = open_tab("/")
+  tab.resize(width, height)
+  for card in 1..=10 {
+    tab.press_in(css(".garment:nth-child({card}) .heart button"), "enter")
+  }
+
+  tab
+}
+
+fn overlaps(tab: BrowserTab, first: Str, second: Str) -> Bool {
+  (a, b) = (tab.bounding_box(css(first)), tab.bounding_box(css(second)))
+  a.x < b.x + b.width and b.x < a.x + a.width and a.y < b.y + b.height and b.y < a.y + a.height
+}
+
+test "the tray doesn't hide the last facet's counts" {
+  tab = with_a_full_tray(1024, 768)
+  tab.focus(checkbox("Floral"))
+  expect not overlaps(tab, ".value:focus-within .count", ".tray")
+}
+
+test "on a phone, Shift+Tab doesn't put the focus behind the rack's header" {
+  tab = open_tab("/")
+  tab.resize(390, 800)
+  tab.focus("Show more")
+  for _ in 0..20 { tab.press("shift+tab") }
+  expect not overlaps(tab, ".garment :focus", ".rack > header")
+}

@@ -32,3 +32,25 @@ test "on a phone, Shift+Tab doesn't put the focus behind the rack's header" {
   for _ in 0..20 { tab.press("shift+tab") }
   expect not overlaps(tab, ".garment :focus", ".rack > header")
 }
+
+test "wherever the keyboard goes among the facets and the cards, the focus is clear of both" {
+  set_time_limit(240s)
+
+  (width, height, start) = each(
+    (390, 700, css(".garment:nth-child(6) .picture")),
+    (800, 600, css(".garment:nth-child(6) .picture")),
+    (860, 700, checkbox("Bruna")),
+  )
+  tab = with_a_full_tray(width, height)
+  tab.focus(start)
+
+  // A picture is large enough to be seen when its edge is covered.
+  control = ":is(.garment, .value) :focus:not(.picture)"
+  for key in ["tab", "shift+tab"] {
+    for _ in 0..20 {
+      tab.press(key)
+      if tab.count(css(control)) == 0 { continue }
+      expect not overlaps(tab, control, ".tray") and not overlaps(tab, control, ".rack > header")
+    }
+  }
+}

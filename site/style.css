@@ -10,6 +10,8 @@
   --sale: #b0361f;
   --fits: #23683f;
   --tape: #f3cd55;
+  /* Room for what floats over the page: the tray, and on a phone the rack's header. */
+  --clearance: 7rem;
 }
 
 @media (prefers-color-scheme: light) {

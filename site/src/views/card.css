@@ -1,5 +1,6 @@
 .garment { position: relative; display: flex; flex-direction: column; gap: 0.2rem; min-width: 0 }
 .picture { display: block; width: 100%; padding: 12% 8%; margin-bottom: 0.45rem }
+.garment :global(:is(button, input)) { scroll-margin-block: var(--clearance) }
 
 .line { display: flex; justify-content: space-between; align-items: baseline; gap: 0 0.5rem }
 h3 { font: inherit; font-weight: 600 }

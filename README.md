@@ -7,6 +7,17 @@ A catalog of 360 made-up garments, whose filters and counts look at single varia
     stet prove          # proves the claims
     stet release        # writes the site to site/dist
 
+## Questions for the owner
+
+The brief doesn't settle these. Each says what the page does today, and what it could do.
+
+1. **Should near misses go by measurements too?** They don't. With Blue ticked, the example's measurements take 90 garments down to 52, and no near miss is mentioned. Blue, M and a 190 cm waist give "41 near misses left out", though nothing would fit. Your size could count as one more facet.
+2. **Should a change of unit read every entry again?** It reads only those that were ignored. Type 52, 46 and 54 and then press "in", and you get 20.4, 46 and 21.2 and an empty rack, since 52 and 54 passed as centimeters. That falls on larger shoppers. Reading all three again would mend it, but would misread someone who did mix units.
+3. **Should some pairs of words mean one thing?** "ash gray" offers Alder & Ash · Gray, which is 18 of the 82 gray garments. "tee shirt" and "shirt dress" tick Shirts too. They follow the search's rule, but could be terms, as "t shirt" is.
+4. **Should the search say when filters hide a name?** With Black ticked, "noon tapered pants" gets only "Type a color, a size, a category or a name."
+5. **Should "Forget them" have an Undo?** It erases the saved measurements at once. Emptying the tray has one.
+6. **Should "Show more" move the focus to the first new card?** Today Tab skips the new cards, and after the last batch it starts again from the search.
+
 ## Using it
 
 - **Tick** sizes, colors and the rest, or type a phrase such as "blue medium dress". The ticks are in the address, so Back undoes one and a link shares them.
@@ -18,7 +29,7 @@ A catalog of 360 made-up garments, whose filters and counts look at single varia
 
 **Only a phrase's last word may be unfinished.** Each earlier word must be a whole word for a value, or a word that's passed over. Otherwise no ticks are offered. A phrase replaces only the ticks in its own facets.
 
-- The whole words are those of the labels, a category's singular, and "small", "medium", "large", "xxl", "xxxl", "grey", "sweater(s)" and "trouser(s)".
+- The whole words are those of the labels other than prices, a category's singular, and "small", "medium", "large", "xxl", "xxxl", "grey", "sweater(s)" and "trouser(s)".
 - "t shirt", "tshirt", "t-shirt" and their plurals mean Tees.
 - "x small", "x large", "xx large" and "xxx large" mean XS, XL, 2XL and 3XL, with a space or a hyphen. "extra small" and "extra large" mean XS and XL.
 - "a", "an", "the", "in", "on", "and", "or", "&" and "size" are passed over, even at the end, so "blue a" is just Blue. Capitals and commas don't matter.
@@ -48,7 +59,7 @@ These are proved for every catalog and every set of filters. The files are in si
 | Once you've given a measurement that matters, a note begins "Fits" just when the size is within those limits, "Too tight" just when you're over somewhere, and otherwise "Too loose". No variant that meets the filters gets either warning. | fit_notes.stet, promises.stet |
 | The number of near misses is exact, and none of them is listed. | hints.stet, promises.stet |
 | The ways out of an empty rack are just the ticked facets whose clearing brings something back, each with the exact number. | hints.stet |
-| Every tick that the search offers was named in full, or completes the last word typed. It offers none unless each earlier word is whole or passed over. | search.stet |
+| Every tick that the search offers was named in full, or completes the last word typed. It offers none unless each earlier word is whole or passed over, and never the same list of ticks twice. | search.stet |
 | The number beside a suggestion is the number of garments that meet your filters once its ticks replace those in their facets. | search.stet, filters.stet |
 | A garment that's suggested by name matches every word that isn't passed over, and is offered in its cheapest variant that meets your filters. | search.stet |
 | An id, a color and a size lead to that variant or to nothing. If ids are unique, they lead to nothing only when it isn't made. | products.stet |
@@ -59,7 +70,9 @@ These are proved for every catalog and every set of filters. The files are in si
 
 - **They're about what those functions return.** None says that the page calls them with the right values, or draws and saves their answers. Nor do they rule out a panic: overflows, indexes and ranges that the compiler can't prove safe are checked at run time.
 - **They take the data as given:** the catalog, the charts' numbers, each style's category and the labels.
-- **The search's proofs say what it never offers,** and not that it offers anything. They share with the code how a phrase is split into words, and which words name a value or are passed over.
+- **The search's proofs say what it never offers,** and not that it offers anything. They share with the code how a phrase is split into words, and which words name a value or are passed over. They'd also allow an offer that left out a value you named, or that read "x large" as L.
+- **The proofs about sizes begin at millimeters.** Reading what you typed is only tested.
+- **Undo's proof is about one call,** which is given the order to go by. Keeping that order through several removals is only tested.
 - **A note's proof ends at its first words.** It doesn't cover which places the note names, or whether it says that there's room.
 
 ## What's only tested
@@ -73,7 +86,8 @@ The files are in site/src.
 | Old links and saved favorites keep their meaning. | rules/published.txt pins all 360 ids with their names, colors and sizes, though not their prices or stock. rules/address.tests pins every word of an address. |
 | The search does offer what a phrase names, and choosing a suggestion puts its ticks on the page. | rules/search.tests has a separate glossary and tries every word of every name, and views/search_box.tests tries the page. |
 | A note names the right places. | rules/fit_notes.tests tries every mix of tight, loose, roomy, right and not given, in one maker's M. |
-| Units, categories, saving, keeping measurements out of links, and all that the dialogs and the tray show. | Examples, beside the code that they test. |
+| The tray and the rack's header don't hide the focus. | views/tray.tests tabs both ways in three sizes of window. |
+| Units, categories, saving, keeping measurements out of links, and all that the dialogs and the tray show. | Examples, beside the code that they test. Lengths and links are also tried on generated input. |
 
 ## Where the brief was silent
 

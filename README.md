@@ -11,12 +11,9 @@ A catalog of 360 made-up garments, whose filters and counts look at single varia
 
 The brief doesn't settle these. Each says what the page does today, and what it could do.
 
-1. **Should near misses go by measurements too?** They don't. With Blue ticked, the example's measurements take 90 garments down to 52, and no near miss is mentioned. Blue, M and a 190 cm waist give "41 near misses left out", though nothing would fit. Your size could count as one more facet.
-2. **Should a change of unit read every entry again?** It reads only those that were ignored. Type 52, 46 and 54 and then press "in", and you get 20.4, 46 and 21.2 and an empty rack, since 52 and 54 passed as centimeters. That falls on larger shoppers. Reading all three again would mend it, but would misread someone who did mix units.
-3. **Should some pairs of words mean one thing?** "ash gray" offers Alder & Ash · Gray, which is 18 of the 82 gray garments. "tee shirt" and "shirt dress" tick Shirts too. They follow the search's rule, but could be terms, as "t shirt" is.
-4. **Should the search say when filters hide a name?** With Black ticked, "noon tapered pants" gets only "Type a color, a size, a category or a name."
-5. **Should "Forget them" have an Undo?** It erases the saved measurements at once. Emptying the tray has one.
-6. **Should "Show more" move the focus to the first new card?** Today Tab skips the new cards, and after the last batch it starts again from the search.
+1. **Should a change of unit read every entry again?** It reads only those that were ignored. Type 52, 46 and 54 and then press "in", and you get 20.4, 46 and 21.2 and an empty rack, since 52 and 54 passed as centimeters. That falls on larger shoppers. Reading all three again would mend it, but would misread someone who did mix units.
+2. **Should some pairs of words mean one thing?** "ash gray" offers Alder & Ash · Gray, which is 18 of the 82 gray garments. "tee shirt" and "shirt dress" tick Shirts too. They follow the search's rule, but could be terms, as "t shirt" is.
+3. **Should "Show more" move the focus to the first new card?** Today Tab skips the new cards, and after the last batch it starts again from the search.
 
 ## Using it
 
@@ -24,6 +21,14 @@ The brief doesn't settle these. Each says what the page does today, and what it 
 - **Enter your chest, waist or hips** to see only your size at each maker. Measurements stay in your browser, and never go into a link.
 - **Open a garment** for the price of every color and size, what has sold out, and its maker's chart with you marked on it.
 - **Press a heart** to put that color and size in the tray, and then compare your favorites side by side.
+
+## Measurements
+
+**"Forget them" offers an Undo.** It puts back the forgotten measurements, in place of anything typed since, and saves them. They show in whichever unit is chosen by then. Ignored entries don't come back, and if there were only those, no Undo is offered.
+
+## The rack
+
+**A near miss** is a garment that isn't listed, but has a variant for each ticked facet and a variant in your size, even sold-out ones. Where no given measurement matters to a garment, all its sizes count. The rack gives their number whenever it's above zero, even with nothing ticked.
 
 ## The search
 
@@ -34,6 +39,8 @@ The brief doesn't settle these. Each says what the page does today, and what it 
 - "x small", "x large", "xx large" and "xxx large" mean XS, XL, 2XL and 3XL, with a space or a hyphen. "extra small" and "extra large" mean XS and XL.
 - "a", "an", "the", "in", "on", "and", "or", "&" and "size" are passed over, even at the end, so "blue a" is just Blue. Capitals and commas don't matter.
 - A garment is also found by its name, any word of which may be shortened. A hyphen in a name may be typed as a space, as in "v neck". A word that's passed over doesn't count there either, so Arbor takes at least "ar".
+
+**It never offers a garment that your filters hide.** When there's no suggestion, but the phrase would find garments by name with no ticks and no measurements, it says how many, as in "Your filters hide 7 garments with that name." That message can't be chosen, and Enter changes nothing.
 
 **What it doesn't understand.** It knows those words, and no grammar.
 
@@ -98,7 +105,6 @@ The files are in site/src.
 - An entry that isn't a length from 50 to 200 cm is ignored, and the page says so. It's read again if you change the unit, and is gone after a reload.
 - A value whose count is zero can't be ticked in the panel.
 - A change of filters or order forgets what was chosen on the cards, and goes back to the first 24.
-- A near miss has a variant for each ticked facet, even a sold-out one, but none in stock for all of them. Measurements play no part in that number.
 - Favorites stand in the order that they were added, and Undo keeps to that, whichever removal is undone first. Each tab remembers the places by itself, so if another changes the tray meanwhile, a favorite may come back elsewhere.
 - The filters decide the results, but not the tray or a garment's own dialog. Those also show variants that are outside the filters, and mark them.
 

@@ -10,6 +10,14 @@ fn your_sizes(tab: BrowserTab) -> List<Text> {
   rows
 }
 
+const labels: List<Text> = ["Chest", "Waist", "Hips"]
+
+fn fill_in(tab: BrowserTab, texts: [Str]) {
+  for at, text in texts { tab.type(labels[at], text) }
+}
+
+fn entries(tab: BrowserTab) -> List<Text> { labels.map(label => tab.value(label)) }
+
 test "measurements give each maker's own size, in the table and on the cards" {
   tab = open_tab("/")
   tab.type("Chest", "95")
@@ -49,6 +57,23 @@ test "inches that were typed before the switch are read as inches" {
   tab.type("Chest", "40")
   tab.click("in")
   expect tab.value("Chest") == "40" and your_sizes(tab)[0] == "L M M XL S XL"
+}
+
+test "inches that could pass for centimeters keep their numbers, if another entry couldn't" {
+  tab = open_tab("/")
+  fill_in(tab, ["52", "46", "54"])
+  tab.click("in")
+  expect entries(tab) == ["52", "46", "54"] and total(tab) == "71 garments"
+}
+
+test "so do centimeters that could pass for inches, and they're saved" {
+  tab = open_tab("/")
+  tab.click("in")
+  fill_in(tab, ["95", "78", "101"])
+  tab.click("cm")
+  expect entries(tab) == ["95", "78", "101"] and total(tab) == "340 garments"
+  tab.reload()
+  expect entries(tab) == ["95", "78", "101"] and total(tab) == "340 garments"
 }
 
 test "measurements outlast a reload and follow another tab, but aren't in the address" {

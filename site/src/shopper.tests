@@ -46,12 +46,13 @@ pub fn Shopper.forward(edit self) {
   if @ahead.pop() is some(place) { @behind.push(replace(edit @here, place)) }
 }
 
-pub fn Shopper.enter(edit self, measure: Measure, tenths: Int) {
+fn Shopper.length_of(self, tenths: Int) -> Int? {
   length = if @is_in_inches { (tenths * 254 + 99) / 100 } else { tenths }
-  @entries[measure] = Entry {
-    tenths,
-    millimeters: if 500 <= length <= 2000 { length } else { none },
-  }
+  if 500 <= length <= 2000 { length } else { none }
+}
+
+pub fn Shopper.enter(edit self, measure: Measure, tenths: Int) {
+  @entries[measure] = Entry { tenths, millimeters: @length_of(tenths) }
 }
 
 pub fn Shopper.erase(edit self, measure: Measure) { _ = @entries.swap_remove(measure) }
@@ -65,14 +66,16 @@ pub fn as_typed(tenths: Int) -> Text { "{tenths / 10}.{tenths % 10}".replace(".0
 
 pub fn Shopper.switch_unit(edit self) {
   @is_in_inches = not @is_in_inches
+  keeps_numbers =
+    @entries.any((_, entry) => entry.millimeters is none and @length_of(entry.tenths) is not none)
   for measure, entry in copy @entries {
-    if entry.millimeters is some(length) {
+    if keeps_numbers and @length_of(entry.tenths) is not none {
+      @enter(measure, entry.tenths)
+    } else if entry.millimeters is some(length) {
       @entries[measure] = Entry {
         ..entry,
         tenths: if @is_in_inches { length * 100 / 254 } else { length },
       }
-    } else {
-      @enter(measure, entry.tenths)
     }
   }
 }

@@ -214,3 +214,16 @@ test "a card's color and size outlast a change of the other, but not a new measu
   visit.step(:choose_size(0, :m))
   visit.step(:enter(:chest, 950))
 }
+
+test "a number that a reload or a conversion left in a field is kept like one that was typed" {
+  set_time_limit(120s)
+
+  var visit = Visit()
+  for step in [Step.enter(:chest, 520), :reload, :enter(:waist, 460), :switch_unit] {
+    visit.step(step)
+  }
+
+  for step in [Step.switch_unit, :switch_unit, :enter(:hips, 1010), :switch_unit] {
+    visit.step(step)
+  }
+}

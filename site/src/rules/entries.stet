@@ -1,0 +1,51 @@
+// What's in the three fields, and what a change of unit does to it.
+import ./sizing { Body, Measure }
+import ./units { Unit }
+
+// What's been typed stays in its field as it is, even while it isn't a measurement.
+pub data Entries { body: Body, unit: Unit, typed: Map<Measure, Text> = Map() }
+
+pub fn Entries.text(self, measure: Measure) -> Text {
+  if @typed.get(measure) is some(text) { return text }
+  if @body.get(measure) is some(length) { @unit.write(length) } else { "" }
+}
+
+pub fn Entries.is_ignored(self, measure: Measure) -> Bool {
+  @body.get(measure) is none and not @text(measure).is_blank()
+}
+
+// Measurements are converted. An entry that made no sense is read again, since it was likely meant
+// in the new unit all along.
+pub fn Entries.switched_to(self, unit: Unit) -> Entries {
+  spec was_meant = any measure: Measure {
+    @is_ignored(measure) and unit.read(@text(measure)) is not none
+  }
+
+  claim result.unit == unit
+  claim every measure: Measure {
+    if was_meant and unit.read(@text(measure)) is some(length) {
+      result.body.get(measure) == length and result.text(measure) == @text(measure)
+    } else if @body.get(measure) is some(length) {
+      result.body.get(measure) == length and result.text(measure) == unit.write(length)
+    } else {
+      result.body.get(measure) is none
+        and result.text(measure) == if @is_ignored(measure) { @text(measure) } else { "" }
+    }
+  }
+
+  // Looking at good measurements in another unit never changes them, and no switch loses one.
+  claim if every measure: Measure { not @is_ignored(measure) } { result.body == @body }
+  claim every measure: Measure {
+    if @body.get(measure) is not none { result.body.get(measure) is not none }
+  }
+
+  var switched = Entries { body: @body, unit }
+  for measure in Measure.all {
+    if @is_ignored(measure) {
+      switched.typed[measure] = @text(measure)
+      switched.body.set(measure, unit.read(@text(measure)))
+    }
+  }
+
+  switched
+}

@@ -11,9 +11,8 @@ A catalog of 360 made-up garments, whose filters and counts look at single varia
 
 The brief doesn't settle these. Each says what the page does today, and what it could do.
 
-1. **Should a change of unit read every entry again?** It reads only those that were ignored. Type 52, 46 and 54 and then press "in", and you get 20.4, 46 and 21.2 and an empty rack, since 52 and 54 passed as centimeters. That falls on larger shoppers. Reading all three again would mend it, but would misread someone who did mix units.
-2. **Should some pairs of words mean one thing?** "ash gray" offers Alder & Ash · Gray, which is 18 of the 82 gray garments. "tee shirt" and "shirt dress" tick Shirts too. They follow the search's rule, but could be terms, as "t shirt" is.
-3. **Should "Show more" move the focus to the first new card?** Today Tab skips the new cards, and after the last batch it starts again from the search.
+1. **Should some pairs of words mean one thing?** "ash gray" offers Alder & Ash · Gray, which is 18 of the 82 gray garments. "tee shirt" and "shirt dress" tick Shirts too. They follow the search's rule, but could be terms, as "t shirt" is.
+2. **Should "Show more" move the focus to the first new card?** Today Tab skips the new cards, and after the last batch it starts again from the search.
 
 ## Using it
 
@@ -23,6 +22,14 @@ The brief doesn't settle these. Each says what the page does today, and what it 
 - **Press a heart** to put that color and size in the tray, and then compare your favorites side by side.
 
 ## Measurements
+
+**Changing the unit** while no entry is ignored never changes a measurement or the rack.
+
+- If an entry that's being ignored is an accepted length in the new unit, then every entry that's accepted in the new unit keeps its number and is read in that unit. The other measurements are converted. So 52, 46 and 54 become inches when you press "in", while 95 and 31 become 37.4 and 31.
+- Otherwise all measurements are converted.
+- An entry that neither unit accepts stays as typed, and ignored.
+
+The page can't always know what was meant. A lone 52 passes as centimeters, so it's still converted, to 20.4 inches.
 
 **"Forget them" offers an Undo.** It puts back the forgotten measurements, in place of anything typed since, and saves them. They show in whichever unit is chosen by then. Ignored entries don't come back, and if there were only those, no Undo is offered.
 
@@ -63,6 +70,7 @@ These are proved for every catalog and every set of filters. The files are in si
 | A card's variant meets the filters. It's in the color you chose if any match is, and in the size you chose unless that would lose the color. Within that it's the cheapest, and then the nearest to M. | showing.stet |
 | A sort by price goes by each card's cheapest match. Ties, and Featured, keep the catalog's order. No card is lost or repeated. | showing.stet |
 | Your size is the smallest for which no measurement that matters is over the chart's range, or more than 6 cm under it. If there is such a size it's found, and nothing tighter or looser is listed. | sizing.stet, promises.stet |
+| A change of unit keeps or converts each entry by the rule above. It loses no measurement, and changes none while no entry is ignored. | entries.stet |
 | Once you've given a measurement that matters, a note begins "Fits" just when the size is within those limits, "Too tight" just when you're over somewhere, and otherwise "Too loose". No variant that meets the filters gets either warning. | fit_notes.stet, promises.stet |
 | The number of near misses is exact, and none of them is listed. | hints.stet, promises.stet |
 | The ways out of an empty rack are just the ticked facets whose clearing brings something back, each with the exact number. | hints.stet |
@@ -78,7 +86,7 @@ These are proved for every catalog and every set of filters. The files are in si
 - **They're about what those functions return.** None says that the page calls them with the right values, or draws and saves their answers. Nor do they rule out a panic: overflows, indexes and ranges that the compiler can't prove safe are checked at run time.
 - **They take the data as given:** the catalog, the charts' numbers, each style's category and the labels.
 - **The search's proofs say what it never offers,** and not that it offers anything. They share with the code how a phrase is split into words, and which words name a value or are passed over. They'd also allow an offer that left out a value you named, or that read "x large" as L.
-- **The proofs about sizes begin at millimeters.** Reading what you typed is only tested.
+- **The proofs about sizes begin at millimeters.** Reading what you typed, and writing a length in a unit, are only tested. The proof about changing units shares those with the code, and also which entries count as ignored.
 - **Undo's proof is about one call,** which is given the order to go by. Keeping that order through several removals is only tested.
 - **A note's proof ends at its first words.** It doesn't cover which places the note names, or whether it says that there's room.
 
@@ -88,13 +96,13 @@ The files are in site/src.
 
 | What | How |
 |-|-|
-| The cards, counts, near misses and ways out on the page stay right as you use it. | visits.tests and random_visits.tests compare them with a separate, slow model after every step of two written visits and eight random ones, which are the same at each run. Those tick, untick, measure, change units, sort, search, choose on a card, reload, and go Back and Forward. They read the cards that are showing, and app.tests reads the whole rack for five sets of filters. |
+| The cards, counts, near misses and ways out on the page stay right as you use it. | visits.tests and random_visits.tests compare them with a separate, slow model after every step of three written visits and eight random ones, which are the same at each run. Those tick, untick, measure, change units, sort, search, choose on a card, reload, and go Back and Forward. They read the cards that are showing, and app.tests reads the whole rack for five sets of filters. |
 | The tray keeps its order through several removals and undos. | state/favorites.tests compares it with a model after each step of four random runs, which are the same each time. |
 | Old links and saved favorites keep their meaning. | rules/published.txt pins all 360 ids with their names, colors and sizes, though not their prices or stock. rules/address.tests pins every word of an address. |
 | The search does offer what a phrase names, and choosing a suggestion puts its ticks on the page. | rules/search.tests has a separate glossary and tries every word of every name, and views/search_box.tests tries the page. |
 | A note names the right places. | rules/fit_notes.tests tries every mix of tight, loose, roomy, right and not given, in one maker's M. |
 | The tray and the rack's header don't hide the focus. | views/tray.tests tabs both ways in three sizes of window. |
-| Units, categories, saving, keeping measurements out of links, and all that the dialogs and the tray show. | Examples, beside the code that they test. Lengths and links are also tried on generated input. |
+| Reading and writing lengths, categories, saving, keeping measurements out of links, and all that the dialogs and the tray show. | Examples, beside the code that they test. Lengths and links are also tried on generated input. |
 
 ## Where the brief was silent
 
@@ -102,7 +110,7 @@ The files are in site/src.
 - The 6 cm to spare is for people whose measurements fall in different sizes. The card then says where there's room. On the line between two sizes, you get the smaller.
 - Measurements and ticked sizes are separate filters, and a variant has to meet both.
 - Measurements are rounded up to a whole millimeter. Decimal places past the twelfth don't count.
-- An entry that isn't a length from 50 to 200 cm is ignored, and the page says so. It's read again if you change the unit, and is gone after a reload.
+- An entry that isn't a length from 50 to 200 cm is ignored, and the page says so. It's gone after a reload.
 - A value whose count is zero can't be ticked in the panel.
 - A change of filters or order forgets what was chosen on the cards, and goes back to the first 24.
 - Favorites stand in the order that they were added, and Undo keeps to that, whichever removal is undone first. Each tab remembers the places by itself, so if another changes the tray meanwhile, a favorite may come back elsewhere.

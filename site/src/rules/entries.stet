@@ -14,8 +14,8 @@ pub fn Entries.is_ignored(self, measure: Measure) -> Bool {
   @body.get(measure) is none and not @text(measure).is_blank()
 }
 
-// Measurements are converted. An entry that made no sense is read again, since it was likely meant
-// in the new unit all along.
+// If an ignored entry makes sense in the new unit, that unit was likely meant all along, so every
+// entry that it accepts keeps its number. Any other measurement is converted.
 pub fn Entries.switched_to(self, unit: Unit) -> Entries {
   spec was_meant = any measure: Measure {
     @is_ignored(measure) and unit.read(@text(measure)) is not none
@@ -39,13 +39,20 @@ pub fn Entries.switched_to(self, unit: Unit) -> Entries {
     if @body.get(measure) is not none { result.body.get(measure) is not none }
   }
 
-  var switched = Entries { body: @body, unit }
+  keeps_numbers = Measure.all.any(it => @is_ignored(it) and unit.read(@text(it)) is not none)
+  kept = Measure.all
+    .filter(it => @is_ignored(it) or (keeps_numbers and unit.read(@text(it)) is not none))
+
+  var body = @body
   for measure in Measure.all {
-    if @is_ignored(measure) {
-      switched.typed[measure] = @text(measure)
-      switched.body.set(measure, unit.read(@text(measure)))
-    }
+    if kept.has(measure) { body.set(measure, unit.read(@text(measure))) }
   }
 
-  switched
+  typed = Map.of(kept, measure => (measure, @text(measure)))
+  prove every it: Measure { typed.get(it) == if kept.has(it) { some(@text(it)) } else { none } }
+  prove every it: Measure {
+    body.get(it) == if kept.has(it) { unit.read(@text(it)) } else { @body.get(it) }
+  }
+
+  Entries { body, unit, typed }
 }

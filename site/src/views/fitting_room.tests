@@ -45,11 +45,41 @@ test "an entry that isn't a measurement is kept, explained and ignored" {
 test "switching units converts measurements, and doesn't wear them down" {
   tab = open_tab("/")
   tab.click("Try an example")
-  before = total(tab)
+  expect total(tab) == "340 garments"
   tab.click("in")
-  expect tab.value("Chest") == "37.4" and total(tab) == before
+  expect entries(tab) == ["37.4", "30.7", "39.7"] and total(tab) == "340 garments"
   tab.click("cm")
-  expect tab.value("Chest") == "95"
+  expect entries(tab) == ["95", "78", "101"] and total(tab) == "340 garments"
+}
+
+test "switching units with nothing ignored leaves the rack's cards as they were" {
+  tab = open_tab("/")
+  tab.type("Chest", "95")
+  for target in ["Show Noon Tapered Pants in green", "Show more"] { tab.click(target) }
+  before = tab.texts(css(".garment .variant"))
+  tab.click("in")
+  expect before.size == 48 and tab.texts(css(".garment .variant")) == before
+}
+
+test "a measurement that the new unit doesn't accept is converted, though another is read again" {
+  tab = open_tab("/")
+  fill_in(tab, ["95", "31"])
+  tab.click("in")
+  expect entries(tab) == ["37.4", "31", ""] and total(tab) == "336 garments"
+}
+
+test "an entry that neither unit accepts stays ignored, and the rest are converted" {
+  tab = open_tab("/")
+  fill_in(tab, ["abc", "70"])
+  tab.click("in")
+  expect entries(tab) == ["abc", "27.5", ""] and tab.is_visible("Chest ignored. Enter 20 to 78 in.")
+}
+
+test "a lone entry that both units accept is converted" {
+  tab = open_tab("/")
+  tab.type("Chest", "52")
+  tab.click("in")
+  expect entries(tab) == ["20.4", "", ""]
 }
 
 test "inches that were typed before the switch are read as inches" {

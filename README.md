@@ -72,7 +72,7 @@ These are proved for every catalog and every set of filters. The files are in si
 | Your size is the smallest for which no measurement that matters is over the chart's range, or more than 6 cm under it. If there is such a size it's found, and nothing tighter or looser is listed. | sizing.stet, promises.stet |
 | A change of unit keeps or converts each entry by the rule above. It loses no measurement, and changes none while no entry is ignored. | entries.stet |
 | Once you've given a measurement that matters, a note begins "Fits" just when the size is within those limits, "Too tight" just when you're over somewhere, and otherwise "Too loose". No variant that meets the filters gets either warning. | fit_notes.stet, promises.stet |
-| The number of near misses is exact, and none of them is listed. | hints.stet, promises.stet |
+| The number of near misses is exact under your ticks and measurements. None of them is listed, and each is made in a size that you could wear. | hints.stet, promises.stet |
 | The ways out of an empty rack are just the ticked facets whose clearing brings something back, each with the exact number. | hints.stet |
 | Every tick that the search offers was named in full, or completes the last word typed. It offers none unless each earlier word is whole or passed over, and never the same list of ticks twice. | search.stet |
 | The number beside a suggestion is the number of garments that meet your filters once its ticks replace those in their facets. | search.stet, filters.stet |

@@ -83,10 +83,15 @@ pub fn Wish.counts(self, garments: [Garment], facet: Str, labels: [Text]) -> Lis
 }
 
 pub fn Wish.near_misses(self, garments: [Garment]) -> Int {
-  seeming = garments.filter(
+  in_size = garments.filter(garment => {
+    sizes = @sizes_for(garment)
+    garment.variants.any(it => sizes.has(it.size))
+  })
+
+  seeming = in_size.filter(
     garment => @ticks.all(
       ((facet, _)) => garment.variants.any(it => @ticks.has((facet, value_in(facet, garment, it))))
     )
   )
-  seeming.size - Wish { ticks: @ticks }.found(seeming).size
+  seeming.size - @found(seeming).size
 }

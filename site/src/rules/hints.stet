@@ -3,22 +3,26 @@ import ./facets { Facet, Tick }
 import ./filters { Filters, meets_facet }
 import ./garments { Garment }
 import ./results { appears }
+import ./sizing { Body, is_their_size }
 
-// Counts the garments that a shop would wrongly list if it tried each facet by itself.
-pub fn near_misses(catalog: [Garment], ticks: [Tick]) -> Size {
-  claim result == catalog.count(garment => is_near_miss(ticks, garment))
+// Counts the garments that a shop would wrongly list if it tried each facet by itself. The
+// shopper's size counts as one more facet.
+pub fn near_misses(catalog: [Garment], filters: Filters) -> Size {
+  claim result == catalog.count(garment => is_near_miss(filters, garment))
 
-  together = Filters { ticks }
-  catalog.count(
-    garment => passes_each_facet(ticks, garment) and together.matching_variants(garment).is_empty()
-  )
+  catalog.count(garment => {
+    passes_each_facet(filters.ticks, garment)
+      and is_made_in_their_size(filters.body, garment)
+      and filters.matching_variants(garment).is_empty()
+  })
 }
 
-// In each facet that has ticks, some variant meets them, but none that's in stock meets them all.
-pub spec fn is_near_miss(ticks: [Tick], garment: Garment) -> Bool {
-  seems_to_match(ticks, garment) and every variant in garment.variants {
-    variant.stock == 0 or any facet: Facet { not meets_facet(ticks, facet, garment, variant) }
-  }
+// It isn't listed, though it has a variant for each ticked facet, and one in the shopper's size.
+// Those may have sold out.
+pub spec fn is_near_miss(filters: Filters, garment: Garment) -> Bool {
+  not appears(filters, garment)
+    and seems_to_match(filters.ticks, garment)
+    and any variant in garment.variants { is_their_size(filters.body, garment, variant.size) }
 }
 
 spec fn seems_to_match(ticks: [Tick], garment: Garment) -> Bool {
@@ -32,6 +36,15 @@ fn passes_each_facet(ticks: [Tick], garment: Garment) -> Bool {
 
   found = ticks.filter(tick => garment.variants.any(variant => tick.describes(garment, variant)))
   ticks.all(tick => found.any(other => other.facet() == tick.facet()))
+}
+
+fn is_made_in_their_size(body: Body, garment: Garment) -> Bool {
+  claim result == any variant in garment.variants { is_their_size(body, garment, variant.size) }
+
+  proof sizing.fitting_finds_their_size(body, garment)
+  fitting = body.fitting(garment)
+  (is_measured, best_size) = (fitting.is_measured(), fitting.best_size())
+  garment.variants.any(variant => not is_measured or best_size == variant.size)
 }
 
 // A facet to clear, and the number of garments that there would then be.

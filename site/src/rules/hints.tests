@@ -1,10 +1,31 @@
 import ./samples { small_catalog }
 import ./sizing { Body }
 
+fn misses(ticks: List<Tick>, body: Body = Body {}) -> Size {
+  near_misses(small_catalog(), Filters { ticks, body })
+}
+
 test "the blue that's only in small and the blue medium that's sold out are near misses" {
-  expect near_misses(small_catalog(), [:color(:blue), :size(:m)]) == 2
-  expect near_misses(small_catalog(), [:color(:blue), :size(:m), :kind(:tees)]) == 1
-  expect near_misses(small_catalog(), [:color(:green), :size(:l)]) == 0
+  expect misses([:color(:blue), :size(:m)]) == 2
+  expect misses([:color(:blue), :size(:m), :kind(:tees)]) == 1
+  expect misses([:color(:green), :size(:l)]) == 0
+}
+
+test "your size counts as one more facet" {
+  // This is an M at Alder & Ash, where the blue tee is an S and the blue pants have sold out.
+  expect misses([:color(:blue)], body: Body { waist: 780 }) == 2
+  expect misses([:color(:blue), :size(:m)], body: Body { waist: 1900 }) == 0
+}
+
+test "all a garment's sizes count if no measurement that was given matters to it" {
+  // No top is made this large, which leaves the pants.
+  expect misses([:color(:blue)], body: Body { chest: 1900 }) == 1
+}
+
+test "with nothing ticked, a near miss has sold out in your size" {
+  // That's the sundress, which is an S at Odile. The tank isn't made in any size.
+  expect misses([], body: each(Body {}, Body { waist: 680 })) == 1
+  expect misses([], body: Body { waist: 780 }) == 0
 }
 
 test "only a facet that would bring something back is a way out" {

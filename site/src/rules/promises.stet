@@ -48,11 +48,17 @@ pub proof fn no_card_warns_of_a_poor_fit(filters: Filters, garment: Garment, var
   }
 }
 
-// The page says that near misses were left out, which has to be so whatever the measurements are.
+// The page says that near misses were left out.
 pub proof fn no_near_miss_is_listed(catalog: [Garment], filters: Filters) {
   claim every listing in find(catalog, filters) {
-    not hints.is_near_miss(filters.ticks, listing.garment)
+    not hints.is_near_miss(filters, listing.garment)
   }
+}
+
+// Nobody is told that they nearly found something, when it isn't made in a size they could wear.
+pub proof fn every_near_miss_is_made_to_fit(filters: Filters, garment: Garment) {
+  require hints.is_near_miss(filters, garment)
+  claim any variant in garment.variants { sizing.can_wear(filters.body, garment, variant.size) }
 }
 
 pub proof fn another_tick_in_a_facet_widens(filters: Filters, tick: Tick, garment: Garment) {

@@ -24,10 +24,8 @@ pub view Rack() {
         for order in Order.all { <option value={order.name}>{order.label}</option> }
       </select>
     </header>
-    if not shop.wanted.ticks.is_empty() {
-      <Ticked/>
-      <NearMisses/>
-    }
+    if not shop.wanted.ticks.is_empty() { <Ticked/> }
+    <NearMisses/>
     if shop.listings.is_empty() { <NothingFound/> }
     <ul class="cards">
       for listing in shop.visible_listings key listing.garment.id { <Card listing={listing}/> }
@@ -59,7 +57,7 @@ view Ticked() {
 }
 
 view NearMisses() {
-  live count = hints.near_misses(shop.garments, shop.wanted.ticks)
+  live count = hints.near_misses(shop.garments, shop.wanted)
 
   if @count > 0 {
     <p class="near-misses muted">

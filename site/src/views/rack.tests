@@ -1,4 +1,4 @@
-import test_tabs { css, open_tab }
+import test_tabs { BrowserTab, css, open_tab }
 import ../rules/catalog
 import ./reading { first_card, is_painted, total }
 
@@ -52,6 +52,26 @@ test "near misses are counted, and never shown" {
   tab = open_tab("/?color=blue&size=m")
   expect tab.is_visible("{misses} near misses left out.")
   expect tab.texts(css(".variant")).all(text => text.ends_with("Blue, M"))
+}
+
+fn headline(tab: BrowserTab) -> List<Text> { tab.texts(css(".total, .near-misses strong")) }
+
+test "near misses go by your size, even with nothing ticked" {
+  tab = open_tab("/")
+  expect headline(tab) == ["360 garments"]
+  tab.click("Try an example")
+  expect headline(tab) == ["340 garments", "11 near misses left out."]
+  tab.click(reading.checkbox("Blue"))
+  expect headline(tab) == ["52 garments", "35 near misses left out."]
+  tab.click(reading.checkbox("M"))
+  expect headline(tab) == ["20 garments", "67 near misses left out."]
+}
+
+test "there are no near misses when nothing is made in your size" {
+  tab = open_tab("/?color=blue&size=m")
+  expect headline(tab) == ["48 garments", "41 near misses left out."]
+  tab.type("Waist", "190")
+  expect headline(tab) == ["0 garments"]
 }
 
 test "an empty rack offers a way out, which gives what it promised" {

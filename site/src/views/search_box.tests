@@ -38,6 +38,26 @@ test "a t shirt is a tee, however it's spelled" {
   expect tab.texts(css(".tag")) == ["White", "Tees"] and total(tab) == "12 garments"
 }
 
+test "an everyday name is one value, though its words could be two" {
+  tab = open_tab("/")
+  expect offers(tab, "ash gray") == ["Gray", "82 garments"]
+  expect offers(tab, "white tee shirt") == ["White · Tees", "12 garments"]
+  expect offers(tab, "navy blue coat") == ["Navy · Coats", "9 garments"]
+  expect offers(tab, "extra-large coat") == ["XL · Coats", "30 garments"]
+}
+
+test "the two values can still be asked for" {
+  tab = open_tab("/")
+  expect offers(tab, "alder & ash gray") == ["Alder & Ash · Gray", "18 garments"]
+  expect offers(tab, "navy or blue coat") == ["Navy · Blue · Coats", "14 garments"]
+}
+
+test "a shirt dress is a dress, and a name too" {
+  shown = offers(open_tab("/"), "shirt dress")
+  expect shown[..2] == ["Dresses", "45 garments"]
+  expect shown.size == 7 and shown[2..].all(title => title.contains(" Shirt Dress, "))
+}
+
 test "an article names no maker" {
   tab = open_tab("/")
   expect offers(tab, "a blue dress") == ["Blue · Dresses", "10 garments"]

@@ -1,5 +1,6 @@
 import sim
 import ./catalog
+import ./garments { Style }
 import ./samples { small_catalog }
 
 fn offered(phrase: Str, ticks: List<Tick> = []) -> List<Text> {
@@ -42,24 +43,26 @@ test "a term in two words needs both of them, whole and side by side" {
   expect offered("coat shirt") == ["Coats Shirts: 1"]
 }
 
-// What a shopper may call a value besides its label. It's written from the ticket, and shares
+// What a shopper may call a value besides its label. It's written from the tickets, and shares
 // nothing with the search's own words.
 const other_spellings: List<(Tick, Text)> = [
-  (:size(:xs), "x small/x-small/extra small"),
+  (:size(:xs), "x small/x-small/extra small/extra-small"),
   (:size(:s), "small"),
   (:size(:m), "medium"),
   (:size(:l), "large"),
-  (:size(:xl), "x large/x-large/extra large"),
+  (:size(:xl), "x large/x-large/extra large/extra-large"),
   (:size(:xxl), "xxl/xx large/xx-large"),
   (:size(:xxxl), "xxxl/xxx large/xxx-large"),
-  (:color(:gray), "grey"),
+  (:color(:gray), "grey/ash gray/ash grey"),
+  (:color(:navy), "navy blue"),
   (:kind(:tees), "tee/t shirt/t shirts/tshirt/tshirts/t-shirt/t-shirts"),
+  (:kind(:tees), "tee shirt/tee shirts/tee-shirt/tee-shirts"),
   (:kind(:shirts), "shirt"),
   (:kind(:knitwear), "sweater/sweaters"),
   (:kind(:sweatshirts), "sweatshirt"),
   (:kind(:jackets), "jacket"),
   (:kind(:coats), "coat"),
-  (:kind(:dresses), "dress"),
+  (:kind(:dresses), "dress/shirt dress/shirt dresses"),
   (:kind(:overalls), "overall"),
   (:kind(:skirts), "skirt"),
   (:kind(:pants), "pant/trouser/trousers"),
@@ -92,7 +95,18 @@ fn draw_terms(count: Size) -> List<Term> { List.filled_by(count, _ => sim.one_of
 
 fn typed(terms: [Term]) -> Text { terms.map(term => term.text).join(" ") }
 
-fn meant(terms: [Term]) -> Set<Tick> { Set.of(terms.filter_map(term => term.meaning)) }
+// Two neighbors that spell a term, as "navy" and "blue" do, mean just that term.
+fn meant(terms: [Term]) -> Set<Tick> {
+  var ticks = Set<Tick>(), at = 0
+  while at < terms.size {
+    both = typed(terms[at..min(at + 2, terms.size)])
+    joined = glossary.first_where(term => term.text == both)
+    if (joined else terms[at]).meaning is some(tick) { ticks.add(tick) }
+    at += if joined is none { 1 } else { 2 }
+  }
+
+  ticks
+}
 
 // Every way to stop typing a word before it's a term.
 fn unfinished_words() -> Set<Text> {
@@ -122,6 +136,20 @@ test "each term means the same wherever it stands" {
     expect ticks_offered(typed([term, wool])) == [meant([term, wool])]
     expect ticks_offered(typed([wool, term])).first() == meant([term, wool])
     expect ticks_offered("{typed([wool, term])} in") == [meant([term, wool])]
+  }
+}
+
+test "any two terms side by side offer just what they mean together" {
+  for first in glossary {
+    for second in glossary {
+      expect (ticks_offered(typed([first, second])).first() else Set()) == meant([first, second])
+    }
+  }
+}
+
+test "what the shop calls a style never ticks any category but its own" {
+  for style in Style.all {
+    expect ticks_offered(style.label).all(offer => offer == Set.of([Tick.kind(style.kind)]))
   }
 }
 

@@ -11,8 +11,7 @@ A catalog of 360 made-up garments, whose filters and counts look at single varia
 
 The brief doesn't settle these. Each says what the page does today, and what it could do.
 
-1. **Should some pairs of words mean one thing?** "ash gray" offers Alder & Ash · Gray, which is 18 of the 82 gray garments. "tee shirt" and "shirt dress" tick Shirts too. They follow the search's rule, but could be terms, as "t shirt" is.
-2. **Should "Show more" move the focus to the first new card?** Today Tab skips the new cards, and after the last batch it starts again from the search.
+1. **Should "Show more" move the focus to the first new card?** Today Tab skips the new cards, and after the last batch it starts again from the search.
 
 ## Using it
 
@@ -42,18 +41,19 @@ The page can't always know what was meant. A lone 52 passes as centimeters, so i
 **Only a phrase's last word may be unfinished.** Each earlier word must be a whole word for a value, or a word that's passed over. Otherwise no ticks are offered. A phrase replaces only the ticks in its own facets.
 
 - The whole words are those of the labels other than prices, a category's singular, and "small", "medium", "large", "xxl", "xxxl", "grey", "sweater(s)" and "trouser(s)".
-- "t shirt", "tshirt", "t-shirt" and their plurals mean Tees.
-- "x small", "x large", "xx large" and "xxx large" mean XS, XL, 2XL and 3XL, with a space or a hyphen. "extra small" and "extra large" mean XS and XL.
+- "ash gray" and "ash grey" mean Gray, and "navy blue" means Navy. "alder & ash gray" and "navy or blue" are still two values each.
+- "t shirt", "tshirt", "t-shirt", "tee shirt" and "tee-shirt" mean Tees, and "shirt dress" means Dresses. So do their plurals.
+- "x small", "x large", "xx large" and "xxx large" mean XS, XL, 2XL and 3XL, and "extra small" and "extra large" mean XS and XL. Each may have a space or a hyphen.
 - "a", "an", "the", "in", "on", "and", "or", "&" and "size" are passed over, even at the end, so "blue a" is just Blue. Capitals and commas don't matter.
-- A garment is also found by its name, any word of which may be shortened. A hyphen in a name may be typed as a space, as in "v neck". A word that's passed over doesn't count there either, so Arbor takes at least "ar".
+- A garment is also found by its name, any word of which may be shortened. A hyphen in a name may be typed as a space, as in "v neck". A word that's passed over doesn't count there either, so Arbor takes at least "ar". A phrase that gives ticks may also list names, as "shirt dress" does.
 
 **It never offers a garment that your filters hide.** When there's no suggestion, but the phrase would find garments by name with no ticks and no measurements, it says how many, as in "Your filters hide 7 garments with that name." That message can't be chosen, and Enter changes nothing.
 
 **What it doesn't understand.** It knows those words, and no grammar.
 
 - It offers no ticks for prices, "not", misspellings or any other word, as in "under 100", "not blue", "2 xl" or "blue jeans". Nor can a phrase mix values with a name, as "blue cardigan" does.
-- A term with a space counts only once both its words are whole, so "t sh" and "x lar" offer no ticks yet.
-- Neighbors are otherwise read one by one, so "navy blue" offers Navy · Blue, and "short dress" offers Shorts · Dresses.
+- A term with a space counts only once both its words are whole, so "t sh" and "x lar" offer no ticks yet. One with a hyphen is a single word, so "extra" already offers XS and XL.
+- Neighbors are otherwise read one by one, so "short dress" offers Shorts · Dresses.
 
 ## The rules, and what's proved
 
@@ -99,7 +99,7 @@ The files are in site/src.
 | The cards, counts, near misses and ways out on the page stay right as you use it. | visits.tests and random_visits.tests compare them with a separate, slow model after every step of three written visits and eight random ones, which are the same at each run. Those tick, untick, measure, change units, sort, search, choose on a card, reload, and go Back and Forward. They read the cards that are showing, and app.tests reads the whole rack for five sets of filters. |
 | The tray keeps its order through several removals and undos. | state/favorites.tests compares it with a model after each step of four random runs, which are the same each time. |
 | Old links and saved favorites keep their meaning. | rules/published.txt pins all 360 ids with their names, colors and sizes, though not their prices or stock. rules/address.tests pins every word of an address. |
-| The search does offer what a phrase names, and choosing a suggestion puts its ticks on the page. | rules/search.tests has a separate glossary and tries every word of every name, and views/search_box.tests tries the page. |
+| The search does offer what a phrase names, and choosing a suggestion puts its ticks on the page. | rules/search.tests has a separate glossary, and tries every pair of terms and every word of every name. views/search_box.tests tries the page. |
 | A note names the right places. | rules/fit_notes.tests tries every mix of tight, loose, roomy, right and not given, in one maker's M. |
 | The tray and the rack's header don't hide the focus. | views/tray.tests tabs both ways in three sizes of window. |
 | Reading and writing lengths, categories, saving, keeping measurements out of links, and all that the dialogs and the tray show. | Examples, beside the code that they test. Lengths and links are also tried on generated input. |

@@ -166,14 +166,15 @@ fn terms_for(tick: Tick) -> List<Text> {
   match tick {
     // A band's words would mislead, as "100" would for someone who meant "under 100".
     :price(_) => []
-    :size(:xs) => ["xs", "x small", "x-small", "extra small"]
+    :size(:xs) => ["xs", "x small", "x-small", "extra small", "extra-small"]
     :size(:s) => ["s", "small"]
     :size(:m) => ["m", "medium"]
     :size(:l) => ["l", "large"]
-    :size(:xl) => ["xl", "x large", "x-large", "extra large"]
+    :size(:xl) => ["xl", "x large", "x-large", "extra large", "extra-large"]
     :size(:xxl) => ["2xl", "xxl", "xx large", "xx-large"]
     :size(:xxxl) => ["3xl", "xxxl", "xxx large", "xxx-large"]
-    :color(:gray) => ["gray", "grey"]
+    :color(:gray) => ["gray", "grey", "ash gray", "ash grey"]
+    :color(:navy) => ["navy", "navy blue"]
     :kind(kind) => terms_for_kind(kind)
     :on_sale => ["sale"]
     :maker(:alder) => ["alder", "ash"]
@@ -181,14 +182,19 @@ fn terms_for(tick: Tick) -> List<Text> {
   }
 }
 
+const tee_terms: List<Text> = [
+  "tee", "tees", "t shirt", "t shirts", "tshirt", "tshirts", "t-shirt", "t-shirts", "tee shirt",
+  "tee shirts", "tee-shirt", "tee-shirts",
+]
+
 table terms_for_kind(kind: Kind) -> List<Text> {
-  :tees        => ["tee", "tees", "t shirt", "t shirts", "tshirt", "tshirts", "t-shirt", "t-shirts"]
+  :tees        => tee_terms
   :shirts      => ["shirt", "shirts"]
   :knitwear    => ["knitwear", "sweater", "sweaters"]
   :sweatshirts => ["sweatshirt", "sweatshirts"]
   :jackets     => ["jacket", "jackets"]
   :coats       => ["coat", "coats"]
-  :dresses     => ["dress", "dresses"]
+  :dresses     => ["dress", "dresses", "shirt dress", "shirt dresses"]
   :overalls    => ["overall", "overalls"]
   :skirts      => ["skirt", "skirts"]
   :pants       => ["pant", "pants", "trouser", "trousers"]

@@ -37,10 +37,19 @@ test "a name is found without its hyphen" {
 }
 
 test "a term in two words needs both of them, whole and side by side" {
-  expect offered(each("t sh", "x lar", "extra", "x in large", "t a shirt", "x larger")) == []
+  expect offered(each("t sh", "x lar", "extra lar", "x in large", "t a shirt", "x larger")) == []
   expect offered(each("xx small", "2 x large", "xxxx large", "extra extra large", "xextra large"))
     == []
   expect offered("coat shirt") == ["Coats Shirts: 1"]
+}
+
+test "a term with a hyphen is one word, so it may be unfinished" {
+  expect offered("extra") == ["XS: 0", "XL: 0"]
+  expect offered(each("extra-l", "x-l")) == ["XL: 0"]
+}
+
+test "a word that's passed over still counts as the last" {
+  expect offered("bl in") == [] and offered("blue a") == ["Blue: 2"]
 }
 
 // What a shopper may call a value besides its label. It's written from the tickets, and shares

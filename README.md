@@ -77,6 +77,7 @@ These are proved for every catalog and every set of filters. The files are in si
 | Every tick that the search offers was named in full, or completes the last word typed. It offers none unless each earlier word is whole or passed over, and never the same list of ticks twice. | search.stet |
 | The number beside a suggestion is the number of garments that meet your filters once its ticks replace those in their facets. | search.stet, filters.stet |
 | A garment that's suggested by name matches every word that isn't passed over, and is offered in its cheapest variant that meets your filters. | search.stet |
+| When there's no suggestion, your filters hide every garment with that name. The number of those that would be found with no filters is exact. | search.stet |
 | An id, a color and a size lead to that variant or to nothing. If ids are unique, they lead to nothing only when it isn't made. | products.stet |
 | No favorite is in the tray twice, and adding or removing one leaves the others there, in their order. | shortlist.stet |
 | Undo brings back just what was removed, and keeps the rest in their order. If favorites have only been removed since, it comes back to its old place among them. | shortlist.stet |
@@ -85,7 +86,7 @@ These are proved for every catalog and every set of filters. The files are in si
 
 - **They're about what those functions return.** None says that the page calls them with the right values, or draws and saves their answers. Nor do they rule out a panic: overflows, indexes and ranges that the compiler can't prove safe are checked at run time.
 - **They take the data as given:** the catalog, the charts' numbers, each style's category and the labels.
-- **The search's proofs say what it never offers,** and not that it offers anything. They share with the code how a phrase is split into words, and which words name a value or are passed over. They'd also allow an offer that left out a value you named, or that read "x large" as L.
+- **The search's proofs say what it never offers,** and only that it offers something when a listed garment has the name. They share with the code how a phrase is split into words, and which words name a value or are passed over. They'd also allow an offer that left out a value you named, or that read "x large" as L.
 - **The proofs about sizes begin at millimeters.** Reading what you typed, and writing a length in a unit, are only tested. The proof about changing units shares those with the code, and also which entries count as ignored.
 - **Undo's proof is about one call,** which is given the order to go by. Keeping that order through several removals is only tested.
 - **A note's proof ends at its first words.** It doesn't cover which places the note names, or whether it says that there's room.
@@ -120,4 +121,4 @@ The files are in site/src.
 
 In site/src, rules/ has the plain functions and their claims, state/ has what the page remembers, views/ has the markup, and art/ draws the garments.
 
-The page uses Stet's look, icons, data_table, dialog, toasts, tooltips and combobox. It leaves out range_slider, because a price band can have an exact count and a slider can't, and MultiSelect, because a facet's counts should all be in view at once. It leaves out sortable too, since favorites just stay in the order that they were added.
+The page uses Stet's look, icons, data_table, dialog, toasts, tooltips and combobox. The combobox's list hangs under a field of the page's own, so that Enter doesn't close the message about hidden garments. It leaves out range_slider, because a price band can have an exact count and a slider can't, and MultiSelect, because a facet's counts should all be in view at once. It leaves out sortable too, since favorites just stay in the order that they were added.

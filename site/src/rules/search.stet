@@ -49,13 +49,18 @@ pub fn suggest(catalog: [Garment], filters: Filters, phrase: Str) -> List<Sugges
     }
   }
 
+  // If there's no suggestion, the filters really do hide every garment with that name.
+  claim if result.is_empty() {
+    every garment in catalog {
+      not (is_named(typed, garment) and results.appears(filters, garment))
+    }
+  }
+
   words = words_in(phrase)
-  name_words = words.filter(word => not is_passed_over(word))
-  if name_words.is_empty() { return [] }
+  if words.all(word => is_passed_over(word)) { return [] }
 
   var tick_lists = without_repeats(readings(words))
-  var named = results.find(catalog, filters)
-    .filter(listing => name_words.all(word => has_word_starting(listing.garment.name, word)))
+  var named = results.find(catalog, filters).filter(listing => finds_name(words, listing.garment))
   tick_lists.truncate(most_of_each_kind)
   named.truncate(most_of_each_kind)
 
@@ -68,8 +73,27 @@ pub fn suggest(catalog: [Garment], filters: Filters, phrase: Str) -> List<Sugges
     }))
 }
 
+// The number of garments that the phrase would find by name with no ticks and no measurements.
+pub fn count_named(catalog: [Garment], phrase: Str) -> Size {
+  spec typed = words_in(phrase)
+  claim result
+    == catalog.count(garment => is_named(typed, garment) and results.appears(Filters {}, garment))
+
+  words = words_in(phrase)
+  catalog.count(
+    garment => finds_name(words, garment) and not Filters {}.matching_variants(garment).is_empty()
+  )
+}
+
+fn finds_name(words: [Text], garment: Garment) -> Bool {
+  claim result == is_named(words, garment)
+
+  name_words = words.filter(word => not is_passed_over(word))
+  not name_words.is_empty() and name_words.all(word => has_word_starting(garment.name, word))
+}
+
 spec fn is_named(words: [Text], garment: Garment) -> Bool {
-  every word in words {
+  (any word in words { not is_passed_over(word) }) and every word in words {
     is_passed_over(word) or any part in words_in_name(garment.name) { part.starts_with(word) }
   }
 }

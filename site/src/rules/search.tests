@@ -27,6 +27,13 @@ test "a name finds only what meets the filters" {
   expect offered("crew", ticks: [:size(:m), :color(:blue)]) == []
 }
 
+test "a name's count leaves out what no change of filters would bring back" {
+  // The sundress has sold out, and the tank has no variants.
+  expect count_named(small_catalog(), "sample") == 3
+  expect count_named(small_catalog(), "the cr tee") == 1
+  expect count_named(small_catalog(), each("sundress", "tank", "zzz", "the", "")) == 0
+}
+
 test "any word of a name may be shortened, and articles are passed over" {
   expect offered(each("sam cr t", "the crew tee")) == ["Sample Crew Tee, Blue, S"]
   expect offered("s button-d") == ["Sample Button-Down, Blue, L"]

@@ -8,6 +8,8 @@ import ./parts { Price }
 pub view SearchBox() {
   var phrase = ""
   live suggestions = search.suggest(shop.garments, shop.wanted, @phrase)
+  live hidden = if @suggestions.is_empty() { search.count_named(shop.garments, @phrase) } else { 0 }
+  live list = combobox.choices(@suggestions, mode: :auto_highlight, on.pick: follow(value))
 
   fn follow(suggestion: Suggestion) {
     match suggestion {
@@ -18,18 +20,32 @@ pub view SearchBox() {
     @phrase = ""
   }
 
-  <combobox.Combobox
-    aria-label="Search"
+  // A plain Combobox would close the message about hidden garments when Enter is pressed.
+  <input
+    type="text"
+    role="combobox"
+    autocomplete="off"
     placeholder="Try “blue medium dress”"
-    mode={:auto_highlight}
-    no_options="Type a color, a size, a category or a name."
-    text={@phrase}
-    options={@suggestions}
-    on.input={@phrase = value}
-    on.pick={follow(value)}
-  >
+    aria-label="Search"
+    aria-autocomplete="list"
+    aria-expanded={@list.is_showing}
+    aria-controls={@list.id}
+    aria-activedescendant={@list.active_id}
+    value={edit @phrase}
+    on.input={@list.start_over()}
+    on.click={@list.open()}
+    on.keydown={if event.key != "Enter" or @hidden == 0 { _ = @list.press(event) }}
+    on.blur={@list.close()}
+  />
+  <combobox.Listbox list={@list} no_options={advice(@phrase, @hidden)}>
     view row(suggestion) { <Row suggestion={suggestion}/> }
-  </combobox.Combobox>
+  </combobox.Listbox>
+}
+
+fn advice(phrase: Str, hidden: Size) -> Text {
+  if phrase.is_empty() { return "" }
+  if hidden == 0 { return "Type a color, a size, a category or a name." }
+  "Your filters hide {hidden.with_noun("garment", "garments")} with that name."
 }
 
 view Row(suggestion: Suggestion) {

@@ -115,3 +115,50 @@ test "the arrow keys reach every suggestion, though the last word could repeat e
   for key in ["down", "down", "enter"] { tab.press(key) }
   expect tab.texts(css(".tag")) == ["XS", "XL", "3XL"]
 }
+
+const usual_message = "Type a color, a size, a category or a name."
+
+test "the search says that the filters hide a name, and that can't be chosen" {
+  tab = open_tab("/?color=black")
+  message = "Your filters hide 1 garment with that name."
+  expect offers(tab, "noon tapered pants") == [] and tab.is_visible(message)
+  before = tab.screen()
+  tab.press("enter")
+  expect tab.screen() == before
+
+  tab.click(css(".floating-panel", text: message))
+  expect tab.address() == "/?color=black" and tab.value("Search") == "noon tapered pants"
+}
+
+test "it counts every hidden garment with the name, but only when it has nothing to suggest" {
+  tab = open_tab("/?color=black")
+  expect offers(tab, "noon").map(title => "{title.cut(',').0}")
+    == ["Noon Raglan", "Noon Button-Down"]
+  expect not tab.screen().contains("Your filters hide") and not tab.is_visible(usual_message)
+
+  tab.visit("/?color=gray")
+  expect offers(tab, "noon") == []
+    and tab.is_visible("Your filters hide 7 garments with that name.")
+  expect offers(tab, "zzz") == [] and tab.is_visible(usual_message)
+}
+
+test "measurements hide a name as ticks do" {
+  tab = open_tab("/")
+  tab.type("Waist", "190")
+  expect offers(tab, "cardigan") == []
+  expect tab.is_visible("Your filters hide 15 garments with that name.")
+}
+
+test "the message goes with Escape or the focus, comes back at a click, and needs some text" {
+  tab = open_tab("/?color=gray")
+  message = "Your filters hide 7 garments with that name."
+  tab.type("Search", "noon")
+  for key in ["escape", "tab"] {
+    tab.press(key)
+    expect not tab.is_visible(message)
+    tab.click("Search")
+    expect tab.is_visible(message)
+  }
+
+  expect offers(tab, "") == [] and not tab.is_visible(usual_message)
+}

@@ -30,7 +30,7 @@ The brief doesn't settle these. Each says what the page does today, and what it 
 
 The page can't always know what was meant. A lone 52 passes as centimeters, so it's still converted, to 20.4 inches.
 
-**"Forget them" offers an Undo.** It puts back the forgotten measurements, in place of anything typed since, and saves them. They show in whichever unit is chosen by then. Ignored entries don't come back, and if there were only those, no Undo is offered.
+**"Forget them" offers an Undo.** It puts back the forgotten measurements, in place of anything typed since, and saves them. They show in whichever unit is chosen by then. Ignored entries don't come back, and if there were only those, no Undo is offered. Each press has its own Undo, which also replaces what was typed in another tab.
 
 ## The rack
 
@@ -103,7 +103,7 @@ The files are in site/src.
 | The search does offer what a phrase names, and choosing a suggestion puts its ticks on the page. | rules/search.tests has a separate glossary, and tries every pair of terms and every word of every name. views/search_box.tests tries the page. |
 | A note names the right places. | rules/fit_notes.tests tries every mix of tight, loose, roomy, right and not given, in one maker's M. |
 | The tray and the rack's header don't hide the focus. | views/tray.tests tabs both ways in three sizes of window. |
-| Reading and writing lengths, categories, saving, keeping measurements out of links, and all that the dialogs and the tray show. | Examples, beside the code that they test. Lengths and links are also tried on generated input. |
+| Reading and writing lengths, categories, saving, forgetting and its Undo, keeping measurements out of links, and all that the dialogs and the tray show. | Examples, beside the code that they test. Lengths and links are also tried on generated input. |
 
 ## Where the brief was silent
 

@@ -1,6 +1,7 @@
 // The shopper's measurements. They're saved in this browser, and never go into a link.
 import json { Json }
 import storage
+import widgets/toasts
 import ../rules/entries { Entries }
 import ../rules/sizing { Body, Measure }
 import ../rules/units { Unit }
@@ -29,6 +30,15 @@ pub fn enter(measure: Measure, text: Str) {
 pub fn replace_all(new_body: Body) {
   @typed.clear()
   @saved.change(it => it.body = new_body)
+}
+
+pub action forget() {
+  overlap if running
+
+  forgotten = copy @body
+  replace_all(Body {})
+  if forgotten == Body {} { return }
+  if await toasts.show_with_button("Forgot your measurements.", "Undo") { replace_all(forgotten) }
 }
 
 pub fn switch_to(new_unit: Unit) {

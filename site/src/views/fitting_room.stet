@@ -76,7 +76,7 @@ view Advice() {
     is_blank = measurements.body == Body {} and measurements.unreadable.is_empty()
     <button
       class="link"
-      on.click={measurements.replace_all(if is_blank { example } else { Body {} })}
+      on.click={if is_blank { measurements.replace_all(example) } else { measurements.forget() }}
     >
       if is_blank { "Try an example" } else { "Forget them" }
     </button>

@@ -1,5 +1,5 @@
 import test_tabs { BrowserTab, css, open_tab }
-import ./reading { total }
+import ./reading { total, undo_button }
 
 with test_tabs
 
@@ -136,4 +136,54 @@ test "measurements still work when they can't be saved" {
   tab.type("Chest", "95")
   tab.type("Hips", "125")
   expect your_sizes(tab)[..2] == ["M M S L S L", "2XL XL 3XL None XL 3XL"]
+}
+
+test "Undo saves the forgotten measurements over any typed since, and keeps the new unit" {
+  tab = open_tab("/")
+  for target in ["Try an example", "Forget them"] { tab.click(target) }
+  expect entries(tab) == ["", "", ""] and total(tab) == "360 garments"
+  tab.click("in")
+  tab.type("Waist", "40")
+  tab.click("Undo")
+  expect entries(tab) == ["37.4", "30.7", "39.7"] and total(tab) == "340 garments"
+  tab.reload()
+  expect entries(tab) == ["37.4", "30.7", "39.7"] and total(tab) == "340 garments"
+}
+
+test "Undo brings back no ignored entry, and empties the fields that had no measurement" {
+  tab = open_tab("/")
+  fill_in(tab, ["95", "abc"])
+  tab.click("Forget them")
+  tab.type("Hips", each("101", "xyz"))
+  tab.click("Undo")
+  expect entries(tab) == ["95", "", ""] and tab.is_visible("They stay in this browser.")
+}
+
+test "forgetting only ignored entries offers no Undo" {
+  tab = open_tab("/")
+  tab.type("Chest", "abc")
+  tab.click("Forget them")
+  expect entries(tab) == ["", "", ""] and not tab.is_visible("Undo")
+}
+
+test "each Undo brings back what its own press forgot" {
+  tab = open_tab("/")
+  for chest in ["95", "100", "abc"] {
+    tab.type("Chest", chest)
+    tab.click("Forget them")
+  }
+
+  (toast, restored) = each((0, "95"), (1, "100"))
+  tab.click(undo_button(toast))
+  expect tab.value("Chest") == restored
+}
+
+test "forgetting is saved at once, and doesn't wait for the Undo to go" {
+  tab = open_tab("/")
+  for target in ["Try an example", "Forget them"] { tab.click(target) }
+  other = open_tab("/")
+  expect entries(other) == ["", "", ""]
+  other.type("Waist", "70")
+  tab.click("Undo")
+  expect entries(other) == ["95", "78", "101"]
 }

@@ -12,6 +12,15 @@ test "the cards come 24 at a time" {
   expect tab.count(css(".garment .drawing")) == 48 and tab.is_visible("Showing 48 of 360")
 }
 
+test "Show more moves the focus to the first new card, and Tab goes on from there" {
+  tab = open_tab("/?kind=dresses")
+  expect total(tab) == "45 garments"
+  tab.press_in("Show more", "enter")
+  expect tab.is_focused(css(".garment:nth-child(25) .picture"))
+  tab.press("tab")
+  expect tab.is_focused(css(".garment:nth-child(25) .heart button"))
+}
+
 test "sorting puts the prices on the cards in order" {
   tab = open_tab("/")
   tab.type("Sort by", "Price, low to high")

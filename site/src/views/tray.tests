@@ -4,8 +4,8 @@ import ./reading { checkbox }
 
 with test_tabs
 
-fn with_a_full_tray(width: Int, height: Int) -> BrowserTab {
-  tab = open_tab("/")
+fn with_a_full_tray(width: Int, height: Int, at: Str = "/") -> BrowserTab {
+  tab = open_tab(at)
   tab.resize(width, height)
   for card in 1..=10 {
     tab.press_in(css(".garment:nth-child({card}) .heart button"), "enter")
@@ -53,4 +53,23 @@ test "wherever the keyboard goes among the facets and the cards, the focus is cl
       expect not overlaps(tab, control, ".tray") and not overlaps(tab, control, ".rack > header")
     }
   }
+}
+
+test "however a batch is asked for, its first card gets the focus, in view and clear of both" {
+  set_time_limit(120s)
+
+  (width, height) = each((390, 700), (800, 600), (1400, 900))
+
+  // There are 90, so the third batch is the last.
+  tab = with_a_full_tray(width, height, at: "/?color=blue&sort=dearest")
+  for (first, key) in [(25, "enter"), (49, ""), (73, "space")] {
+    if key == "" { tab.click("Show more") } else { tab.press_in("Show more", key) }
+    focus = ".garment:nth-child({first}) :focus"
+    expect tab.count(css(focus)) == 1
+    box = tab.bounding_box(css(focus))
+    expect 0.0 <= box.y and box.y + box.height <= F64(height)
+    expect not overlaps(tab, focus, ".tray") and not overlaps(tab, focus, ".rack > header")
+  }
+
+  expect not tab.is_visible("Show more")
 }

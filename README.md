@@ -7,12 +7,6 @@ A catalog of 360 made-up garments, whose filters and counts look at single varia
     stet prove          # proves the claims
     stet release        # writes the site to site/dist
 
-## Questions for the owner
-
-The brief doesn't settle these. Each says what the page does today, and what it could do.
-
-1. **Should "Show more" move the focus to the first new card?** Today Tab skips the new cards, and after the last batch it starts again from the search.
-
 ## Using it
 
 - **Tick** sizes, colors and the rest, or type a phrase such as "blue medium dress". The ticks are in the address, so Back undoes one and a link shares them.
@@ -35,6 +29,8 @@ The page can't always know what was meant. A lone 52 passes as centimeters, so i
 ## The rack
 
 **A near miss** is a garment that isn't listed, but has a variant for each ticked facet and a variant in your size, even sold-out ones. Where no given measurement matters to a garment, all its sizes count. The rack gives their number whenever it's above zero, even with nothing ticked.
+
+**"Show more" moves the focus** to the first new card, also after the last batch, and keeps it clear of the tray and the header. In a window too short for the card's picture to fit between them, they cover part of it.
 
 ## The search
 
@@ -102,7 +98,7 @@ The files are in site/src.
 | Old links and saved favorites keep their meaning. | rules/published.txt pins all 360 ids with their names, colors and sizes, though not their prices or stock. rules/address.tests pins every word of an address. |
 | The search does offer what a phrase names, and choosing a suggestion puts its ticks on the page. | rules/search.tests has a separate glossary, and tries every pair of terms and every word of every name. views/search_box.tests tries the page. |
 | A note names the right places. | rules/fit_notes.tests tries every mix of tight, loose, roomy, right and not given, in one maker's M. |
-| The tray and the rack's header don't hide the focus. | views/tray.tests tabs both ways in three sizes of window. |
+| "Show more" moves the focus, and the tray and the rack's header don't hide it. | views/tray.tests tabs both ways, and asks for each batch, in three sizes of window. |
 | Reading and writing lengths, categories, saving, forgetting and its Undo, keeping measurements out of links, and all that the dialogs and the tray show. | Examples, beside the code that they test. Lengths and links are also tried on generated input. |
 
 ## Where the brief was silent

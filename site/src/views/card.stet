@@ -9,6 +9,9 @@ import ../state/shop
 import ./heart { Heart }
 import ./parts { FitNote, Price, Stock, Swatch }
 
+// A card's first control is its picture.
+pub fn picture_id(garment_id: Int) -> HtmlName { "picture-{garment_id}" }
+
 // All that a card says is about one variant, and it only offers others that match as well.
 pub view Card(listing: Listing) {
   live garment = listing.garment
@@ -17,6 +20,7 @@ pub view Card(listing: Listing) {
 
   <li class="garment">
     <button
+      id={picture_id(@garment.id)}
       class="picture backdrop plain"
       aria-label="Details of {@garment.name}"
       on.click={place.open_details(@product.sku())}

@@ -33,10 +33,17 @@ pub view Rack() {
     if shop.visible_listings.size < shop.listings.size {
       <footer>
         <p class="muted">"Showing {shop.visible_listings.size} of {shop.listings.size}"</p>
-        <button on.click={shop.show_more()}>"Show more"</button>
+        <button on.click={show_more()}>"Show more"</button>
       </footer>
     }
   </section>
+}
+
+// The new cards come before the button, so Tab would skip them if the focus stayed there.
+fn show_more() {
+  first_new = card.picture_id(shop.listings[shop.visible_listings.size].garment.id)
+  shop.show_more()
+  Window.focus(first_new)
 }
 
 view Ticked() {

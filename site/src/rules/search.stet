@@ -88,8 +88,8 @@ pub fn count_named(catalog: [Garment], phrase: Str) -> Size {
 fn finds_name(words: [Text], garment: Garment) -> Bool {
   claim result == is_named(words, garment)
 
-  name_words = words.filter(word => not is_passed_over(word))
-  not name_words.is_empty() and name_words.all(word => has_word_starting(garment.name, word))
+  words.any(word => not is_passed_over(word))
+    and words.all(word => is_passed_over(word) or has_word_starting(garment.name, word))
 }
 
 spec fn is_named(words: [Text], garment: Garment) -> Bool {

@@ -76,15 +76,15 @@ These are proved for every catalog and every set of filters. The files are in si
 | When there's no suggestion, your filters hide every garment with that name. The number of those that would be found with no filters is exact. | search.stet |
 | An id, a color and a size lead to that variant or to nothing. If ids are unique, they lead to nothing only when it isn't made. | products.stet |
 | No favorite is in the tray twice, and adding or removing one leaves the others there, in their order. | shortlist.stet |
-| Undo brings back just what was removed, and keeps the rest in their order. If favorites have only been removed since, it comes back to its old place among them. | shortlist.stet |
+| The tray's Undo brings back just what was removed, and keeps the rest in their order. If favorites have only been removed since, it comes back to its old place among them. | shortlist.stet |
 
 ### Where the proofs stop
 
 - **They're about what those functions return.** None says that the page calls them with the right values, or draws and saves their answers. Nor do they rule out a panic: overflows, indexes and ranges that the compiler can't prove safe are checked at run time.
 - **They take the data as given:** the catalog, the charts' numbers, each style's category and the labels.
-- **The search's proofs say what it never offers,** and only that it offers something when a listed garment has the name. They share with the code how a phrase is split into words, and which words name a value or are passed over. They'd also allow an offer that left out a value you named, or that read "x large" as L.
+- **The search's proofs mostly say what it never offers.** They promise some suggestion when a listed garment has the name, but never any ticks. They share with the code how a phrase is split into words, and which words name a value or are passed over. They'd also allow an offer that left out a value you named, or that read "x large" as L.
 - **The proofs about sizes begin at millimeters.** Reading what you typed, and writing a length in a unit, are only tested. The proof about changing units shares those with the code, and also which entries count as ignored.
-- **Undo's proof is about one call,** which is given the order to go by. Keeping that order through several removals is only tested.
+- **The proof of the tray's Undo is about one call,** which is given the order to go by. Keeping that order through several removals is only tested.
 - **A note's proof ends at its first words.** It doesn't cover which places the note names, or whether it says that there's room.
 
 ## What's only tested

@@ -40,8 +40,9 @@ pub fn Entries.switched_to(self, unit: Unit) -> Entries {
   }
 
   keeps_numbers = Measure.all.any(it => @is_ignored(it) and unit.read(@text(it)) is not none)
-  kept = Measure.all
-    .filter(it => @is_ignored(it) or (keeps_numbers and unit.read(@text(it)) is not none))
+  kept = Measure.all.filter(
+    it => @is_ignored(it) or (keeps_numbers and unit.read(@text(it)) is not none)
+  )
 
   var body = @body
   for measure in Measure.all {
@@ -49,7 +50,12 @@ pub fn Entries.switched_to(self, unit: Unit) -> Entries {
   }
 
   typed = Map.of(kept, measure => (measure, @text(measure)))
-  prove every it: Measure { typed.get(it) == if kept.has(it) { some(@text(it)) } else { none } }
+
+  // The kept entries are read in the new unit, and the others keep their lengths.
+  prove every it: Measure {
+    typed.get(it) == if kept.has(it) { some(@text(it)) } else { none }
+  }
+
   prove every it: Measure {
     body.get(it) == if kept.has(it) { unit.read(@text(it)) } else { @body.get(it) }
   }

@@ -50,9 +50,7 @@ pub proof fn no_card_warns_of_a_poor_fit(filters: Filters, garment: Garment, var
 
 // The page says that near misses were left out.
 pub proof fn no_near_miss_is_listed(catalog: [Garment], filters: Filters) {
-  claim every listing in find(catalog, filters) {
-    not hints.is_near_miss(filters, listing.garment)
-  }
+  claim every listing in find(catalog, filters) { not hints.is_near_miss(filters, listing.garment) }
 }
 
 // Nobody is told that they nearly found something, when it isn't made in a size they could wear.

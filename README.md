@@ -11,6 +11,7 @@ A catalog of 360 made-up garments, whose filters and counts look at single varia
 
 - **Tick** sizes, colors and the rest, or type a phrase such as "blue medium dress". The ticks are in the address, so Back undoes one and a link shares them.
 - **Enter your chest, waist or hips** to see only your size at each maker. Measurements stay in your browser, and never go into a link.
+- **Say how much room you'll accept** at each of them, and whether you'd take the next size up. The cards say how it will fit.
 - **Open a garment** for the price of every color and size, what has sold out, and its maker's chart with you marked on it.
 - **Press a heart** to put that color and size in the tray, and then compare your favorites side by side.
 
@@ -24,7 +25,34 @@ A catalog of 360 made-up garments, whose filters and counts look at single varia
 
 The page can't always know what was meant. A lone 52 passes as centimeters, so it's still converted, to 20.4 inches.
 
-**"Forget them" offers an Undo.** It puts back the forgotten measurements, in place of anything typed since, and saves them. They show in whichever unit is chosen by then. Ignored entries don't come back, and if there were only those, no Undo is offered. Each press has its own Undo, which also replaces what was typed in another tab.
+**"Forget them" offers an Undo.** Forgetting also puts the rooms back to 6 cm and turns "Next size up too" off. Undo puts back the forgotten measurements and choices, in place of anything typed or chosen since, and saves them. They show in whichever unit is chosen by then. Ignored entries don't come back, and if there were only those and the starting choices, no Undo is offered. Each press has its own Undo, which also replaces what was typed in another tab.
+
+## Room, and the next size up
+
+**Chest, waist and hips each have a room** of 6, 12 or 18 cm, which starts at 6. A size is *wearable* if no given measurement that matters is over the chart's range, or further under it than that measurement's room. *Your size* is the smallest wearable one.
+
+**"Next size up too"** is off at first. When it's on, the size just above yours counts as yours too, if it's wearable. The chart decides that, and never the stock.
+
+- The table of sizes shows both, as in "M, L", and a card that shows the larger says "One size up".
+- Where a given measurement matters, a tie in price goes to the smaller size, on a card and in the search. Elsewhere it goes to the size nearest to M.
+
+**Both choices apply wherever your size does:** the results, counts, near misses, ways out, the search, a garment's dialog and the comparison. Changing either is a change of filters. They're saved with the measurements, and never go into a link. Changing the unit, editing a field and "Try an example" leave them alone. Measurements that were saved before there were any choices load with the starting ones.
+
+**A note** is the first of these that's true of a size. It names just the places that make it true, in the order chest, waist, hips. What's to spare is measured to the bottom of the chart's range.
+
+| When a measurement that matters is | The note is like |
+|-|-|
+| over the range | "Too tight at the waist" |
+| under it by more than its room | "Too loose at the chest" |
+| under it by more than 6 cm | "Loose by 9 cm at the chest and 11 cm at the hips", which is colored as neither a fit nor a warning |
+| under it | "Fits, with room at the chest" |
+| within it | "Fits your chest and waist" |
+
+Amounts and rooms are written in the chosen unit, and rounded down to a tenth as other lengths are. So the rooms are 2.3, 4.7 and 7 in.
+
+**"None" in the table says why,** by mouse, touch or keyboard. It takes the smallest size that's tight nowhere, and names the places beyond your room, as in "L would be loose by 7 cm at the hips". If every size is tight, it says where the largest is, as in "3XL is too tight at the waist".
+
+**The rack offers more room** if raising every room to at least 12 cm would list more garments under your filters, as in "Allow 12 cm of room to see 161". The number is the new total. If 12 cm adds nothing it tries 18, and if neither helps there's no offer. It shows once, whether or not the rack is empty. Pressing it raises the rooms and lowers none, and nothing is loosened until you ask.
 
 ## The rack
 
@@ -104,7 +132,7 @@ The files are in site/src.
 ## Where the brief was silent
 
 - Tops go by chest and waist, bottoms by waist and hips, and dresses, coats and overalls by all three. If you've given none that matter to a garment, it appears in all its sizes, and its card says what to add.
-- The 6 cm to spare is for people whose measurements fall in different sizes. The card then says where there's room. On the line between two sizes, you get the smaller.
+- The starting room of 6 cm is for people whose measurements fall in different sizes. The card then says where there's room. On the line between two sizes, you get the smaller.
 - Measurements and ticked sizes are separate filters, and a variant has to meet both.
 - Measurements are rounded up to a whole millimeter. Decimal places past the twelfth don't count.
 - An entry that isn't a length from 50 to 200 cm is ignored, and the page says so. It's gone after a reload.

@@ -18,7 +18,7 @@ table Aspect   | label: Str {
   fit          | "Fit"
   maker        | "Maker"
   cloth        | "Cloth"
-  other_colors | "Same size in"
+  other_colors | "Other colors in this size"
   filters      | "Your filters"
   remove       | ""
 }

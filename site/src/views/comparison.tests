@@ -29,6 +29,7 @@ test "favorites are compared as they were saved, whatever is ticked since" {
   expect row(tab, "fit") == ["Fits your waist", "Fits your waist", "Too tight at the waist"]
   expect row(tab, "maker") == ["Alder & Ash", "Alder & Ash", "Alder & Ash"]
   expect row(tab, "cloth") == ["Plain linen", "Plain corduroy", "Plain corduroy"]
+  expect tab.is_visible("Other colors in this size")
   expect row(tab, "other_colors") == ["Brown, Pink", "Green, Pink", "Teal, Pink"]
   expect row(tab, "filters") == ["Outside them", "Meets them", "Outside them"]
 }

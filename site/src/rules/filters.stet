@@ -1,16 +1,16 @@
 // What a shopper has asked for, and what it means for a variant to meet that.
 import ./facets { Facet, Tick, is_true_of }
 import ./garments { Garment, Variant }
-import ./sizing { Body }
+import ./sizing { Body, Fitting, Leeway }
 
-pub data Filters { ticks: List<Tick> = [], body: Body = Body {} }
+pub data Filters { ticks: List<Tick> = [], body: Body = Body {}, leeway: Leeway = Leeway {} }
 
 // This is the brief's rule, against which the results and the counts are proved. The variant is in
 // stock, it's in the shopper's size if they've given a measurement that decides that, and in every
 // facet that has any ticks, one of those ticks describes it.
 pub spec fn meets(filters: Filters, garment: Garment, variant: Variant) -> Bool {
   variant.stock > 0
-    and sizing.is_their_size(filters.body, garment, variant.size)
+    and sizing.is_their_size(filters.body, filters.leeway, garment, variant.size)
     and every facet: Facet { meets_facet(filters.ticks, facet, garment, variant) }
 }
 
@@ -19,11 +19,13 @@ pub spec fn meets_facet(ticks: [Tick], facet: Facet, garment: Garment, variant: 
     or any tick in ticks { tick.facet() == facet and is_true_of(tick, garment, variant) }
 }
 
+pub fn Filters.fitting(self, garment: Garment) -> Fitting { @body.fitting(@leeway, garment) }
+
 pub fn Filters.matching_variants(self, garment: Garment) -> List<Variant> {
   claim result == garment.variants.filter(variant => meets(self, garment, variant))
 
-  proof sizing.fitting_finds_their_size(@body, garment)
-  fitting = @body.fitting(garment)
+  proof sizing.fitting_finds_their_size(@body, @leeway, garment)
+  fitting = @fitting(garment)
   (is_measured, best_size) = (fitting.is_measured(), fitting.best_size())
   garment.variants.filter(variant => {
     fits = not is_measured or best_size == variant.size
@@ -44,7 +46,7 @@ pub fn Filters.has_ticks_in(self, facet: Facet) -> Bool {
 }
 
 pub fn Filters.with_tick(take self, tick: Tick) -> Filters {
-  claim result.body == @body
+  claim result.body == @body and result.leeway == @leeway
   claim every other: Tick {
     result.ticks.has(other) == (@ticks.has(other) or other == tick)
   }
@@ -53,7 +55,7 @@ pub fn Filters.with_tick(take self, tick: Tick) -> Filters {
 }
 
 pub fn Filters.without_tick(self, tick: Tick) -> Filters {
-  claim result.body == @body
+  claim result.body == @body and result.leeway == @leeway
   claim every other: Tick {
     result.ticks.has(other) == (@ticks.has(other) and other != tick)
   }
@@ -62,7 +64,7 @@ pub fn Filters.without_tick(self, tick: Tick) -> Filters {
 }
 
 pub fn Filters.without_facet(self, facet: Facet) -> Filters {
-  claim result.body == @body
+  claim result.body == @body and result.leeway == @leeway
   claim every tick: Tick {
     result.ticks.has(tick) == (@ticks.has(tick) and tick.facet() != facet)
   }
@@ -72,7 +74,7 @@ pub fn Filters.without_facet(self, facet: Facet) -> Filters {
 
 // These ticks take the place of any others in their facets.
 pub fn Filters.switched_to(self, ticks: [Tick]) -> Filters {
-  claim result.body == @body
+  claim result.body == @body and result.leeway == @leeway
   claim every tick: Tick {
     if any other in ticks { other.facet() == tick.facet() } {
       result.ticks.has(tick) == ticks.has(tick)

@@ -1,14 +1,19 @@
 // Says in a few words how a size would fit.
 import ./garments { LabelSize }
 import ./sizing { Ease, Fitting, Measure }
+import ./units { Unit }
 
-pub type Verdict = unknown | good | poor
+pub type Verdict = unknown | good | loose | poor
 pub data Note { verdict: Verdict, text: Text }
 
-pub fn describe(fitting: Fitting, size: LabelSize) -> Note {
+pub fn describe(fitting: Fitting, size: LabelSize, unit: Unit) -> Note {
   claim (result.verdict == :unknown) == not fitting.is_measured()
   claim (result.verdict == :poor) == not sizing.is_wearable(fitting, size)
   claim result.text.starts_with("Fits") == (result.verdict == :good)
+  claim result.text.starts_with("Loose by") == (result.verdict == :loose)
+  claim (result.verdict == :loose)
+    == (sizing.is_wearable(fitting, size)
+      and any measure: Measure { fitting.ease(size, measure) == :loose })
   claim result.text.starts_with("Too tight")
     == any measure: Measure { fitting.ease(size, measure) == :tight }
   claim (result.verdict == :poor)
@@ -24,7 +29,13 @@ pub fn describe(fitting: Fitting, size: LabelSize) -> Note {
   for (ease, verdict, words) in remarks {
     places = Measure.all.filter(measure => fitting.ease(size, measure) == ease)
     if not places.is_empty() {
-      return Note { verdict, text: "{words} {names(places, "and")}" }
+      rest = if ease == :loose {
+        amounts(fitting, size, places, unit)
+      } else {
+        names(places, "and")
+      }
+
+      return Note { verdict, text: "{words} {rest}" }
     }
   }
 
@@ -34,13 +45,27 @@ pub fn describe(fitting: Fitting, size: LabelSize) -> Note {
 // The worst comes first, and is the only one that's mentioned.
 const remarks: List<(Ease, Verdict, Text)> = [
   (:tight, :poor, "Too tight at the"),
-  (:loose, :poor, "Too loose at the"),
+  (:too_loose, :poor, "Too loose at the"),
+  (:loose, :loose, "Loose by"),
   (:roomy, :good, "Fits, with room at the"),
   (:right, :good, "Fits your"),
 ]
 
+// As in "9 cm at the chest and 11 cm at the hips".
+fn amounts(fitting: Fitting, size: LabelSize, places: [Measure], unit: Unit) -> Text {
+  phrases = places.map(measure => {
+    spare = fitting.spare(size, measure) else panic("only a measured place is loose")
+    "{unit.with_symbol(spare)} at the {measure.name}"
+  })
+
+  listed(phrases, "and")
+}
+
 fn names(measures: [Measure], conjunction: Str) -> Text {
-  words = measures.map(measure => measure.name)
+  listed(measures.map(measure => measure.name), conjunction)
+}
+
+fn listed(words: [Text], conjunction: Str) -> Text {
   last = words.size - 1
   if last == 0 { words[0] } else { "{words[..last].join(", ")} {conjunction} {words[last]}" }
 }

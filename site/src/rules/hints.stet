@@ -3,7 +3,7 @@ import ./facets { Facet, Tick }
 import ./filters { Filters, meets_facet }
 import ./garments { Garment }
 import ./results { appears }
-import ./sizing { Body, is_their_size }
+import ./sizing { is_their_size }
 
 // Counts the garments that a shop would wrongly list if it tried each facet by itself. The
 // shopper's size counts as one more facet.
@@ -12,7 +12,7 @@ pub fn near_misses(catalog: [Garment], filters: Filters) -> Size {
 
   catalog.count(garment => {
     passes_each_facet(filters.ticks, garment)
-      and is_made_in_their_size(filters.body, garment)
+      and is_made_in_their_size(filters, garment)
       and filters.matching_variants(garment).is_empty()
   })
 }
@@ -22,7 +22,9 @@ pub fn near_misses(catalog: [Garment], filters: Filters) -> Size {
 pub spec fn is_near_miss(filters: Filters, garment: Garment) -> Bool {
   not appears(filters, garment)
     and seems_to_match(filters.ticks, garment)
-    and any variant in garment.variants { is_their_size(filters.body, garment, variant.size) }
+    and any variant in garment.variants {
+      is_their_size(filters.body, filters.leeway, garment, variant.size)
+    }
 }
 
 spec fn seems_to_match(ticks: [Tick], garment: Garment) -> Bool {
@@ -38,11 +40,13 @@ fn passes_each_facet(ticks: [Tick], garment: Garment) -> Bool {
   ticks.all(tick => found.any(other => other.facet() == tick.facet()))
 }
 
-fn is_made_in_their_size(body: Body, garment: Garment) -> Bool {
-  claim result == any variant in garment.variants { is_their_size(body, garment, variant.size) }
+fn is_made_in_their_size(filters: Filters, garment: Garment) -> Bool {
+  claim result == any variant in garment.variants {
+    is_their_size(filters.body, filters.leeway, garment, variant.size)
+  }
 
-  proof sizing.fitting_finds_their_size(body, garment)
-  fitting = body.fitting(garment)
+  proof sizing.fitting_finds_their_size(filters.body, filters.leeway, garment)
+  fitting = filters.fitting(garment)
   (is_measured, best_size) = (fitting.is_measured(), fitting.best_size())
   garment.variants.any(variant => not is_measured or best_size == variant.size)
 }

@@ -6,7 +6,8 @@ import ./fit_notes
 import ./garments { Color, Garment, LabelSize, Variant }
 import ./hints
 import ./results { appears, find }
-import ./sizing { Body }
+import ./sizing { Fitting, Leeway, Measure, allowed }
+import ./units { Unit }
 
 // The complaint in the brief: whatever else is asked for, one color and one size never bring up
 // anything that can't be bought in that color and that size.
@@ -32,19 +33,38 @@ pub proof fn blue_and_medium_means_both(
   }
 }
 
-pub proof fn nothing_listed_is_tight_or_loose(catalog: [Garment], filters: Filters) {
+pub proof fn nothing_listed_is_tight_or_too_loose(catalog: [Garment], filters: Filters) {
   claim every listing in find(catalog, filters) {
     every variant in listing.matches {
-      sizing.is_wearable(filters.body.fitting(listing.garment), variant.size)
-        and sizing.can_wear(filters.body, listing.garment, variant.size)
+      sizing.is_wearable(filters.fitting(listing.garment), variant.size)
+        and sizing.can_wear(filters.body, filters.leeway, listing.garment, variant.size)
     }
   }
 }
 
-pub proof fn no_card_warns_of_a_poor_fit(filters: Filters, garment: Garment, variant: Variant) {
+pub proof fn no_card_warns_of_a_poor_fit(filters: Filters, garment: Garment, variant: Variant, unit: Unit) {
   require meets(filters, garment, variant)
-  claim if fit_notes.describe(filters.body.fitting(garment), variant.size) returns note {
+  claim if fit_notes.describe(filters.fitting(garment), variant.size, unit) returns note {
     note.verdict != :poor
+  }
+}
+
+// However much room is allowed, nobody is told that a baggy size fits.
+pub proof fn fits_means_6_cm_to_spare_at_most(fitting: Fitting, size: LabelSize, unit: Unit) {
+  claim if fit_notes.describe(fitting, size, unit) returns note and note.text.starts_with("Fits") {
+    every measure: Measure {
+      if fitting.length(measure) is some(length) {
+        cell = sizing.span(fitting.maker, size, measure)
+        cell.least - 60 <= length <= cell.most
+      }
+    }
+  }
+}
+
+pub proof fn more_leeway_takes_nothing_away(filters: Filters, more: Leeway, garment: Garment) {
+  require every measure: Measure { allowed(filters.leeway, measure) <= allowed(more, measure) }
+  claim every variant: Variant {
+    if meets(filters, garment, variant) { meets(Filters { ..filters, leeway: more }, garment, variant) }
   }
 }
 
@@ -56,7 +76,7 @@ pub proof fn no_near_miss_is_listed(catalog: [Garment], filters: Filters) {
 // Nobody is told that they nearly found something, when it isn't made in a size they could wear.
 pub proof fn every_near_miss_is_made_to_fit(filters: Filters, garment: Garment) {
   require hints.is_near_miss(filters, garment)
-  claim any variant in garment.variants { sizing.can_wear(filters.body, garment, variant.size) }
+  claim any variant in garment.variants { sizing.can_wear(filters.body, filters.leeway, garment, variant.size) }
 }
 
 pub proof fn another_tick_in_a_facet_widens(filters: Filters, tick: Tick, garment: Garment) {
@@ -71,7 +91,8 @@ pub proof fn the_first_tick_in_a_facet_narrows(filters: Filters, tick: Tick, gar
 
 // The address puts the ticks in its own order and drops repeats, which mustn't change the results.
 pub proof fn the_order_of_ticks_makes_no_difference(a: Filters, b: Filters, garment: Garment) {
-  require a.body == b.body and every tick: Tick { a.ticks.has(tick) == b.ticks.has(tick) }
+  require a.body == b.body and a.leeway == b.leeway
+  require every tick: Tick { a.ticks.has(tick) == b.ticks.has(tick) }
   claim every variant: Variant { meets(a, garment, variant) == meets(b, garment, variant) }
 }
 

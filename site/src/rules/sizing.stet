@@ -1,8 +1,8 @@
 // The makers' size charts, and which size in one fits a body.
 import ./garments { Garment, Kind, LabelSize, Maker }
 
-// A size may be cut for a body that's this many centimeters larger. Without that allowance, anyone
-// whose chest and hips are in different rows of a chart could never buy a dress.
+// A size still fits if it's cut for a body that's this many centimeters larger. Without that
+// allowance, anyone whose chest and hips are in different rows of a chart could never buy a dress.
 pub const spare_centimeters = 6
 
 pub table Measure | label: Str {
@@ -33,6 +33,26 @@ pub fn Body.set(edit self, measure: Measure, length: Millimeters?) {
     :chest => @chest = length
     :waist => @waist = length
     :hips => @hips = length
+  }
+}
+
+// How far under a chart's range a measurement may be. The names are in centimeters.
+pub table Room | millimeters: Int {
+  six          | 60
+  twelve       | 120
+  eighteen     | 180
+}
+
+// What a shopper will accept, beyond a size that fits.
+pub data Leeway { chest: Room = :six, waist: Room = :six, hips: Room = :six }
+
+pub fn Leeway.room(self, measure: Measure) -> Room {
+  claim result.millimeters == 10 * allowed(self, measure)
+
+  match measure {
+    :chest => @chest
+    :waist => @waist
+    :hips => @hips
   }
 }
 
@@ -98,24 +118,26 @@ proof fn charts_rise(maker: Maker) {
   }
 }
 
-pub type Ease = tight | right | roomy | loose
+// A size that's loose no longer fits, but is within the room that the shopper allows.
+pub type Ease = tight | right | roomy | loose | too_loose
 
-fn Span.ease(self, length: Millimeters) -> Ease {
+fn Span.ease(self, length: Millimeters, room: Room) -> Ease {
   if length > @most { return :tight }
   if length >= @least { return :right }
-  if length + spare_centimeters * 10 >= @least { :roomy } else { :loose }
+  if length + spare_centimeters * 10 >= @least { return :roomy }
+  if length + room.millimeters >= @least { :loose } else { :too_loose }
 }
 
 // A body, held against one maker's chart for one cut.
-pub data Fitting { body: Body, maker: Maker, cut: Cut }
+pub data Fitting { body: Body, leeway: Leeway = Leeway {}, maker: Maker, cut: Cut }
 
-pub fn Body.fitting(self, garment: Garment) -> Fitting {
-  claim result.body == self and result.maker == garment.maker
+pub fn Body.fitting(self, leeway: Leeway, garment: Garment) -> Fitting {
+  claim result.body == self and result.leeway == leeway and result.maker == garment.maker
   claim every measure: Measure {
     result.length(measure) == if matters(measure, garment) { given(self, measure) } else { none }
   }
 
-  Fitting { body: self, maker: garment.maker, cut: cut_of(garment.style.kind) }
+  Fitting { body: self, leeway, maker: garment.maker, cut: cut_of(garment.style.kind) }
 }
 
 // Returns none for a measurement that wasn't given, or that doesn't matter to this cut.
@@ -126,14 +148,21 @@ pub fn Fitting.length(self, measure: Measure) -> Millimeters? {
 pub fn Fitting.ease(self, size: LabelSize, measure: Measure) -> Ease? {
   spec least = 10 * Int(chart(@maker, measure)[Int(size)])
   spec most = 10 * Int(chart(@maker, measure)[Int(size) + 1])
+  spec loosest = least - 10 * allowed(@leeway, measure)
   claim (result is none) == (@length(measure) is none)
   claim if @length(measure) is some(length) {
     (result == :tight) == (length > most)
       and (result == :right) == (least <= length <= most)
-      and (result == :loose) == (length < least - 60)
+      and (result == :loose) == (loosest <= length < least - 60)
+      and (result == :too_loose) == (length < loosest)
   }
 
-  span(@maker, size, measure).ease(try @length(measure))
+  span(@maker, size, measure).ease(try @length(measure), @leeway.room(measure))
+}
+
+// How far the measurement is under the bottom of the size's range.
+pub fn Fitting.spare(self, size: LabelSize, measure: Measure) -> Int? {
+  span(@maker, size, measure).least - (try @length(measure))
 }
 
 pub fn Fitting.is_measured(self) -> Bool {
@@ -149,7 +178,7 @@ fn Fitting.is_anywhere(self, size: LabelSize, ease: Ease) -> Bool {
   Measure.all.any(measure => @ease(size, measure) == ease)
 }
 
-// The smallest size that's tight nowhere, unless that one is loose somewhere.
+// The smallest size that's tight nowhere, unless that one is too loose somewhere.
 pub fn Fitting.best_size(self) -> LabelSize? {
   claim if result is some(size) { is_wearable(self, size) }
 
@@ -158,21 +187,22 @@ pub fn Fitting.best_size(self) -> LabelSize? {
     if is_wearable(self, size) { result is some(best) and Int(best) <= Int(size) }
   }
 
-  // Charts only rise, so if the first size that isn't tight is loose, so are all the larger ones.
+  // Charts only rise, so if the first size that isn't tight is too loose, so are the larger ones.
   proof charts_rise(@maker)
   prove every other: LabelSize {
-    is_wearable(self, other) == not (@is_anywhere(other, :tight) or @is_anywhere(other, :loose))
+    is_wearable(self, other) == not (@is_anywhere(other, :tight) or @is_anywhere(other, :too_loose))
   }
 
   size = try LabelSize.all.first_where(candidate => not @is_anywhere(candidate, :tight))
-  if @is_anywhere(size, :loose) { none } else { size }
+  if @is_anywhere(size, :too_loose) { none } else { size }
 }
 
-// No measurement that matters is over what the chart gives for the size, or more than 6 cm under.
+// No measurement that matters is over what the chart gives for the size, or further under
+// than its room.
 pub spec fn is_wearable(fitting: Fitting, size: LabelSize) -> Bool {
   every measure: Measure {
     if depends_on(fitting.cut, measure) and fitting.body.get(measure) is some(length) {
-      span(fitting.maker, size, measure).least - 60
+      span(fitting.maker, size, measure).least - 10 * allowed(fitting.leeway, measure)
         <= length
         <= span(fitting.maker, size, measure).most
     }
@@ -182,19 +212,19 @@ pub spec fn is_wearable(fitting: Fitting, size: LabelSize) -> Bool {
 // The rule about sizes, as the README gives it. The claims use these definitions, so they call none
 // of the code above, and share only the charts' numbers with it. Without a measurement that
 // matters, every size is the shopper's.
-pub spec fn is_their_size(body: Body, garment: Garment, size: LabelSize) -> Bool {
+pub spec fn is_their_size(body: Body, leeway: Leeway, garment: Garment, size: LabelSize) -> Bool {
   (every measure: Measure {
     not matters(measure, garment) or given(body, measure) is none
   })
-    or (can_wear(body, garment, size) and every other: LabelSize {
-      if can_wear(body, garment, other) { Int(size) <= Int(other) }
+    or (can_wear(body, leeway, garment, size) and every other: LabelSize {
+      if can_wear(body, leeway, garment, other) { Int(size) <= Int(other) }
     })
 }
 
-pub spec fn can_wear(body: Body, garment: Garment, size: LabelSize) -> Bool {
+pub spec fn can_wear(body: Body, leeway: Leeway, garment: Garment, size: LabelSize) -> Bool {
   every measure: Measure {
     if matters(measure, garment) and given(body, measure) is some(length) {
-      10 * (Int(chart(garment.maker, measure)[Int(size)]) - 6)
+      10 * (Int(chart(garment.maker, measure)[Int(size)]) - allowed(leeway, measure))
         <= length
         <= 10 * Int(chart(garment.maker, measure)[Int(size) + 1])
     }
@@ -213,10 +243,27 @@ spec fn given(body: Body, measure: Measure) -> Millimeters? {
   if measure == :chest { body.chest } else if measure == :waist { body.waist } else { body.hips }
 }
 
-pub proof fn fitting_finds_their_size(body: Body, garment: Garment) {
-  spec fitting = body.fitting(garment)
-  claim every size: LabelSize { is_wearable(fitting, size) == can_wear(body, garment, size) }
+// The room at one place, in centimeters.
+pub spec fn allowed(leeway: Leeway, measure: Measure) -> Int {
+  room = if measure == :chest {
+    leeway.chest
+  } else if measure == :waist {
+    leeway.waist
+  } else {
+    leeway.hips
+  }
+
+  if room == :six { 6 } else if room == :twelve { 12 } else { 18 }
+}
+
+pub proof fn fitting_finds_their_size(body: Body, leeway: Leeway, garment: Garment) {
+  spec fitting = body.fitting(leeway, garment)
   claim every size: LabelSize {
-    is_their_size(body, garment, size) == (not fitting.is_measured() or fitting.best_size() == size)
+    is_wearable(fitting, size) == can_wear(body, leeway, garment, size)
+  }
+
+  claim every size: LabelSize {
+    is_their_size(body, leeway, garment, size)
+      == (not fitting.is_measured() or fitting.best_size() == size)
   }
 }

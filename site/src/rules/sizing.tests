@@ -1,5 +1,5 @@
-fn size_for(body: Body, cut: Cut, maker: Maker = :alder) -> LabelSize? {
-  Fitting { body, maker, cut }.best_size()
+fn size_for(body: Body, cut: Cut, maker: Maker = :alder, leeway: Leeway = Leeway {}) -> LabelSize? {
+  Fitting { body, leeway, maker, cut }.best_size()
 }
 
 test "in every chart, each size is larger than the one before" {
@@ -35,4 +35,21 @@ test "a body that's off either end of a chart has no size in it" {
   expect size_for(Body { chest: 1301 }, :top) is none
   expect size_for(Body { chest: 740 }, :top) == :xs
   expect size_for(Body { chest: 739 }, :top) is none
+}
+
+test "a room is for its own measurement, and ends at the very millimeter" {
+  // These hips need an L, whose waist begins at 82 cm.
+  (room, least) = each((Room.twelve, 700), (:eighteen, 640))
+  leeway = Leeway { waist: room }
+  expect size_for(Body { waist: least, hips: 1080 }, :bottom, leeway: leeway) == :l
+  expect size_for(Body { waist: least - 1, hips: 1080 }, :bottom, leeway: leeway) is none
+
+  elsewhere = Leeway { chest: room, hips: room }
+  expect size_for(Body { waist: 759, hips: 1080 }, :bottom, leeway: elsewhere) is none
+}
+
+test "more room never moves a size that fits, or lets a tight one through" {
+  leeway = Leeway { chest: each(Room.all) }
+  expect size_for(Body { chest: 950 }, :top, leeway: leeway) == :m
+  expect size_for(Body { chest: 1301 }, :top, leeway: leeway) is none
 }

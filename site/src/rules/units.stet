@@ -23,3 +23,5 @@ pub fn Unit.write(self, millimeters: Int) -> Text {
   tenths = millimeters * 10_000 / @micrometers
   if tenths % 10 == 0 { "{tenths / 10}" } else { "{tenths / 10}.{tenths % 10}" }
 }
+
+pub fn Unit.with_symbol(self, millimeters: Int) -> Text { "{@write(millimeters)} {@symbol}" }

@@ -3,6 +3,7 @@ import icons { Icon }
 import ../rules/garments { Color, Garment, LabelSize, Variant }
 import ../rules/fit_notes
 import ../state/measurements
+import ../state/shop
 
 const low_stock = 3
 
@@ -30,7 +31,7 @@ pub view Stock(variant: Variant) {
 }
 
 pub view FitNote(garment: Garment, size: LabelSize) {
-  live note = fit_notes.describe(measurements.body.fitting(garment), size)
+  live note = fit_notes.describe(shop.wanted.fitting(garment), size, measurements.unit)
 
   <span class="fit fit-{@note.verdict.name}">{@note.text}</span>
 }

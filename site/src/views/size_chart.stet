@@ -4,13 +4,14 @@ import extra/data_table
 import ../rules/garments { Garment, LabelSize }
 import ../rules/sizing { Measure }
 import ../state/measurements
+import ../state/shop
 
 data MeasureRow { measure: Measure }
 MeasureRow is fields.Fields
 
 pub view SizeChart(garment: Garment) {
   live unit = measurements.unit
-  live fitting = measurements.body.fitting(garment)
+  live fitting = shop.wanted.fitting(garment)
   live rows = Measure.all
     .filter(measure => sizing.depends_on(@fitting.cut, measure))
     .map(measure => MeasureRow { measure })

@@ -9,6 +9,7 @@
   --swatch-edge: #0003;
   --sale: #b0361f;
   --fits: #23683f;
+  --loose: #4d5a94;
   --tape: #f3cd55;
   /* Room for what floats over the page: the tray, and on a phone the rack's header. */
   --clearance: 7rem;
@@ -27,6 +28,7 @@
     --swatch-edge: #fff4;
     --sale: #ff9c85;
     --fits: #8bd6a6;
+    --loose: #b3bdf0;
   }
 }
 

@@ -8,8 +8,13 @@ pub const facet_names: List<Text> = [
   "size", "color", "kind", "price", "offer", "maker", "fabric", "pattern",
 ]
 
-// Each tick is a facet's name and a value's label. The body is in millimeters.
-pub data Wish { ticks: List<(Text, Text)> = [], body: List<(Measure, Int)> = [] }
+// Each tick is a facet's name and a value's label. The body is in millimeters. The rooms are in
+// centimeters, for the chest, the waist and the hips.
+pub data Wish {
+  ticks: List<(Text, Text)> = [],
+  body: List<(Measure, Int)> = [],
+  rooms: List<Int> = [6, 6, 6],
+}
 
 pub fn value_in(facet: Str, garment: Garment, variant: Variant) -> Text {
   match facet {
@@ -28,21 +33,32 @@ pub fn value_in(facet: Str, garment: Garment, variant: Variant) -> Text {
   }
 }
 
-fn Wish.sizes_for(self, garment: Garment) -> List<LabelSize> {
+fn Wish.given_for(self, garment: Garment) -> List<(Measure, Int)> {
   ignored: Measure? = match garment.style.kind {
     :coats | :dresses | :overalls => none
     :skirts | :pants | :shorts => :chest
     else => :hips
   }
 
-  given = @body.filter(((measure, _)) => ignored != measure)
+  @body.filter(((measure, _)) => ignored != measure)
+}
+
+fn Wish.sizes_for(self, garment: Garment) -> List<LabelSize> {
+  given = @given_for(garment)
   var sizes = LabelSize.all.filter(size => given.all(((measure, length)) => {
     cell = sizing.span(garment.maker, size, measure)
-    cell.least - 60 <= length <= cell.most
+    cell.least - 10 * @rooms[Int(measure)] <= length <= cell.most
   }))
 
   if not given.is_empty() { sizes.truncate(1) }
   sizes
+}
+
+// The places where a size has over 6 cm to spare, each with the amount in millimeters.
+pub fn Wish.loose_places(self, garment: Garment, size: LabelSize) -> List<(Measure, Int)> {
+  @given_for(garment)
+    .map(((measure, length)) => (measure, sizing.span(garment.maker, size, measure).least - length))
+    .filter(((_, spare)) => spare > 60)
 }
 
 pub fn Wish.buyable(self, garment: Garment) -> List<Variant> {

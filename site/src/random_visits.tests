@@ -22,6 +22,7 @@ table Move    | tries: Int {
   measure     | 4
   erase       | 1
   switch_unit | 2
+  set_room    | 3
   choose      | 3
   show_more   | 1
   back        | 4
@@ -59,6 +60,7 @@ fn draw(edit rng: Rng, visit: Visit, move: Move) -> Step? {
     }
     :erase => :erase(try rng.choice(Measure.all))
     :switch_unit => :switch_unit
+    :set_room => :set_room(try rng.choice(Measure.all), try rng.choice([6, 12, 18]))
     :choose => {
       cards = visit.cards()
       if cards.is_empty() { return none }

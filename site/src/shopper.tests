@@ -18,6 +18,7 @@ pub type Shopper {
   pub readonly ahead: List<Place> = [],
   pub readonly is_in_inches: Bool = false,
   entries: Map<Measure, Entry> = Map(),
+  rooms: List<Int> = [6, 6, 6],
   chosen: Map<Int, Variant> = Map(),
   most_cards: Int = 24,
 }
@@ -26,7 +27,7 @@ pub fn Shopper.new() -> Shopper { Shopper {} }
 
 pub fn Shopper.wish(self) -> Wish {
   body = Measure.all.filter_map(measure => (measure, try (try @entries.get(measure)).millimeters))
-  Wish { ticks: @here.ticks.sorted(), body }
+  Wish { ticks: @here.ticks.sorted(), body, rooms: @rooms }
 }
 
 pub fn Shopper.go(edit self, take place: Place) {
@@ -56,6 +57,14 @@ pub fn Shopper.enter(edit self, measure: Measure, tenths: Int) {
 }
 
 pub fn Shopper.erase(edit self, measure: Measure) { _ = @entries.swap_remove(measure) }
+
+pub fn Shopper.set_room(edit self, measure: Measure, centimeters: Int) {
+  @rooms[Int(measure)] = centimeters
+}
+
+pub fn Shopper.written(self, millimeters: Int) -> Text {
+  if @is_in_inches { "{as_typed(millimeters * 100 / 254)} in" } else { "{as_typed(millimeters)} cm" }
+}
 
 pub fn Shopper.field(self, measure: Measure) -> Text {
   entry = @entries.get(measure) else return ""

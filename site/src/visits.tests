@@ -22,6 +22,7 @@ pub type Step =
   | enter(Measure, tenths: Int)
   | erase(Measure)
   | switch_unit
+  | set_room(Measure, centimeters: Int)
   | choose_color(card: Int, Color)
   | choose_size(card: Int, LabelSize)
   | show_more
@@ -45,6 +46,7 @@ pub fn Visit.step(edit self, step: Step) {
   @compare_controls()
   @compare_counts()
   @compare_cards()
+  @compare_notes()
   @compare_hints()
 }
 
@@ -69,6 +71,7 @@ fn Visit.act_on_page(self, step: Step) {
     :enter(measure, tenths) => @tab.type(measure.label, shopper.as_typed(tenths))
     :erase(measure) => @tab.type(measure.label, "")
     :switch_unit => @tab.click(if @shopper.is_in_inches { "cm" } else { "in" })
+    :set_room(measure, room) => @tab.type("Room at the {measure.name}", @shopper.written(10 * room))
     :choose_color(at, color) => @tab.click("Show {@cards()[at].garment.name} in {color.name}")
     :choose_size(at, size) => @tab.click("Show {@cards()[at].garment.name} in {size.label}")
     :show_more => @tab.click("Show more")
@@ -92,6 +95,7 @@ fn Visit.act_on_model(edit self, step: Step) {
     :enter(measure, tenths) => @shopper.enter(measure, tenths)
     :erase(measure) => @shopper.erase(measure)
     :switch_unit => @shopper.switch_unit()
+    :set_room(measure, room) => @shopper.set_room(measure, room)
     :choose_color(at, color) => {
       card = @cards()[at]
       @shopper.choose(card, color, card.shown.size)
@@ -117,6 +121,8 @@ fn Visit.compare_controls(self) {
   for measure in Measure.all {
     expect @tab.value(css("#{measure.name}")) == @shopper.field(measure)
   }
+
+  expect reading.rooms(@tab) == @shopper.wish().rooms.map(room => @shopper.written(10 * room))
 }
 
 fn Visit.compare_counts(self) {
@@ -141,6 +147,22 @@ fn Visit.compare_cards(self) {
       .map(it => "{it.size.label}")
   expect @tab.count(css(".garment .colors label"))
     == cards.sum(card => Set.of(card.matches.map(it => it.color)).size)
+}
+
+fn Visit.compare_notes(self) {
+  wish = @shopper.wish()
+  if wish.body.is_empty() { return }
+  notes = @read(".garment .fit")
+  for at, card in @cards() {
+    places = wish.loose_places(card.garment, card.shown.size)
+      .map(((measure, spare)) => "{@shopper.written(spare)} at the {measure.name}")
+    match places {
+      [a] => expect notes[at] == "Loose by {a}"
+      [a, b] => expect notes[at] == "Loose by {a} and {b}"
+      [a, b, c] => expect notes[at] == "Loose by {a}, {b} and {c}"
+      else => expect notes[at].starts_with("Fits") or notes[at].starts_with("Add your")
+    }
+  }
 }
 
 fn Visit.compare_hints(self) {
@@ -183,6 +205,7 @@ test "the page agrees with the model through a visit that takes every kind of st
     :enter(:chest, 374),
     :switch_unit,
     :enter(:hips, 398),
+    :set_room(:chest, 12),
     :toggle("size", "M"),
     :search([("color", "Red"), ("kind", "Tees"), ("fabric", "Wool")]),
     :way_out("fabric"),
@@ -226,4 +249,26 @@ test "a number that a reload or a conversion left in a field is kept like one th
   for step in [Step.switch_unit, :switch_unit, :enter(:hips, 1010), :switch_unit] {
     visit.step(step)
   }
+}
+
+test "the page agrees with the model for a shopper who needs more room" {
+  set_time_limit(120s)
+
+  steps: List<Step> = [
+    :enter(:chest, 1070),
+    :enter(:waist, 1020),
+    :enter(:hips, 1050),
+    :show_more,
+    :set_room(:hips, 12),
+    :toggle("color", "Blue"),
+    :switch_unit,
+    :set_room(:chest, 18),
+    :back,
+    :reload,
+    :search([("kind", "Pants"), ("fabric", "Silk")]),
+    :way_out("fabric"),
+    :set_room(:hips, 6),
+  ]
+  var visit = Visit()
+  for step in steps { visit.step(step) }
 }

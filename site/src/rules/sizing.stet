@@ -56,6 +56,16 @@ pub fn Leeway.room(self, measure: Measure) -> Room {
   }
 }
 
+pub fn Leeway.set_room(edit self, measure: Measure, room: Room) {
+  claim every other: Measure { @room(other) == if other == measure { room } else { old @room(other) } }
+
+  match measure {
+    :chest => @chest = room
+    :waist => @waist = room
+    :hips => @hips = room
+  }
+}
+
 // The part of the body that a garment covers, which decides the measurements that matter.
 pub table Cut | label: Str {
   top         | "Tops"

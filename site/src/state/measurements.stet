@@ -1,12 +1,12 @@
-// The shopper's measurements. They're saved in this browser, and never go into a link.
+// The shopper's measurements and leeway. They're saved in this browser, and never go into a link.
 import json { Json }
 import storage
 import widgets/toasts
 import ../rules/entries { Entries }
-import ../rules/sizing { Body, Measure }
+import ../rules/sizing { Body, Leeway, Measure, Room }
 import ../rules/units { Unit }
 
-data Saved { body: Body = Body {}, unit: Unit = :centimeters }
+data Saved { body: Body = Body {}, unit: Unit = :centimeters, leeway: Leeway = Leeway {} }
 Saved is Json
 
 var typed = Map<Measure, Text>()
@@ -15,6 +15,7 @@ live saved = storage.slot("measurements", Saved {}, on.outside_change: @typed.cl
 
 pub live body = @saved.value.body
 pub live unit = @saved.value.unit
+pub live leeway = @saved.value.leeway
 
 live current = Entries { body: @body, unit: @unit, typed: @typed }
 pub live unreadable = Measure.all.filter(measure => @current.is_ignored(measure))
@@ -27,22 +28,31 @@ pub fn enter(measure: Measure, text: Str) {
   @saved.change(it => it.body.set(measure, length))
 }
 
-pub fn replace_all(new_body: Body) {
+pub fn set_room(measure: Measure, room: Room) {
+  @saved.change(it => it.leeway.set_room(measure, room))
+}
+
+pub fn replace_all(new_body: Body, new_leeway: Leeway) {
   @typed.clear()
-  @saved.change(it => it.body = new_body)
+  @saved.change(it => {
+    it.body = new_body
+    it.leeway = new_leeway
+  })
 }
 
 pub action forget() {
   overlap if running
 
-  forgotten = copy @body
-  replace_all(Body {})
-  if forgotten == Body {} { return }
-  if await toasts.show_with_button("Forgot your measurements.", "Undo") { replace_all(forgotten) }
+  (old_body, old_leeway) = (copy @body, copy @leeway)
+  replace_all(Body {}, Leeway {})
+  if old_body == Body {} and old_leeway == Leeway {} { return }
+  if await toasts.show_with_button("Forgot your measurements.", "Undo") {
+    replace_all(old_body, old_leeway)
+  }
 }
 
 pub fn switch_to(new_unit: Unit) {
   switched = @current.switched_to(new_unit)
   @typed = switched.typed
-  @saved.set(Saved { body: switched.body, unit: switched.unit })
+  @saved.set(Saved { ..@saved.value, body: switched.body, unit: switched.unit })
 }

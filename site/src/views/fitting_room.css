@@ -25,8 +25,13 @@ footer button { flex: none }
 
 .fields { display: grid; grid-template-columns: repeat(3, minmax(0, 1fr)); gap: 0.6rem }
 .fields label { gap: 0.2rem }
-.fields input { width: 100%; min-width: 0 }
+.fields :is(input, select) { width: 100%; min-width: 0 }
 .fields small { font-size: 0.72rem }
+
+fieldset { display: block; min-width: 0; margin: 0; padding: 0; border: 0 }
+legend { margin-bottom: 0.2rem; padding: 0; font-size: 0.8rem; font-weight: 400 }
+/* These are quieter than the fields above them, since most shoppers will leave them alone. */
+select { background-color: transparent }
 
 .best {
   display: inline-block;

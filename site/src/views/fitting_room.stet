@@ -2,7 +2,7 @@
 import fields
 import extra/data_table
 import ../rules/garments { Maker }
-import ../rules/sizing { Body, Cut, Fitting, Measure }
+import ../rules/sizing { Body, Cut, Fitting, Measure, Room }
 import ../rules/units { Unit }
 import ../state/measurements
 
@@ -24,6 +24,7 @@ pub view FittingRoom() {
       <div class="fields">
         for measure in Measure.all { <Field measure={measure}/> }
       </div>
+      <Rooms/>
       <Advice/>
     </div>
     <div class="your-sizes" class.unmeasured={measurements.body == Body {}}><YourSizes/></div>
@@ -64,6 +65,25 @@ view Field(measure: Measure) {
   </label>
 }
 
+view Rooms() {
+  <fieldset>
+    <legend>"Room you'll accept"</legend>
+    <div class="fields">
+      for measure in Measure.all {
+        <select
+          aria-label="Room at the {measure.name}"
+          value={measurements.leeway.room(measure)}
+          on.change={measurements.set_room(measure, value)}
+        >
+          for room in Room.all {
+            <option value={room.name}>{measurements.unit.with_symbol(room.millimeters)}</option>
+          }
+        </select>
+      }
+    </div>
+  </fieldset>
+}
+
 view Advice() {
   <footer>
     <p id="measuring-advice" role="status">
@@ -76,7 +96,13 @@ view Advice() {
     is_blank = measurements.body == Body {} and measurements.unreadable.is_empty()
     <button
       class="link"
-      on.click={if is_blank { measurements.replace_all(example) } else { measurements.forget() }}
+      on.click={
+        if is_blank {
+          measurements.replace_all(example, measurements.leeway)
+        } else {
+          measurements.forget()
+        }
+      }
     >
       if is_blank { "Try an example" } else { "Forget them" }
     </button>
@@ -99,7 +125,13 @@ view YourSizes() {
   >
     view cell(row, field) {
       if Maker.from_name(field) is some(maker) {
-        <BestSize fitting={Fitting { body: measurements.body, maker, cut: row.cut }}/>
+        fitting = Fitting {
+          body: measurements.body,
+          leeway: measurements.leeway,
+          maker,
+          cut: row.cut,
+        }
+        <BestSize fitting={fitting}/>
       } else {
         {row.cut.label}
       }

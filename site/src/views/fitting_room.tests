@@ -1,22 +1,7 @@
-import test_tabs { BrowserTab, css, open_tab }
-import ./reading { total, undo_button }
+import test_tabs { css, open_tab }
+import ./reading { entries, fill_in, total, undo_button, your_sizes }
 
 with test_tabs
-
-// The makers are Alder & Ash, Bruna, Fjellby, Kinu, Longacre and Odile.
-fn your_sizes(tab: BrowserTab) -> List<Text> {
-  var rows = List<Text>()
-  for row in tab.texts(css(".best")).chunks(6) { rows.push(row.join(" ")) }
-  rows
-}
-
-const labels: List<Text> = ["Chest", "Waist", "Hips"]
-
-fn fill_in(tab: BrowserTab, texts: [Str]) {
-  for at, text in texts { tab.type(labels[at], text) }
-}
-
-fn entries(tab: BrowserTab) -> List<Text> { labels.map(label => tab.value(label)) }
 
 test "measurements give each maker's own size, in the table and on the cards" {
   tab = open_tab("/")

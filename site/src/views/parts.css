@@ -14,6 +14,7 @@
 .fit { font-size: 0.8rem }
 .fit-unknown { color: var(--muted-foreground) }
 .fit-good { color: var(--fits) }
+.fit-loose { color: var(--loose) }
 .fit-poor { color: var(--sale) }
 
 .close { position: absolute; top: 0.8rem; inset-inline-end: 0.8rem; z-index: 3; border-radius: 50%; background: var(--panel) }

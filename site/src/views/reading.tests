@@ -20,3 +20,20 @@ pub fn checkbox(label: Str) -> Text { css("input[type=checkbox][aria-label^=\"{l
 
 // Counts from 0, which is the oldest toast that's showing.
 pub fn undo_button(at: Int) -> Text { css(".toast:nth-last-child({at + 1}) button", text: "Undo") }
+
+// The makers are Alder & Ash, Bruna, Fjellby, Kinu, Longacre and Odile.
+pub fn your_sizes(tab: BrowserTab) -> List<Text> {
+  var rows = List<Text>()
+  for row in tab.texts(css(".best")).chunks(6) { rows.push(row.join(" ")) }
+  rows
+}
+
+const labels: List<Text> = ["Chest", "Waist", "Hips"]
+
+pub fn fill_in(tab: BrowserTab, texts: [Str]) {
+  for at, text in texts { tab.type(labels[at], text) }
+}
+
+pub fn entries(tab: BrowserTab) -> List<Text> { labels.map(label => tab.value(label)) }
+
+pub fn rooms(tab: BrowserTab) -> List<Text> { tab.texts(css(".fitting-room option:checked")) }

@@ -1,0 +1,118 @@
+// What the shopper will accept, tried on the whole page.
+import test_tabs { BrowserTab, css, open_tab }
+import ./reading { checkbox, entries, fill_in, rooms, total, your_sizes }
+
+with test_tabs
+
+// With the starting choices, no bottoms are made in this shopper's size.
+fn with_a_large_waist(at: Str = "/") -> BrowserTab {
+  tab = open_tab(at)
+  fill_in(tab, ["107", "102", "105"])
+  tab
+}
+
+fn allow_everywhere(tab: BrowserTab, room: Str) {
+  for place in ["chest", "waist", "hips"] { tab.type("Room at the {place}", room) }
+}
+
+// Reads some parts of one garment's card.
+fn card(tab: BrowserTab, name: Str, parts: Str = ".price strong, .variant, .fit") -> List<Text> {
+  while tab.count(css(".picture[aria-label=\"Details of {name}\"]")) == 0 { tab.click("Show more") }
+  tab.texts(css(".garment:has([aria-label=\"Details of {name}\"]) :is({parts})"))
+}
+
+const starting_rooms: List<Text> = ["6 cm", "6 cm", "6 cm"]
+
+test "more room at the hips finds bottoms for a large waist" {
+  tab = with_a_large_waist()
+  expect total(tab) == "75 garments" and rooms(tab) == starting_rooms
+  expect your_sizes(tab)[1] == "None None None None None None"
+  tab.type("Room at the hips", "12 cm")
+  expect total(tab) == "126 garments" and rooms(tab) == ["6 cm", "6 cm", "12 cm"]
+  expect your_sizes(tab)[1] == "None None 2XL None L None" and tab.address() == "/"
+}
+
+test "a loose size says by how much, until it's beyond the room" {
+  tab = with_a_large_waist()
+  allow_everywhere(tab, "18 cm")
+  tab.click(checkbox("Dresses"))
+  expect total(tab) == "28 garments"
+  expect card(tab, "Vale Sundress")
+    == ["$125", "Fjellby · Yellow, 2XL", "Loose by 9 cm at the chest and 11 cm at the hips"]
+
+  tab.click("in")
+  expect rooms(tab) == ["7 in", "7 in", "7 in"] and total(tab) == "28 garments"
+  note = "Loose by 3.5 in at the chest and 4.3 in at the hips"
+  expect card(tab, "Vale Sundress", parts: ".fit-loose") == [note]
+  tab.click("Details of Vale Sundress")
+  expect tab.texts(css(".summary .fit-loose")) == [note] and tab.is_visible("Yellow, 2XL, $125")
+  tab.click("Close")
+
+  tab.click("Favorite Vale Sundress, Yellow, 2XL")
+  tab.click("Compare 1")
+  expect tab.texts(css(".about-fit, .about-filters")) == [note, "Meets them"]
+  tab.click("Close")
+  tab.type("Room at the chest", "2.3 in")
+  tab.click("Compare 1")
+  expect tab.texts(css(".about-fit, .about-filters")) == ["Too loose at the chest", "Outside them"]
+}
+
+test "a room ends at the very millimeter" {
+  tab = open_tab("/?kind=pants&maker=longacre")
+  fill_in(tab, ["", "102", "100"])
+  tab.type("Room at the hips", "12 cm")
+  expect tab.texts(css(".garment .fit"))
+    == ["Loose by 12 cm at the hips", "Loose by 12 cm at the hips"]
+  tab.type("Hips", "99.9")
+  expect total(tab) == "0 garments"
+}
+
+test "rooms are saved and forgotten with the measurements, and Undo brings them back" {
+  tab = with_a_large_waist()
+  tab.type("Room at the hips", "12 cm")
+  tab.reload()
+  expect total(tab) == "126 garments"
+  tab.click("Forget them")
+  expect total(tab) == "360 garments" and rooms(tab) == starting_rooms
+  tab.type("Room at the chest", "18 cm")
+  tab.click("Undo")
+  expect total(tab) == "126 garments" and rooms(tab) == ["6 cm", "6 cm", "12 cm"]
+  tab.reload()
+  expect total(tab) == "126 garments" and rooms(tab) == ["6 cm", "6 cm", "12 cm"]
+}
+
+test "a room that's forgotten with only an ignored entry still gets an Undo" {
+  tab = open_tab("/")
+  tab.type("Chest", "abc")
+  tab.type("Room at the waist", "18 cm")
+  tab.click("Forget them")
+  expect rooms(tab) == starting_rooms
+  tab.click("Undo")
+  expect rooms(tab) == ["6 cm", "18 cm", "6 cm"] and entries(tab) == ["", "", ""]
+}
+
+test "measurements that were saved before there were any choices load with the starting ones" {
+  tab = open_tab("/")
+  old_text = `{"body":{"chest":950,"waist":780,"hips":1010},"unit":"centimeters"}`
+  tab.store(:local, "measurements", old_text)
+  tab.reload()
+  expect entries(tab) == ["95", "78", "101"] and total(tab) == "340 garments"
+  expect rooms(tab) == starting_rooms
+}
+
+test "the example, a change of unit and an edit leave the choices alone" {
+  tab = open_tab("/")
+  tab.type("Room at the waist", "12 cm")
+  for target in ["Try an example", "in", "cm"] { tab.click(target) }
+  for text in ["", "abc", "80"] { tab.type("Waist", text) }
+  expect rooms(tab) == ["6 cm", "12 cm", "6 cm"]
+}
+
+test "two tabs share the choices, and neither undoes the other's" {
+  (first, second) = (with_a_large_waist(), open_tab("/"))
+  first.type("Room at the hips", "12 cm")
+  expect total(second) == "126 garments"
+  second.type("Room at the chest", "18 cm")
+  first.click("in")
+  expect rooms(first) == ["7 in", "2.3 in", "4.7 in"] and rooms(second) == rooms(first)
+}

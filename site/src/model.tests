@@ -14,6 +14,7 @@ pub data Wish {
   ticks: List<(Text, Text)> = [],
   body: List<(Measure, Int)> = [],
   rooms: List<Int> = [6, 6, 6],
+  next_size_up: Bool = false,
 }
 
 pub fn value_in(facet: Str, garment: Garment, variant: Variant) -> Text {
@@ -45,13 +46,20 @@ fn Wish.given_for(self, garment: Garment) -> List<(Measure, Int)> {
 
 fn Wish.sizes_for(self, garment: Garment) -> List<LabelSize> {
   given = @given_for(garment)
-  var sizes = LabelSize.all.filter(size => given.all(((measure, length)) => {
+  sizes = LabelSize.all.filter(size => given.all(((measure, length)) => {
     cell = sizing.span(garment.maker, size, measure)
     cell.least - 10 * @rooms[Int(measure)] <= length <= cell.most
   }))
 
-  if not given.is_empty() { sizes.truncate(1) }
-  sizes
+  if given.is_empty() { return sizes }
+  own = sizes.first() else return []
+  sizes.filter(size => size == own or (@next_size_up and Int(size) == Int(own) + 1))
+}
+
+pub fn Wish.is_measured_for(self, garment: Garment) -> Bool { not @given_for(garment).is_empty() }
+
+pub fn Wish.is_size_up(self, garment: Garment, size: LabelSize) -> Bool {
+  @is_measured_for(garment) and @sizes_for(garment).get(1) == size
 }
 
 // The places where a size has over 6 cm to spare, each with the amount in millimeters.

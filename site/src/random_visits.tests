@@ -23,6 +23,7 @@ table Move    | tries: Int {
   erase       | 1
   switch_unit | 2
   set_room    | 3
+  next_size   | 2
   choose      | 3
   show_more   | 1
   back        | 4
@@ -61,6 +62,7 @@ fn draw(edit rng: Rng, visit: Visit, move: Move) -> Step? {
     :erase => :erase(try rng.choice(Measure.all))
     :switch_unit => :switch_unit
     :set_room => :set_room(try rng.choice(Measure.all), try rng.choice([6, 12, 18]))
+    :next_size => :flip_next_size
     :choose => {
       cards = visit.cards()
       if cards.is_empty() { return none }

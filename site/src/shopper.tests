@@ -19,6 +19,7 @@ pub type Shopper {
   pub readonly is_in_inches: Bool = false,
   entries: Map<Measure, Entry> = Map(),
   rooms: List<Int> = [6, 6, 6],
+  next_size_up: Bool = false,
   chosen: Map<Int, Variant> = Map(),
   most_cards: Int = 24,
 }
@@ -27,7 +28,7 @@ pub fn Shopper.new() -> Shopper { Shopper {} }
 
 pub fn Shopper.wish(self) -> Wish {
   body = Measure.all.filter_map(measure => (measure, try (try @entries.get(measure)).millimeters))
-  Wish { ticks: @here.ticks.sorted(), body, rooms: @rooms }
+  Wish { ticks: @here.ticks.sorted(), body, rooms: @rooms, next_size_up: @next_size_up }
 }
 
 pub fn Shopper.go(edit self, take place: Place) {
@@ -61,6 +62,8 @@ pub fn Shopper.erase(edit self, measure: Measure) { _ = @entries.swap_remove(mea
 pub fn Shopper.set_room(edit self, measure: Measure, centimeters: Int) {
   @rooms[Int(measure)] = centimeters
 }
+
+pub fn Shopper.flip_next_size(edit self) { @next_size_up = not @next_size_up }
 
 pub fn Shopper.written(self, millimeters: Int) -> Text {
   if @is_in_inches { "{as_typed(millimeters * 100 / 254)} in" } else { "{as_typed(millimeters)} cm" }
@@ -114,10 +117,10 @@ pub fn Shopper.cards(self, garments: [Garment]) -> List<Card> {
 
   var cards = wish.found(garments).map(garment => {
     matches = wish.buyable(garment)
-    Card { garment, matches, shown: @chosen.get(garment.id) else cheapest(matches) }
+    Card { garment, matches, shown: @chosen.get(garment.id) else @cheapest(garment, matches) }
   })
 
-  cards.sort_by(card => direction * cheapest(card.matches).price)
+  cards.sort_by(card => direction * @cheapest(card.garment, card.matches).price)
   cards.truncate(@most_cards)
   cards
 }
@@ -125,10 +128,11 @@ pub fn Shopper.cards(self, garments: [Garment]) -> List<Card> {
 // A new color keeps the card's size, if it can be had in that size.
 pub fn Shopper.choose(edit self, card: Card, color: Color, size: LabelSize) {
   in_color = card.matches.filter(it => it.color == color)
-  @chosen[card.garment.id] = in_color.first_where(it => it.size == size) else cheapest(in_color)
+  @chosen[card.garment.id] = in_color.first_where(it => it.size == size) else @cheapest(card.garment, in_color)
 }
 
-fn cheapest(variants: [Variant]) -> Variant {
+fn Shopper.cheapest(self, garment: Garment, variants: [Variant]) -> Variant {
+  if @wish().is_measured_for(garment) { return variants.sorted_by(it => (it.price, Int(it.size)))[0] }
   steps_from_medium = [2, 1, 0, 1, 2, 3, 4]
   variants.sorted_by(it => (it.price, steps_from_medium[Int(it.size)]))[0]
 }

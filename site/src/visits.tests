@@ -23,6 +23,7 @@ pub type Step =
   | erase(Measure)
   | switch_unit
   | set_room(Measure, centimeters: Int)
+  | flip_next_size
   | choose_color(card: Int, Color)
   | choose_size(card: Int, LabelSize)
   | show_more
@@ -72,6 +73,7 @@ fn Visit.act_on_page(self, step: Step) {
     :erase(measure) => @tab.type(measure.label, "")
     :switch_unit => @tab.click(if @shopper.is_in_inches { "cm" } else { "in" })
     :set_room(measure, room) => @tab.type("Room at the {measure.name}", @shopper.written(10 * room))
+    :flip_next_size => @tab.click("Next size up too")
     :choose_color(at, color) => @tab.click("Show {@cards()[at].garment.name} in {color.name}")
     :choose_size(at, size) => @tab.click("Show {@cards()[at].garment.name} in {size.label}")
     :show_more => @tab.click("Show more")
@@ -96,6 +98,7 @@ fn Visit.act_on_model(edit self, step: Step) {
     :erase(measure) => @shopper.erase(measure)
     :switch_unit => @shopper.switch_unit()
     :set_room(measure, room) => @shopper.set_room(measure, room)
+    :flip_next_size => @shopper.flip_next_size()
     :choose_color(at, color) => {
       card = @cards()[at]
       @shopper.choose(card, color, card.shown.size)
@@ -123,6 +126,7 @@ fn Visit.compare_controls(self) {
   }
 
   expect reading.rooms(@tab) == @shopper.wish().rooms.map(room => @shopper.written(10 * room))
+  expect @tab.is_checked("Next size up too") == @shopper.wish().next_size_up
 }
 
 fn Visit.compare_counts(self) {
@@ -147,6 +151,10 @@ fn Visit.compare_cards(self) {
       .map(it => "{it.size.label}")
   expect @tab.count(css(".garment .colors label"))
     == cards.sum(card => Set.of(card.matches.map(it => it.color)).size)
+  expect @read(".garment:has(.size-up) h3")
+    == cards
+      .filter(it => @shopper.wish().is_size_up(it.garment, it.shown.size))
+      .map(it => it.garment.name)
 }
 
 fn Visit.compare_notes(self) {
@@ -206,6 +214,7 @@ test "the page agrees with the model through a visit that takes every kind of st
     :switch_unit,
     :enter(:hips, 398),
     :set_room(:chest, 12),
+    :flip_next_size,
     :toggle("size", "M"),
     :search([("color", "Red"), ("kind", "Tees"), ("fabric", "Wool")]),
     :way_out("fabric"),
@@ -263,6 +272,7 @@ test "the page agrees with the model for a shopper who needs more room" {
     :toggle("color", "Blue"),
     :switch_unit,
     :set_room(:chest, 18),
+    :flip_next_size,
     :back,
     :reload,
     :search([("kind", "Pants"), ("fabric", "Silk")]),

@@ -25,12 +25,8 @@ pub fn Filters.matching_variants(self, garment: Garment) -> List<Variant> {
   claim result == garment.variants.filter(variant => meets(self, garment, variant))
 
   proof sizing.fitting_finds_their_size(@body, @leeway, garment)
-  fitting = @fitting(garment)
-  (is_measured, best_size) = (fitting.is_measured(), fitting.best_size())
-  garment.variants.filter(variant => {
-    fits = not is_measured or best_size == variant.size
-    variant.stock > 0 and fits and passes_ticks(@ticks, garment, variant)
-  })
+  sizes = @fitting(garment).sizes()
+  garment.variants.filter(variant => variant.stock > 0 and sizes.has(variant.size) and passes_ticks(@ticks, garment, variant))
 }
 
 fn passes_ticks(ticks: [Tick], garment: Garment, variant: Variant) -> Bool {

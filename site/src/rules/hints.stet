@@ -46,9 +46,8 @@ fn is_made_in_their_size(filters: Filters, garment: Garment) -> Bool {
   }
 
   proof sizing.fitting_finds_their_size(filters.body, filters.leeway, garment)
-  fitting = filters.fitting(garment)
-  (is_measured, best_size) = (fitting.is_measured(), fitting.best_size())
-  garment.variants.any(variant => not is_measured or best_size == variant.size)
+  sizes = filters.fitting(garment).sizes()
+  garment.variants.any(variant => sizes.has(variant.size))
 }
 
 // A facet to clear, and the number of garments that there would then be.

@@ -63,8 +63,24 @@ pub proof fn fits_means_6_cm_to_spare_at_most(fitting: Fitting, size: LabelSize,
 
 pub proof fn more_leeway_takes_nothing_away(filters: Filters, more: Leeway, garment: Garment) {
   require every measure: Measure { allowed(filters.leeway, measure) <= allowed(more, measure) }
+  require more.next_size_up or not filters.leeway.next_size_up
   claim every variant: Variant {
     if meets(filters, garment, variant) { meets(Filters { ..filters, leeway: more }, garment, variant) }
+  }
+}
+
+// A card says "One size up" just when it shows the size above the shopper's own, and never unasked.
+pub proof fn one_size_up_is_true(catalog: [Garment], filters: Filters) {
+  spec body = filters.body
+  claim every listing in find(catalog, filters) {
+    every variant in listing.matches {
+      listing.is_size_up(variant) == (filters.leeway.next_size_up
+        and sizing.is_measured_for(body, listing.garment)
+        and any own: LabelSize {
+          sizing.is_smallest_wearable(body, filters.leeway, listing.garment, own)
+            and Int(variant.size) == Int(own) + 1
+        })
+    }
   }
 }
 

@@ -5,8 +5,8 @@ import ./results { Listing }
 // What a shopper has chosen on one card. It's only a preference, and never overrides a filter.
 pub data Choice { color: Color? = none, size: LabelSize? = none }
 
-// The chosen color comes first, then the chosen size, then the lowest price, and then the size
-// that's nearest to medium.
+// The chosen color comes first, then the chosen size, and then the lowest price. A tie goes to the
+// smaller size if the shopper has a size of their own, and otherwise to the nearest to medium.
 pub fn shown_variant(listing: Listing, choice: Choice = Choice {}) -> Variant {
   claim listing.matches.has(result)
   claim if choice == Choice {} {
@@ -28,13 +28,18 @@ pub fn shown_variant(listing: Listing, choice: Choice = Choice {}) -> Variant {
     if are_equally_chosen(choice, other, result) {
       result.price < other.price
         or (result.price == other.price
-          and steps_from_medium(result.size) <= steps_from_medium(other.size))
+          and if listing.own_size is none {
+            steps_from_medium(result.size) <= steps_from_medium(other.size)
+          } else {
+            Int(result.size) <= Int(other.size)
+          })
     }
   }
 
+  favored: LabelSize = if listing.own_size is none { :m } else { :xs }
   best = listing.matches.min_by(variant => {
-    from_medium = (Int(variant.size) - Int(LabelSize.m)).abs()
-    (choice.color != variant.color, choice.size != variant.size, variant.price, from_medium)
+    distance = (Int(variant.size) - Int(favored)).abs()
+    (choice.color != variant.color, choice.size != variant.size, variant.price, distance)
   })
 
   best else panic("a listing always has a match")

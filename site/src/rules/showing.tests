@@ -1,5 +1,6 @@
 import ./filters { Filters }
 import ./samples { small_catalog, variant }
+import ./sizing { Body, Leeway }
 
 test "a card shows its cheapest match until something else is chosen" {
   shirt = results.find(small_catalog(), Filters {})[1]
@@ -25,4 +26,36 @@ test "cards at the same price stay in the catalog's order, whichever way the pri
   expect in_order(listings, :cheapest).map(it => it.garment.id) == [2, 1, 4, 3]
   expect in_order(listings, :dearest).map(it => it.garment.id) == [4, 3, 2, 1]
   expect in_order([], each(Order.all)).is_empty()
+}
+
+// A chest of 89 cm is an S at Alder & Ash, and can wear its M.
+fn listing_for_a_small_chest(style: garments.Style, variants: List<Variant>) -> Listing {
+  filters = Filters { body: Body { chest: 890 }, leeway: Leeway { next_size_up: true } }
+  copy results.find([samples.garment(1, style, :alder, variants)], filters)[0]
+}
+
+test "a tie in price goes to the smaller size, but only where a measurement matters" {
+  (style, size) = each((garments.Style.tank, LabelSize.s), (:wide_pants, :m))
+  listing = listing_for_a_small_chest(style, [variant(:red, :m), variant(:blue, :s)])
+  expect shown_variant(listing).size == size and not listing.is_size_up(shown_variant(listing))
+}
+
+test "the size up is shown if it's cheaper or chosen" {
+  tank = listing_for_a_small_chest(:tank, [variant(:red, :s), variant(:red, :m, price: 49)])
+  expect shown_variant(tank).size == :m and tank.is_size_up(shown_variant(tank))
+  expect not tank.is_size_up(shown_variant(tank, Choice { size: :s }))
+}
+
+test "the chart decides the size up, whatever is in stock" {
+  tank = listing_for_a_small_chest(:tank, [variant(:red, :s, stock: 0), variant(:red, :m)])
+  expect tank.is_size_up(shown_variant(tank))
+
+  // With this much room the L is wearable too, but it's two sizes up.
+  filters = Filters {
+    body: Body { chest: 890 },
+    leeway: Leeway { chest: :eighteen, next_size_up: true },
+  }
+
+  gap = [variant(:red, :s, stock: 0), variant(:red, :m, stock: 0), variant(:red, :l)]
+  expect results.find([samples.garment(1, :tank, :alder, gap)], filters).is_empty()
 }

@@ -44,7 +44,12 @@ pub table Room | millimeters: Int {
 }
 
 // What a shopper will accept, beyond a size that fits.
-pub data Leeway { chest: Room = :six, waist: Room = :six, hips: Room = :six }
+pub data Leeway {
+  chest: Room = :six,
+  waist: Room = :six,
+  hips: Room = :six,
+  next_size_up: Bool = false,
+}
 
 pub fn Leeway.room(self, measure: Measure) -> Room {
   claim result.millimeters == 10 * allowed(self, measure)
@@ -57,7 +62,10 @@ pub fn Leeway.room(self, measure: Measure) -> Room {
 }
 
 pub fn Leeway.set_room(edit self, measure: Measure, room: Room) {
-  claim every other: Measure { @room(other) == if other == measure { room } else { old @room(other) } }
+  claim @next_size_up == old @next_size_up
+  claim every other: Measure {
+    @room(other) == if other == measure { room } else { old @room(other) }
+  }
 
   match measure {
     :chest => @chest = room
@@ -207,6 +215,23 @@ pub fn Fitting.best_size(self) -> LabelSize? {
   if @is_anywhere(size, :too_loose) { none } else { size }
 }
 
+// The sizes that count as the shopper's, from the smallest.
+pub fn Fitting.sizes(self) -> List<LabelSize> {
+  claim every size: LabelSize {
+    result.has(size)
+      == (not @is_measured()
+        or (@best_size() is some(best)
+          and (size == best
+            or (@leeway.next_size_up and Int(size) == Int(best) + 1 and is_wearable(self, size)))))
+  }
+
+  if not @is_measured() { return LabelSize.all }
+  best = @best_size() else return []
+  if not @leeway.next_size_up { return [best] }
+  larger = LabelSize.all.get(Int(best) + 1) else return [best]
+  if @is_anywhere(larger, :too_loose) { [best] } else { [best, larger] }
+}
+
 // No measurement that matters is over what the chart gives for the size, or further under
 // than its room.
 pub spec fn is_wearable(fitting: Fitting, size: LabelSize) -> Bool {
@@ -223,12 +248,28 @@ pub spec fn is_wearable(fitting: Fitting, size: LabelSize) -> Bool {
 // of the code above, and share only the charts' numbers with it. Without a measurement that
 // matters, every size is the shopper's.
 pub spec fn is_their_size(body: Body, leeway: Leeway, garment: Garment, size: LabelSize) -> Bool {
-  (every measure: Measure {
-    not matters(measure, garment) or given(body, measure) is none
-  })
-    or (can_wear(body, leeway, garment, size) and every other: LabelSize {
-      if can_wear(body, leeway, garment, other) { Int(size) <= Int(other) }
+  not is_measured_for(body, garment)
+    or is_smallest_wearable(body, leeway, garment, size)
+    or (leeway.next_size_up and can_wear(body, leeway, garment, size) and any below: LabelSize {
+      Int(below) + 1 == Int(size) and is_smallest_wearable(body, leeway, garment, below)
     })
+}
+
+pub spec fn is_measured_for(body: Body, garment: Garment) -> Bool {
+  any measure: Measure {
+    matters(measure, garment) and given(body, measure) is not none
+  }
+}
+
+pub spec fn is_smallest_wearable(
+  body: Body,
+  leeway: Leeway,
+  garment: Garment,
+  size: LabelSize,
+) -> Bool {
+  can_wear(body, leeway, garment, size) and every other: LabelSize {
+    if can_wear(body, leeway, garment, other) { Int(size) <= Int(other) }
+  }
 }
 
 pub spec fn can_wear(body: Body, leeway: Leeway, garment: Garment, size: LabelSize) -> Bool {
@@ -272,8 +313,12 @@ pub proof fn fitting_finds_their_size(body: Body, leeway: Leeway, garment: Garme
     is_wearable(fitting, size) == can_wear(body, leeway, garment, size)
   }
 
+  claim fitting.is_measured() == is_measured_for(body, garment)
   claim every size: LabelSize {
-    is_their_size(body, leeway, garment, size)
-      == (not fitting.is_measured() or fitting.best_size() == size)
+    is_smallest_wearable(body, leeway, garment, size) == (fitting.best_size() == size)
+  }
+
+  claim every size: LabelSize {
+    is_their_size(body, leeway, garment, size) == fitting.sizes().has(size)
   }
 }

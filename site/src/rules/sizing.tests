@@ -53,3 +53,21 @@ test "more room never moves a size that fits, or lets a tight one through" {
   expect size_for(Body { chest: 950 }, :top, leeway: leeway) == :m
   expect size_for(Body { chest: 1301 }, :top, leeway: leeway) is none
 }
+
+fn sizes_up_for(chest: Millimeters, room: Room) -> List<LabelSize> {
+  leeway = Leeway { chest: room, next_size_up: true }
+  Fitting { body: Body { chest }, leeway, maker: :alder, cut: :top }.sizes()
+}
+
+test "the next size up counts only while it's wearable, and the one after it never does" {
+  // An L begins at 98 cm, an XL at 104, a 2XL at 112 and a 3XL at 120.
+  expect sizes_up_for(980, each(Room.all)) == [:m, :l]
+  expect sizes_up_for(1060, :six) == [:xl, :xxl]
+  expect sizes_up_for(1059, :six) == [:xl]
+  expect sizes_up_for(1059, :twelve) == [:xl, :xxl]
+}
+
+test "there's no size above the largest, and none above no size" {
+  expect sizes_up_for(1250, :eighteen) == [:xxxl]
+  expect sizes_up_for(each(610, 1301), :eighteen).is_empty()
+}

@@ -7,6 +7,8 @@ h3 { font: inherit; font-weight: 600 }
 p { flex-wrap: wrap; font-size: 0.8rem }
 
 .colors, .sizes { display: flex; flex-wrap: wrap; gap: 0.2rem }
+.size-row { display: flex; flex-wrap: wrap; align-items: center; gap: 0.2rem 0.4rem }
+.size-up { font-size: 0.72rem }
 .colors { --swatch: 1.15rem; margin-top: 0.2rem }
 .colors label { padding: 2px; border: 1.5px solid transparent; border-radius: 50% }
 

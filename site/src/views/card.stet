@@ -40,7 +40,10 @@ pub view Card(listing: Listing) {
     </p>
     if shop.wanted.body != Body {} { <FitNote garment={@garment} size={@shown.size}/> }
     <Colors listing={listing} shown={@shown}/>
-    <Sizes listing={listing} shown={@shown}/>
+    <div class="size-row">
+      <Sizes listing={listing} shown={@shown}/>
+      if listing.is_size_up(@shown) { <span class="size-up badge">"One size up"</span> }
+    </div>
   </li>
 }
 

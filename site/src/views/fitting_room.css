@@ -32,15 +32,17 @@ fieldset { display: block; min-width: 0; margin: 0; padding: 0; border: 0 }
 legend { margin-bottom: 0.2rem; padding: 0; font-size: 0.8rem; font-weight: 400 }
 /* These are quieter than the fields above them, since most shoppers will leave them alone. */
 select { background-color: transparent }
+.next-size { justify-self: start; font-size: 0.8rem; font-weight: 400 }
 
 .best {
   display: inline-block;
-  width: 2.7rem;
+  min-width: 2.7rem;
+  padding: 0.25rem 0.2rem;
   border: 1px solid transparent;
   border-radius: 0.3rem;
   background: var(--tape);
   color: #2b2208;
-  line-height: 1.5rem;
+  line-height: 1rem;
   text-align: center;
 }
 
@@ -51,5 +53,14 @@ select { background-color: transparent }
 }
 
 @media (max-width: 34rem) {
-  .best { width: 2.2rem }
+  .fitting-room { padding-inline: 0.7rem }
+  .fields { gap: 0.4rem }
+  .fields .input { gap: 0.2rem; padding-inline: 0.5rem }
+  .input > * { margin: 0; padding-inline: 0 }
+  select { padding-inline: 0.5rem 1.6rem }
+  .best { width: 2.2rem; min-width: 0; padding-inline: 0 }
+}
+
+@media (pointer: coarse) {
+  .next-size { padding-block: 0.6rem }
 }

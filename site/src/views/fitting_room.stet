@@ -25,6 +25,7 @@ pub view FittingRoom() {
         for measure in Measure.all { <Field measure={measure}/> }
       </div>
       <Rooms/>
+      <NextSizeSwitch/>
       <Advice/>
     </div>
     <div class="your-sizes" class.unmeasured={measurements.body == Body {}}><YourSizes/></div>
@@ -82,6 +83,18 @@ view Rooms() {
       }
     </div>
   </fieldset>
+}
+
+view NextSizeSwitch() {
+  <label class="next-size">
+    <input
+      type="checkbox"
+      role="switch"
+      checked={measurements.leeway.next_size_up}
+      on.change={measurements.set_next_size_up(checked)}
+    />
+    "Next size up too"
+  </label>
 }
 
 view Advice() {
@@ -142,8 +155,8 @@ view YourSizes() {
 view BestSize(fitting: Fitting) {
   if not fitting.is_measured() {
     <span class="best unknown">"?"</span>
-  } else if fitting.best_size() is some(size) {
-    <strong class="best">{size.label}</strong>
+  } else if fitting.best_size() is not none {
+    <strong class="best">{fitting.sizes().map(size => size.label).join(", ")}</strong>
   } else {
     <span class="best unknown">"None"</span>
   }

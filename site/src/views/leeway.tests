@@ -97,15 +97,15 @@ test "measurements that were saved before there were any choices load with the s
   tab.store(:local, "measurements", old_text)
   tab.reload()
   expect entries(tab) == ["95", "78", "101"] and total(tab) == "340 garments"
-  expect rooms(tab) == starting_rooms
+  expect rooms(tab) == starting_rooms and not tab.is_checked("Next size up too")
 }
 
 test "the example, a change of unit and an edit leave the choices alone" {
   tab = open_tab("/")
   tab.type("Room at the waist", "12 cm")
-  for target in ["Try an example", "in", "cm"] { tab.click(target) }
+  for target in ["Next size up too", "Try an example", "in", "cm"] { tab.click(target) }
   for text in ["", "abc", "80"] { tab.type("Waist", text) }
-  expect rooms(tab) == ["6 cm", "12 cm", "6 cm"]
+  expect rooms(tab) == ["6 cm", "12 cm", "6 cm"] and tab.is_checked("Next size up too")
 }
 
 test "two tabs share the choices, and neither undoes the other's" {
@@ -115,4 +115,75 @@ test "two tabs share the choices, and neither undoes the other's" {
   second.type("Room at the chest", "18 cm")
   first.click("in")
   expect rooms(first) == ["7 in", "2.3 in", "4.7 in"] and rooms(second) == rooms(first)
+}
+
+fn headline(tab: BrowserTab) -> List<Text> { tab.texts(css(".total, .near-misses strong")) }
+
+test "the example gains nothing from more room, but does from the next size up" {
+  tab = open_tab("/")
+  tab.click("Try an example")
+  allow_everywhere(tab, "18 cm")
+  expect total(tab) == "340 garments"
+  allow_everywhere(tab, "6 cm")
+  tab.click("Next size up too")
+  expect headline(tab) == ["347 garments", "7 near misses left out."] and tab.address() == "/"
+  expect tab.texts(css(".facet-size .count"))[1..5] == ["71", "167", "186", "121"]
+  expect tab.texts(css(".best"))[1..3] == ["M", "S, M"]
+
+  parts = ".size-up, .price strong, .variant, .fit"
+  expect card(tab, "Inlet V-Neck", parts: parts)
+    == ["$18", "Fjellby · Teal, M", "Fits, with room at the chest and waist", "One size up"]
+  expect card(tab, "Bayou Button-Down", parts: ".size-up, .price strong, .sizes :has(:checked)")
+    == ["$69", "S"]
+  tab.click("Show Bayou Button-Down in M")
+  expect card(tab, "Bayou Button-Down", parts: ".size-up, .price strong") == ["$69", "One size up"]
+}
+
+test "the next size up counts in the results, the near misses and the search" {
+  tab = open_tab("/?color=blue")
+  tab.click("Try an example")
+  expect total(tab) == "52 garments"
+  tab.click("Next size up too")
+  expect headline(tab) == ["64 garments", "23 near misses left out."]
+  expect card(tab, "Cove Overalls", parts: ".size-up, .sizes label") == ["L", "One size up"]
+  tab.type("Search", "blue")
+  expect tab.texts(css(".suggestion > *")) == ["Blue", "64 garments"]
+  tab.type("Search", "cove overalls")
+  expect tab.texts(css(".suggestion .what")) == ["Cove Overalls, Blue, L"]
+}
+
+test "the switch is saved and forgotten with the measurements, and Undo brings it back" {
+  tab = open_tab("/")
+  for target in ["Try an example", "Next size up too", "Forget them"] { tab.click(target) }
+  expect not tab.is_checked("Next size up too")
+  tab.click("Undo")
+  tab.reload()
+  expect tab.is_checked("Next size up too") and total(tab) == "347 garments"
+}
+
+test "changing a room or the switch starts the rack afresh" {
+  tab = open_tab("/")
+  for target in ["Show Noon Tapered Pants in green", "Show more"] { tab.click(target) }
+  if each(true, false) {
+    tab.click("Next size up too")
+  } else {
+    tab.type("Room at the hips", "12 cm")
+  }
+
+  expect tab.count(css(".garment")) == 24 and tab.is_checked("Show Noon Tapered Pants in teal")
+}
+
+fn whole_rack(tab: BrowserTab) -> List<Text> {
+  while tab.is_visible("Show more") { tab.click("Show more") }
+  tab.texts(css(".garment"))
+}
+
+test "with no measurements, the choices change no card" {
+  set_time_limit(240s)
+
+  tab = open_tab("/")
+  before = whole_rack(tab)
+  allow_everywhere(tab, "18 cm")
+  tab.click("Next size up too")
+  expect before.size == 360 and whole_rack(tab) == before and not tab.is_visible("One size up")
 }

@@ -1,4 +1,4 @@
-// Says in a few words how a size would fit.
+// Says in a few words how a size would fit, or why none would.
 import ./garments { LabelSize }
 import ./sizing { Ease, Fitting, Measure }
 import ./units { Unit }
@@ -50,6 +50,49 @@ const remarks: List<(Ease, Verdict, Text)> = [
   (:roomy, :good, "Fits, with room at the"),
   (:right, :good, "Fits your"),
 ]
+
+// The size that comes nearest for someone who has none, and where it goes wrong.
+data Misfit { size: LabelSize, ease: Ease, places: List<Measure> }
+
+fn misfit(fitting: Fitting) -> Misfit {
+  claim result.places.is_empty() == any size: LabelSize { sizing.is_wearable(fitting, size) }
+  claim every measure: Measure {
+    result.places.has(measure) == (fitting.ease(result.size, measure) == result.ease)
+  }
+
+  claim if every size: LabelSize { is_tight(fitting, size) } {
+    result.ease == :tight and result.size == :xxxl
+  } else {
+    result.ease == :too_loose and not is_tight(fitting, result.size)
+  }
+
+  claim every size: LabelSize { Int(size) >= Int(result.size) or is_tight(fitting, size) }
+
+  (size, ease): (LabelSize, Ease) = if fitting.smallest_not_tight() is some(it) {
+    (it, :too_loose)
+  } else {
+    (:xxxl, :tight)
+  }
+
+  Misfit { size, ease, places: Measure.all.filter(measure => fitting.ease(size, measure) == ease) }
+}
+
+spec fn is_tight(fitting: Fitting, size: LabelSize) -> Bool {
+  any measure: Measure { fitting.ease(size, measure) == :tight }
+}
+
+// Returns none if there is a size.
+pub fn why_no_size(fitting: Fitting, unit: Unit) -> Text? {
+  claim (result is none) == any size: LabelSize { sizing.is_wearable(fitting, size) }
+
+  Misfit { size, ease, places } = misfit(fitting)
+  if places.is_empty() { return none }
+  if ease == :tight {
+    return "{size.label} is too tight at the {names(places, "and")}"
+  }
+
+  "{size.label} would be loose by {amounts(fitting, size, places, unit)}"
+}
 
 // As in "9 cm at the chest and 11 cm at the hips".
 fn amounts(fitting: Fitting, size: LabelSize, places: [Measure], unit: Unit) -> Text {

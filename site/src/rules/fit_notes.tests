@@ -100,3 +100,32 @@ test "with more room, a note still names just the places that matter and fit wor
     expect text.contains(place) == (from <= i < to and ranks[i] == worst)
   }
 }
+
+test "the reason for no size names just the places that are beyond their room" {
+  // The waist needs Fjellby's 2XL, which begins at 116 cm for both the chest and the hips.
+  fitting = Fitting {
+    body: Body { chest: 1070, waist: 1020, hips: 1050 },
+    maker: :fjellby,
+    cut: :full,
+  }
+
+  expect why_no_size(fitting, :centimeters)
+    == "2XL would be loose by 9 cm at the chest and 11 cm at the hips"
+  expect why_no_size(Fitting { ..fitting, leeway: Leeway { chest: :twelve } }, :inches)
+    == "2XL would be loose by 4.3 in at the hips"
+  expect why_no_size(Fitting { ..fitting, leeway: twelve_everywhere }, :centimeters) is none
+}
+
+test "if every size is tight, the reason is where the largest is, even if it's loose elsewhere" {
+  (body, text) = each(
+    (Body { chest: 600, waist: 1141 }, "3XL is too tight at the waist"),
+    (Body { chest: 1301, waist: 1140, hips: 1361 }, "3XL is too tight at the chest and hips"),
+  )
+  expect why_no_size(Fitting { body, maker: :alder, cut: :full }, :centimeters) == text
+}
+
+test "a body below the chart is told about the smallest size, and one that isn't measured nothing" {
+  fitting = Fitting { body: Body { chest: 739 }, maker: :alder, cut: :top }
+  expect why_no_size(fitting, :centimeters) == "XS would be loose by 6.1 cm at the chest"
+  expect why_no_size(Fitting { ..fitting, cut: :bottom }, :centimeters) is none
+}

@@ -196,6 +196,10 @@ fn Fitting.is_anywhere(self, size: LabelSize, ease: Ease) -> Bool {
   Measure.all.any(measure => @ease(size, measure) == ease)
 }
 
+pub fn Fitting.smallest_not_tight(self) -> LabelSize? {
+  LabelSize.all.first_where(size => not @is_anywhere(size, :tight))
+}
+
 // The smallest size that's tight nowhere, unless that one is too loose somewhere.
 pub fn Fitting.best_size(self) -> LabelSize? {
   claim if result is some(size) { is_wearable(self, size) }
@@ -211,7 +215,7 @@ pub fn Fitting.best_size(self) -> LabelSize? {
     is_wearable(self, other) == not (@is_anywhere(other, :tight) or @is_anywhere(other, :too_loose))
   }
 
-  size = try LabelSize.all.first_where(candidate => not @is_anywhere(candidate, :tight))
+  size = try @smallest_not_tight()
   if @is_anywhere(size, :too_loose) { none } else { size }
 }
 

@@ -47,6 +47,9 @@ select { background-color: transparent }
 }
 
 .unknown { border: 1px dashed var(--input); background: none; color: var(--muted-foreground) }
+.best[aria-expanded] { text-decoration: underline dotted; text-underline-offset: 0.2em }
+.best[aria-expanded=true] { border-color: var(--foreground); color: var(--foreground) }
+.your-sizes :global(.why-none) { --popover-width: 16rem; font-size: 0.85rem; text-align: start; white-space: normal }
 
 @media (max-width: 52rem) {
   .unmeasured { display: none }

@@ -1,6 +1,8 @@
 // Where measurements are entered, and the sizes that they come to at each maker.
 import fields
 import extra/data_table
+import widgets/menus
+import ../rules/fit_notes
 import ../rules/garments { Maker }
 import ../rules/sizing { Body, Cut, Fitting, Measure, Room }
 import ../rules/units { Unit }
@@ -155,9 +157,19 @@ view YourSizes() {
 view BestSize(fitting: Fitting) {
   if not fitting.is_measured() {
     <span class="best unknown">"?"</span>
-  } else if fitting.best_size() is not none {
-    <strong class="best">{fitting.sizes().map(size => size.label).join(", ")}</strong>
+  } else if fit_notes.why_no_size(fitting, measurements.unit) is some(reason) {
+    // A finger can't rest on a tooltip, so a press gives the reason too.
+    <menus.Popover
+      class="best unknown plain"
+      aria-label="None in {fitting.cut.label} at {fitting.maker.label}"
+      data-tip={reason}
+      popup_label={reason}
+      popup_class="why-none"
+    >
+      view label() { "None" }
+      {reason}
+    </menus.Popover>
   } else {
-    <span class="best unknown">"None"</span>
+    <strong class="best">{fitting.sizes().map(size => size.label).join(", ")}</strong>
   }
 }

@@ -24,6 +24,7 @@ table Move    | tries: Int {
   switch_unit | 2
   set_room    | 3
   next_size   | 2
+  allow       | 2
   choose      | 3
   show_more   | 1
   back        | 4
@@ -63,6 +64,7 @@ fn draw(edit rng: Rng, visit: Visit, move: Move) -> Step? {
     :switch_unit => :switch_unit
     :set_room => :set_room(try rng.choice(Measure.all), try rng.choice([6, 12, 18]))
     :next_size => :flip_next_size
+    :allow => :allow((try wish.offer(garments)).0)
     :choose => {
       cards = visit.cards()
       if cards.is_empty() { return none }

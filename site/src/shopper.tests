@@ -63,6 +63,8 @@ pub fn Shopper.set_room(edit self, measure: Measure, centimeters: Int) {
   @rooms[Int(measure)] = centimeters
 }
 
+pub fn Shopper.allow(edit self, centimeters: Int) { @rooms = @rooms.map(it => max(it, centimeters)) }
+
 pub fn Shopper.flip_next_size(edit self) { @next_size_up = not @next_size_up }
 
 pub fn Shopper.written(self, millimeters: Int) -> Text {

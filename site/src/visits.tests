@@ -24,6 +24,7 @@ pub type Step =
   | switch_unit
   | set_room(Measure, centimeters: Int)
   | flip_next_size
+  | allow(centimeters: Int)
   | choose_color(card: Int, Color)
   | choose_size(card: Int, LabelSize)
   | show_more
@@ -74,6 +75,7 @@ fn Visit.act_on_page(self, step: Step) {
     :switch_unit => @tab.click(if @shopper.is_in_inches { "cm" } else { "in" })
     :set_room(measure, room) => @tab.type("Room at the {measure.name}", @shopper.written(10 * room))
     :flip_next_size => @tab.click("Next size up too")
+    :allow(_) => @tab.click(css(".more-room"))
     :choose_color(at, color) => @tab.click("Show {@cards()[at].garment.name} in {color.name}")
     :choose_size(at, size) => @tab.click("Show {@cards()[at].garment.name} in {size.label}")
     :show_more => @tab.click("Show more")
@@ -99,6 +101,7 @@ fn Visit.act_on_model(edit self, step: Step) {
     :switch_unit => @shopper.switch_unit()
     :set_room(measure, room) => @shopper.set_room(measure, room)
     :flip_next_size => @shopper.flip_next_size()
+    :allow(room) => @shopper.allow(room)
     :choose_color(at, color) => {
       card = @cards()[at]
       @shopper.choose(card, color, card.shown.size)
@@ -179,6 +182,10 @@ fn Visit.compare_hints(self) {
     == if misses == 0 { "" } else { "{misses.with_noun("near miss", "near misses")} left out." }
   expect @read(".nothing button").filter(text => text != "Check my measurements")
     == facet_names.filter_map(facet => @way_out(facet))
+  offer = @shopper.wish()
+    .offer(@garments)
+    .map(((room, count)) => "Allow {@shopper.written(10 * room)} of room to see {count}")
+  expect @read(".more-room").join("|") == (offer else "")
 }
 
 // What an empty rack should offer for this facet, if anything.
@@ -213,8 +220,9 @@ test "the page agrees with the model through a visit that takes every kind of st
     :enter(:chest, 374),
     :switch_unit,
     :enter(:hips, 398),
-    :set_room(:chest, 12),
     :flip_next_size,
+    :allow(12),
+    :set_room(:chest, 6),
     :toggle("size", "M"),
     :search([("color", "Red"), ("kind", "Tees"), ("fabric", "Wool")]),
     :way_out("fabric"),
@@ -278,6 +286,7 @@ test "the page agrees with the model for a shopper who needs more room" {
     :search([("kind", "Pants"), ("fabric", "Silk")]),
     :way_out("fabric"),
     :set_room(:hips, 6),
+    :allow(12),
   ]
   var visit = Visit()
   for step in steps { visit.step(step) }

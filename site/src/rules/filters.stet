@@ -1,7 +1,7 @@
 // What a shopper has asked for, and what it means for a variant to meet that.
 import ./facets { Facet, Tick, is_true_of }
 import ./garments { Garment, Variant }
-import ./sizing { Body, Fitting, Leeway }
+import ./sizing { Body, Fitting, Leeway, Room }
 
 pub data Filters { ticks: List<Tick> = [], body: Body = Body {}, leeway: Leeway = Leeway {} }
 
@@ -81,4 +81,11 @@ pub fn Filters.switched_to(self, ticks: [Tick]) -> Filters {
 
   kept = @ticks.filter(tick => ticks.all(other => other.facet() != tick.facet()))
   Filters { ..self, ticks: kept + ticks }
+}
+
+pub fn Filters.with_room(self, least: Room) -> Filters {
+  claim result.ticks == @ticks and result.body == @body
+  claim result.leeway == @leeway.raised_to(least)
+
+  Filters { ..self, leeway: @leeway.raised_to(least) }
 }

@@ -3,7 +3,7 @@ import ./facets { Facet, Tick }
 import ./filters { Filters, meets_facet }
 import ./garments { Garment }
 import ./results { appears }
-import ./sizing { is_their_size }
+import ./sizing { Room, is_their_size }
 
 // Counts the garments that a shop would wrongly list if it tried each facet by itself. The
 // shopper's size counts as one more facet.
@@ -75,4 +75,33 @@ pub fn ways_out(catalog: [Garment], filters: Filters) -> List<WayOut> {
 
 spec fn count_without(catalog: [Garment], filters: Filters, facet: Facet) -> Int {
   catalog.count(garment => appears(filters.without_facet(facet), garment))
+}
+
+// A room to allow everywhere, and the number of garments that there would then be.
+pub data RoomOffer { room: Room, garments: Size }
+
+pub fn room_offer(catalog: [Garment], filters: Filters) -> RoomOffer? {
+  spec now = catalog.count(garment => appears(filters, garment))
+  spec with_12 = count_with(catalog, filters, :twelve)
+  spec with_18 = count_with(catalog, filters, :eighteen)
+  claim (result is none) == (with_12 <= now and with_18 <= now)
+  claim if result is some(offer) {
+    if with_12 > now {
+      offer.room == :twelve and offer.garments == with_12
+    } else {
+      offer.room == :eighteen and offer.garments == with_18
+    }
+  }
+
+  listed = results.find(catalog, filters).size
+  for room in [Room.twelve, :eighteen] {
+    garments = results.find(catalog, filters.with_room(room)).size
+    if garments > listed { return RoomOffer { room, garments } }
+  }
+
+  none
+}
+
+spec fn count_with(catalog: [Garment], filters: Filters, room: Room) -> Int {
+  catalog.count(garment => appears(filters.with_room(room), garment))
 }

@@ -1,5 +1,5 @@
 import ./samples { small_catalog }
-import ./sizing { Body }
+import ./sizing { Body, Leeway }
 
 fn misses(ticks: List<Tick>, body: Body = Body {}) -> Size {
   near_misses(small_catalog(), Filters { ticks, body })
@@ -37,4 +37,23 @@ test "a way out keeps the measurements" {
   // This is an M at Alder & Ash, and an L at Kinu.
   filters = Filters { ticks: [:color(:blue), :fabric(:silk)], body: Body { chest: 950 } }
   expect ways_out(small_catalog(), filters) == [WayOut { facet: :fabric, garments: 1 }]
+}
+
+fn offer_for(waist: sizing.Millimeters, leeway: Leeway = Leeway {}) -> RoomOffer? {
+  // These hips need the pants in M, whose waist begins at 76 cm.
+  filters = Filters { ticks: [:kind(:pants)], body: Body { waist, hips: 1000 }, leeway }
+  room_offer(small_catalog(), filters)
+}
+
+test "the offer is for the least room that adds a garment" {
+  expect offer_for(700) is none
+  expect offer_for(each(699, 640)) == RoomOffer { room: :twelve, garments: 1 }
+  expect offer_for(each(639, 580)) == RoomOffer { room: :eighteen, garments: 1 }
+  expect offer_for(579) is none
+  expect room_offer([], Filters {}) is none
+}
+
+test "room that's already allowed isn't offered" {
+  expect offer_for(640, leeway: Leeway { waist: :twelve }) is none
+  expect offer_for(640, leeway: Leeway { hips: :eighteen })?.room == :twelve
 }

@@ -74,6 +74,18 @@ pub fn Leeway.set_room(edit self, measure: Measure, room: Room) {
   }
 }
 
+// A room that's already larger stays as it is.
+pub fn Leeway.raised_to(self, least: Room) -> Leeway {
+  claim result.next_size_up == @next_size_up
+  claim every measure: Measure {
+    10 * allowed(result, measure) == max(10 * allowed(self, measure), least.millimeters)
+  }
+
+  Leeway { ..self, chest: @chest.at_least(least), waist: @waist.at_least(least), hips: @hips.at_least(least) }
+}
+
+fn Room.at_least(self, least: Room) -> Room { if @millimeters < least.millimeters { least } else { self } }
+
 // The part of the body that a garment covers, which decides the measurements that matter.
 pub table Cut | label: Str {
   top         | "Tops"

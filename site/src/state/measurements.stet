@@ -32,6 +32,8 @@ pub fn set_room(measure: Measure, room: Room) {
   @saved.change(it => it.leeway.set_room(measure, room))
 }
 
+pub fn raise_rooms(least: Room) { @saved.change(it => it.leeway = it.leeway.raised_to(least)) }
+
 pub fn set_next_size_up(is_on: Bool) { @saved.change(it => it.leeway.next_size_up = is_on) }
 
 pub fn replace_all(new_body: Body, new_leeway: Leeway) {

@@ -21,15 +21,19 @@ fn card(tab: BrowserTab, name: Str, parts: Str = ".price strong, .variant, .fit"
   tab.texts(css(".garment:has([aria-label=\"Details of {name}\"]) :is({parts})"))
 }
 
+fn offer(tab: BrowserTab) -> Text { tab.texts(css(".more-room")).join("|") }
+
 const starting_rooms: List<Text> = ["6 cm", "6 cm", "6 cm"]
 
 test "more room at the hips finds bottoms for a large waist" {
   tab = with_a_large_waist()
   expect total(tab) == "75 garments" and rooms(tab) == starting_rooms
   expect your_sizes(tab)[1] == "None None None None None None"
+  expect offer(tab) == "Allow 12 cm of room to see 161"
   tab.type("Room at the hips", "12 cm")
   expect total(tab) == "126 garments" and rooms(tab) == ["6 cm", "6 cm", "12 cm"]
   expect your_sizes(tab)[1] == "None None 2XL None L None" and tab.address() == "/"
+  expect offer(tab) == "Allow 12 cm of room to see 161"
 }
 
 test "a loose size says by how much, until it's beyond the room" {
@@ -63,8 +67,9 @@ test "a room ends at the very millimeter" {
   tab.type("Room at the hips", "12 cm")
   expect tab.texts(css(".garment .fit"))
     == ["Loose by 12 cm at the hips", "Loose by 12 cm at the hips"]
+  expect offer(tab) == ""
   tab.type("Hips", "99.9")
-  expect total(tab) == "0 garments"
+  expect total(tab) == "0 garments" and offer(tab) == "Allow 18 cm of room to see 2"
 }
 
 test "rooms are saved and forgotten with the measurements, and Undo brings them back" {
@@ -122,6 +127,7 @@ fn headline(tab: BrowserTab) -> List<Text> { tab.texts(css(".total, .near-misses
 test "the example gains nothing from more room, but does from the next size up" {
   tab = open_tab("/")
   tab.click("Try an example")
+  expect total(tab) == "340 garments" and offer(tab) == ""
   allow_everywhere(tab, "18 cm")
   expect total(tab) == "340 garments"
   allow_everywhere(tab, "6 cm")
@@ -145,6 +151,7 @@ test "the next size up counts in the results, the near misses and the search" {
   expect total(tab) == "52 garments"
   tab.click("Next size up too")
   expect headline(tab) == ["64 garments", "23 near misses left out."]
+  expect offer(tab) == "Allow 12 cm of room to see 72"
   expect card(tab, "Cove Overalls", parts: ".size-up, .sizes label") == ["L", "One size up"]
   tab.type("Search", "blue")
   expect tab.texts(css(".suggestion > *")) == ["Blue", "64 garments"]
@@ -186,6 +193,7 @@ test "with no measurements, the choices change no card" {
   allow_everywhere(tab, "18 cm")
   tab.click("Next size up too")
   expect before.size == 360 and whole_rack(tab) == before and not tab.is_visible("One size up")
+  expect offer(tab) == ""
 }
 
 fn reason(tab: BrowserTab, place: Str) -> Text {
@@ -242,4 +250,48 @@ test "a tap gives the reason, which shows whole on a phone and on a wider screen
   }
 
   expect not tab.overflows_horizontally(css("html"))
+}
+
+test "an empty rack offers more room, and each offer gives what it promised" {
+  tab = with_a_large_waist(at: "/?kind=pants")
+  expect total(tab) == "0 garments" and offer(tab) == "Allow 12 cm of room to see 8"
+  expect rooms(tab) == starting_rooms
+  tab.click("Allow 12 cm of room to see 8")
+  expect total(tab) == "8 garments" and rooms(tab) == ["12 cm", "12 cm", "12 cm"]
+  expect tab.texts(css(".facet-size .count")) == ["0", "0", "0", "2", "0", "6", "0"]
+  expect tab.texts(css(".garment:first-child :is(h3, .variant, .fit)"))
+    == ["Dune Wide Pants", "Fjellby · Pink, 2XL", "Loose by 11 cm at the hips"]
+  tab.click("Allow 18 cm of room to see 13")
+  expect headline(tab) == ["13 garments", "1 near miss left out."] and offer(tab) == ""
+  expect tab.address() == "/?kind=pants"
+}
+
+test "an offer is in the chosen unit, lowers no room and is saved" {
+  tab = with_a_large_waist()
+  tab.type("Room at the waist", "18 cm")
+  tab.click("in")
+  tab.click("Allow 4.7 in of room to see 161")
+  tab.reload()
+  expect total(tab) == "161 garments" and rooms(tab) == ["4.7 in", "7 in", "4.7 in"]
+}
+
+test "a double click accepts only the offer that was showing" {
+  tab = with_a_large_waist()
+  tab.double_click(css(".more-room"))
+  expect rooms(tab) == ["12 cm", "12 cm", "12 cm"] and offer(tab).starts_with("Allow 18 cm")
+}
+
+test "the focus stays on the offer while there is one, and then in the rack" {
+  tab = with_a_large_waist(at: "/?kind=pants")
+  tab.press_in(css(".more-room"), "enter")
+  expect tab.is_focused("Allow 18 cm of room to see 13")
+  tab.press("enter")
+  expect tab.is_focused(css(".rack"))
+}
+
+test "no room is offered to a waist that every size is tight on" {
+  tab = open_tab("/")
+  tab.type("Waist", "190")
+  allow_everywhere(tab, each("6 cm", "12 cm", "18 cm"))
+  expect total(tab) == "0 garments" and offer(tab) == ""
 }

@@ -19,6 +19,7 @@ footer { display: grid; justify-items: center; gap: 0.6rem; padding-top: 1.5rem 
 .ticked { display: flex; flex-wrap: wrap; gap: 0.4rem }
 .tag { border-radius: 2rem }
 .near-misses { margin-top: -0.3rem; font-size: 0.85rem }
+.more-room { align-self: start; background: var(--tape); color: #2b2208; scroll-margin-block: var(--clearance) }
 
 .nothing {
   display: grid;

@@ -3,6 +3,7 @@ import icons { Icon }
 import ../rules/hints
 import ../rules/showing { Order }
 import ../rules/sizing { Body }
+import ../state/measurements
 import ../state/shop
 import ./card { Card }
 import ./filter_drawer { FilterDrawer }
@@ -25,6 +26,7 @@ pub view Rack() {
       </select>
     </header>
     if not shop.wanted.ticks.is_empty() { <Ticked/> }
+    <MoreRoom/>
     <NearMisses/>
     if shop.listings.is_empty() { <NothingFound/> }
     <ul class="cards">
@@ -71,6 +73,17 @@ view NearMisses() {
       <strong>"{@count.with_noun("near miss", "near misses")} left out."</strong>
       " A near miss seems to match, but has no single piece in stock that does."
     </p>
+  }
+}
+
+view MoreRoom() {
+  live offer = hints.room_offer(shop.garments, shop.wanted)
+
+  if @offer is some(offer) {
+    // The next offer takes this one's place, so a double click would accept that too, unread.
+    <button class="more-room" on.click={if event.click_count < 2 { measurements.raise_rooms(offer.room) }}>
+      "Allow {measurements.unit.with_symbol(offer.room.millimeters)} of room to see {offer.garments}"
+    </button>
   }
 }
 

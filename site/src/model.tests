@@ -123,6 +123,8 @@ pub fn Wish.near_misses(self, garments: [Garment]) -> Int {
 // The room to offer, in centimeters, and the total that it would give.
 pub fn Wish.offer(self, garments: [Garment]) -> (Int, Int)? {
   [12, 18]
-    .map(room => (room, Wish { ..self, rooms: @rooms.map(it => max(it, room)) }.found(garments).size))
+    .map(
+      room => (room, Wish { ..self, rooms: @rooms.map(it => max(it, room)) }.found(garments).size)
+    )
     .first_where(((_, total)) => total > @found(garments).size)
 }

@@ -63,12 +63,18 @@ pub fn Shopper.set_room(edit self, measure: Measure, centimeters: Int) {
   @rooms[Int(measure)] = centimeters
 }
 
-pub fn Shopper.allow(edit self, centimeters: Int) { @rooms = @rooms.map(it => max(it, centimeters)) }
+pub fn Shopper.allow(edit self, centimeters: Int) {
+  @rooms = @rooms.map(it => max(it, centimeters))
+}
 
 pub fn Shopper.flip_next_size(edit self) { @next_size_up = not @next_size_up }
 
 pub fn Shopper.written(self, millimeters: Int) -> Text {
-  if @is_in_inches { "{as_typed(millimeters * 100 / 254)} in" } else { "{as_typed(millimeters)} cm" }
+  if @is_in_inches {
+    "{as_typed(millimeters * 100 / 254)} in"
+  } else {
+    "{as_typed(millimeters)} cm"
+  }
 }
 
 pub fn Shopper.field(self, measure: Measure) -> Text {
@@ -130,11 +136,15 @@ pub fn Shopper.cards(self, garments: [Garment]) -> List<Card> {
 // A new color keeps the card's size, if it can be had in that size.
 pub fn Shopper.choose(edit self, card: Card, color: Color, size: LabelSize) {
   in_color = card.matches.filter(it => it.color == color)
-  @chosen[card.garment.id] = in_color.first_where(it => it.size == size) else @cheapest(card.garment, in_color)
+  @chosen[card.garment.id] =
+    in_color.first_where(it => it.size == size) else @cheapest(card.garment, in_color)
 }
 
 fn Shopper.cheapest(self, garment: Garment, variants: [Variant]) -> Variant {
-  if @wish().is_measured_for(garment) { return variants.sorted_by(it => (it.price, Int(it.size)))[0] }
+  if @wish().is_measured_for(garment) {
+    return variants.sorted_by(it => (it.price, Int(it.size)))[0]
+  }
+
   steps_from_medium = [2, 1, 0, 1, 2, 3, 4]
   variants.sorted_by(it => (it.price, steps_from_medium[Int(it.size)]))[0]
 }

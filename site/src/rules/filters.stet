@@ -26,7 +26,11 @@ pub fn Filters.matching_variants(self, garment: Garment) -> List<Variant> {
 
   proof sizing.fitting_finds_their_size(@body, @leeway, garment)
   sizes = @fitting(garment).sizes()
-  garment.variants.filter(variant => variant.stock > 0 and sizes.has(variant.size) and passes_ticks(@ticks, garment, variant))
+  garment.variants.filter(
+    variant => variant.stock > 0
+      and sizes.has(variant.size)
+      and passes_ticks(@ticks, garment, variant)
+  )
 }
 
 fn passes_ticks(ticks: [Tick], garment: Garment, variant: Variant) -> Bool {

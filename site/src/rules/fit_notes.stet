@@ -1,6 +1,6 @@
 // Says in a few words how a size would fit, or why none would.
 import ./garments { LabelSize }
-import ./sizing { Ease, Fitting, Measure }
+import ./sizing { Ease, Fitting, Measure, is_tight }
 import ./units { Unit }
 
 pub type Verdict = unknown | good | loose | poor
@@ -68,6 +68,7 @@ fn misfit(fitting: Fitting) -> Misfit {
 
   claim every size: LabelSize { Int(size) >= Int(result.size) or is_tight(fitting, size) }
 
+  proof sizing.charts_rise(fitting.maker)
   (size, ease): (LabelSize, Ease) = if fitting.smallest_not_tight() is some(it) {
     (it, :too_loose)
   } else {
@@ -75,10 +76,6 @@ fn misfit(fitting: Fitting) -> Misfit {
   }
 
   Misfit { size, ease, places: Measure.all.filter(measure => fitting.ease(size, measure) == ease) }
-}
-
-spec fn is_tight(fitting: Fitting, size: LabelSize) -> Bool {
-  any measure: Measure { fitting.ease(size, measure) == :tight }
 }
 
 // Returns none if there is a size.

@@ -42,7 +42,12 @@ pub proof fn nothing_listed_is_tight_or_too_loose(catalog: [Garment], filters: F
   }
 }
 
-pub proof fn no_card_warns_of_a_poor_fit(filters: Filters, garment: Garment, variant: Variant, unit: Unit) {
+pub proof fn no_card_warns_of_a_poor_fit(
+  filters: Filters,
+  garment: Garment,
+  variant: Variant,
+  unit: Unit,
+) {
   require meets(filters, garment, variant)
   claim if fit_notes.describe(filters.fitting(garment), variant.size, unit) returns note {
     note.verdict != :poor
@@ -65,7 +70,9 @@ pub proof fn more_leeway_takes_nothing_away(filters: Filters, more: Leeway, garm
   require every measure: Measure { allowed(filters.leeway, measure) <= allowed(more, measure) }
   require more.next_size_up or not filters.leeway.next_size_up
   claim every variant: Variant {
-    if meets(filters, garment, variant) { meets(Filters { ..filters, leeway: more }, garment, variant) }
+    if meets(filters, garment, variant) {
+      meets(Filters { ..filters, leeway: more }, garment, variant)
+    }
   }
 }
 
@@ -74,12 +81,13 @@ pub proof fn one_size_up_is_true(catalog: [Garment], filters: Filters) {
   spec body = filters.body
   claim every listing in find(catalog, filters) {
     every variant in listing.matches {
-      listing.is_size_up(variant) == (filters.leeway.next_size_up
-        and sizing.is_measured_for(body, listing.garment)
-        and any own: LabelSize {
-          sizing.is_smallest_wearable(body, filters.leeway, listing.garment, own)
-            and Int(variant.size) == Int(own) + 1
-        })
+      listing.is_size_up(variant)
+        == (filters.leeway.next_size_up
+          and sizing.is_measured_for(body, listing.garment)
+          and any own: LabelSize {
+            sizing.is_smallest_wearable(body, filters.leeway, listing.garment, own)
+              and Int(variant.size) == Int(own) + 1
+          })
     }
   }
 }
@@ -92,7 +100,9 @@ pub proof fn no_near_miss_is_listed(catalog: [Garment], filters: Filters) {
 // Nobody is told that they nearly found something, when it isn't made in a size they could wear.
 pub proof fn every_near_miss_is_made_to_fit(filters: Filters, garment: Garment) {
   require hints.is_near_miss(filters, garment)
-  claim any variant in garment.variants { sizing.can_wear(filters.body, filters.leeway, garment, variant.size) }
+  claim any variant in garment.variants {
+    sizing.can_wear(filters.body, filters.leeway, garment, variant.size)
+  }
 }
 
 pub proof fn another_tick_in_a_facet_widens(filters: Filters, tick: Tick, garment: Garment) {

@@ -81,10 +81,17 @@ pub fn Leeway.raised_to(self, least: Room) -> Leeway {
     10 * allowed(result, measure) == max(10 * allowed(self, measure), least.millimeters)
   }
 
-  Leeway { ..self, chest: @chest.at_least(least), waist: @waist.at_least(least), hips: @hips.at_least(least) }
+  Leeway {
+    ..self,
+    chest: @chest.at_least(least),
+    waist: @waist.at_least(least),
+    hips: @hips.at_least(least),
+  }
 }
 
-fn Room.at_least(self, least: Room) -> Room { if @millimeters < least.millimeters { least } else { self } }
+fn Room.at_least(self, least: Room) -> Room {
+  if @millimeters < least.millimeters { least } else { self }
+}
 
 // The part of the body that a garment covers, which decides the measurements that matter.
 pub table Cut | label: Str {
@@ -136,7 +143,7 @@ pub fn span(maker: Maker, size: LabelSize, measure: Measure) -> Span {
   Span { least: Int(edges[Int(size)]) * 10, most: Int(edges[Int(size) + 1]) * 10 }
 }
 
-proof fn charts_rise(maker: Maker) {
+pub proof fn charts_rise(maker: Maker) {
   claim every measure: Measure {
     every a: LabelSize {
       every b: LabelSize {
@@ -208,7 +215,16 @@ fn Fitting.is_anywhere(self, size: LabelSize, ease: Ease) -> Bool {
   Measure.all.any(measure => @ease(size, measure) == ease)
 }
 
+pub spec fn is_tight(fitting: Fitting, size: LabelSize) -> Bool {
+  any measure: Measure { fitting.ease(size, measure) == :tight }
+}
+
 pub fn Fitting.smallest_not_tight(self) -> LabelSize? {
+  claim if result is some(size) { not is_tight(self, size) }
+  claim every size: LabelSize {
+    is_tight(self, size) or (result is some(smallest) and Int(smallest) <= Int(size))
+  }
+
   LabelSize.all.first_where(size => not @is_anywhere(size, :tight))
 }
 

@@ -12,7 +12,13 @@ import ./place
 const cards_per_batch = 24
 
 pub live garments = catalog.make()
-pub live wanted = Filters { ticks: place.here.ticks, body: measurements.body, leeway: measurements.leeway }
+
+pub live wanted = Filters {
+  ticks: place.here.ticks,
+  body: measurements.body,
+  leeway: measurements.leeway,
+}
+
 pub live order = place.here.order
 pub live listings = showing.in_order(results.find(@garments, @wanted), @order)
 pub live opened = if place.here.item is some(sku) { products.look_up(@garments, sku) } else { none }

@@ -81,7 +81,10 @@ view MoreRoom() {
 
   if @offer is some(offer) {
     // The next offer takes this one's place, so a double click would accept that too, unread.
-    <button class="more-room" on.click={if event.click_count < 2 { measurements.raise_rooms(offer.room) }}>
+    <button
+      class="more-room"
+      on.click={if event.click_count < 2 { measurements.raise_rooms(offer.room) }}
+    >
       "Allow {measurements.unit.with_symbol(offer.room.millimeters)} of room to see {offer.garments}"
     </button>
   }

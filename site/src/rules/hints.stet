@@ -3,7 +3,7 @@ import ./facets { Facet, Tick }
 import ./filters { Filters, meets_facet }
 import ./garments { Garment }
 import ./results { appears }
-import ./sizing { Room, is_their_size }
+import ./sizing { Body, Room, is_their_size }
 
 // Counts the garments that a shop would wrongly list if it tried each facet by itself. The
 // shopper's size counts as one more facet.
@@ -93,13 +93,20 @@ pub fn room_offer(catalog: [Garment], filters: Filters) -> RoomOffer? {
     }
   }
 
-  listed = results.find(catalog, filters).size
+  if filters.body == Body {} { return none }
+  listed = count_listed(catalog, filters)
   for room in [Room.twelve, :eighteen] {
-    garments = results.find(catalog, filters.with_room(room)).size
+    garments = count_listed(catalog, filters.with_room(room))
     if garments > listed { return RoomOffer { room, garments } }
   }
 
   none
+}
+
+fn count_listed(catalog: [Garment], filters: Filters) -> Size {
+  claim result == catalog.count(garment => appears(filters, garment))
+
+  catalog.count(garment => not filters.matching_variants(garment).is_empty())
 }
 
 spec fn count_with(catalog: [Garment], filters: Filters, room: Room) -> Int {

@@ -31,7 +31,7 @@ footer button { flex: none }
 fieldset { display: block; min-width: 0; margin: 0; padding: 0; border: 0 }
 legend { margin-bottom: 0.2rem; padding: 0; font-size: 0.8rem; font-weight: 400 }
 /* These are quieter than the fields above them, since most shoppers will leave them alone. */
-select { background-color: transparent }
+select { background-color: var(--panel) }
 .next-size { justify-self: start; font-size: 0.8rem; font-weight: 400 }
 
 .best {

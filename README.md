@@ -52,7 +52,7 @@ Amounts and rooms are written in the chosen unit, and rounded down to a tenth as
 
 **"None" in the table says why,** by mouse, touch or keyboard. It takes the smallest size that's tight nowhere, and names the places beyond your room, as in "L would be loose by 7 cm at the hips". If every size is tight, it says where the largest is, as in "3XL is too tight at the waist".
 
-**The rack offers more room** if raising every room to at least 12 cm would list more garments under your filters, as in "Allow 12 cm of room to see 161". The number is the new total. If 12 cm adds nothing it tries 18, and if neither helps there's no offer. It shows once, whether or not the rack is empty. Pressing it raises the rooms and lowers none, and nothing is loosened until you ask.
+**The rack offers more room** if raising every room to at least 12 cm would list more garments under your filters, as in "Allow 12 cm of room to see 161". The number is the new total. If 12 cm adds nothing it tries 18, and if neither helps there's no offer. It shows once, whether or not the rack is empty. Pressing it raises the rooms and lowers none, and nothing is loosened until you ask. The next offer takes its place, so a double click counts as one press.
 
 ## The rack
 
@@ -89,14 +89,18 @@ These are proved for every catalog and every set of filters. The files are in si
 | A tick matches just the variants that have its value. A price band goes by the price you'd pay, and "On sale" means below the full price. | facets.stet |
 | With one color and one size ticked, every variant that's listed is in stock in that color and size. | promises.stet |
 | Another tick in a facet never removes a garment, and the first tick in a facet never adds one. The order of the ticks makes no difference. | promises.stet |
-| Ticking or unticking a value changes no other tick. Clearing a facet, or switching in a phrase's ticks, changes no other facet. None of them changes your measurements. | filters.stet |
-| Each count is the exact number of garments that match that value under the other facets' filters and your measurements. It's the number of results that you'd get with that value as its facet's only tick. | counts.stet, promises.stet |
-| A card's variant meets the filters. It's in the color you chose if any match is, and in the size you chose unless that would lose the color. Within that it's the cheapest, and then the nearest to M. | showing.stet |
+| Ticking or unticking a value changes no other tick. Clearing a facet, or switching in a phrase's ticks, changes no other facet. None of them changes your measurements, your rooms or the switch. | filters.stet |
+| Each count is the exact number of garments that match that value under the other facets' filters, your measurements, your rooms and the switch. It's the number of results that you'd get with that value as its facet's only tick. | counts.stet, promises.stet |
+| A card's variant meets the filters. It's in the color you chose if any match is, and in the size you chose unless that would lose the color. Within that it's the cheapest, and then the smaller where a given measurement matters, or else the nearest to M. | showing.stet, results.stet |
 | A sort by price goes by each card's cheapest match. Ties, and Featured, keep the catalog's order. No card is lost or repeated. | showing.stet |
-| Your size is the smallest for which no measurement that matters is over the chart's range, or more than 6 cm under it. If there is such a size it's found, and nothing tighter or looser is listed. | sizing.stet, promises.stet |
+| Your size is the smallest for which no measurement that matters is over the chart's range, or further under it than its room. If there is such a size it's found. The size just above counts too just when the switch is on and it's wearable. Nothing listed is tight anywhere, or looser than you allowed. | sizing.stet, promises.stet |
+| More room, or the next size up, never takes away a variant that met your filters. Choosing one room changes no other, nor the switch. | promises.stet, sizing.stet |
+| A listed variant counts as "One size up" just when the switch is on and it's the size above your own. | promises.stet |
+| There's an offer just when 12 or 18 cm would list more garments. It's for 12 if that would, and its number is the exact new total. Raising the rooms lowers none, and leaves the switch alone. | hints.stet, sizing.stet |
+| There's a reason for "None" just when no size is wearable. It's about the smallest size that's tight nowhere and just its places beyond your room, or else about 3XL and just its tight places. | fit_notes.stet |
 | A change of unit keeps or converts each entry by the rule above. It loses no measurement, and changes none while no entry is ignored. | entries.stet |
-| Once you've given a measurement that matters, a note begins "Fits" just when the size is within those limits, "Too tight" just when you're over somewhere, and otherwise "Too loose". No variant that meets the filters gets either warning. | fit_notes.stet, promises.stet |
-| The number of near misses is exact under your ticks and measurements. None of them is listed, and each is made in a size that you could wear. | hints.stet, promises.stet |
+| Once you've given a measurement that matters, a note begins "Fits" just when the size is tight nowhere and has 6 cm to spare at most, whatever your rooms. It begins "Loose by" just when the size is wearable with more, "Too tight" just when you're over somewhere, and otherwise "Too loose". No variant that meets the filters gets either warning. | fit_notes.stet, promises.stet |
+| The number of near misses is exact under your ticks, measurements, rooms and switch. None of them is listed, and each is made in a size that you could wear. | hints.stet, promises.stet |
 | The ways out of an empty rack are just the ticked facets whose clearing brings something back, each with the exact number. | hints.stet |
 | Every tick that the search offers was named in full, or completes the last word typed. It offers none unless each earlier word is whole or passed over, and never the same list of ticks twice. | search.stet |
 | The number beside a suggestion is the number of garments that meet your filters once its ticks replace those in their facets. | search.stet, filters.stet |
@@ -113,7 +117,8 @@ These are proved for every catalog and every set of filters. The files are in si
 - **The search's proofs mostly say what it never offers.** They promise some suggestion when a listed garment has the name, but never any ticks. They share with the code how a phrase is split into words, and which words name a value or are passed over. They'd also allow an offer that left out a value you named, or that read "x large" as L.
 - **The proofs about sizes begin at millimeters.** Reading what you typed, and writing a length in a unit, are only tested. The proof about changing units shares those with the code, and also which entries count as ignored.
 - **The proof of the tray's Undo is about one call,** which is given the order to go by. Keeping that order through several removals is only tested.
-- **A note's proof ends at its first words.** It doesn't cover which places the note names, or whether it says that there's room.
+- **A note's proof ends at its first words.** It doesn't cover which places the note names, its amounts, or whether it says that there's room.
+- **The proof about "None" ends at the size and the places.** Putting them into words, with the amounts, is only tested.
 
 ## What's only tested
 
@@ -121,11 +126,12 @@ The files are in site/src.
 
 | What | How |
 |-|-|
-| The cards, counts, near misses and ways out on the page stay right as you use it. | visits.tests and random_visits.tests compare them with a separate, slow model after every step of three written visits and eight random ones, which are the same at each run. Those tick, untick, measure, change units, sort, search, choose on a card, reload, and go Back and Forward. They read the cards that are showing, and app.tests reads the whole rack for five sets of filters. |
+| The cards, counts, near misses, ways out, "Loose by" notes and the offer on the page stay right as you use it. | visits.tests and random_visits.tests compare them with a separate, slow model after every step of four written visits and eight random ones, which are the same at each run. Those tick, untick, measure, change units, choose rooms, flip the switch, accept an offer, sort, search, choose on a card, reload, and go Back and Forward. They read the cards that are showing, and app.tests reads the whole rack for five sets of filters. |
 | The tray keeps its order through several removals and undos. | state/favorites.tests compares it with a model after each step of four random runs, which are the same each time. |
 | Old links and saved favorites keep their meaning. | rules/published.txt pins all 360 ids with their names, colors and sizes, though not their prices or stock. rules/address.tests pins every word of an address. |
 | The search does offer what a phrase names, and choosing a suggestion puts its ticks on the page. | rules/search.tests has a separate glossary, and tries every pair of terms and every word of every name. views/search_box.tests tries the page. |
-| A note names the right places. | rules/fit_notes.tests tries every mix of tight, loose, roomy, right and not given, in one maker's M. |
+| A note names the right places. | rules/fit_notes.tests tries every mix of tight, too loose, loose, roomy, right and not given, in one maker's M. |
+| The rooms and the switch are saved, forgotten and brought back, stay out of links, and change only when you ask. "None" says why by mouse, touch and keyboard. | views/leeway.tests has examples, with two tabs and with measurements that were saved earlier. |
 | "Show more" moves the focus, and the tray and the rack's header don't hide it. | views/tray.tests tabs both ways, and asks for each batch, in three sizes of window. |
 | Reading and writing lengths, categories, saving, forgetting and its Undo, keeping measurements out of links, and all that the dialogs and the tray show. | Examples, beside the code that they test. Lengths and links are also tried on generated input. |
 
@@ -145,4 +151,4 @@ The files are in site/src.
 
 In site/src, rules/ has the plain functions and their claims, state/ has what the page remembers, views/ has the markup, and art/ draws the garments.
 
-The page uses Stet's look, icons, data_table, dialog, toasts, tooltips and combobox. The combobox's list hangs under a field of the page's own, so that Enter doesn't close the message about hidden garments. It leaves out range_slider, because a price band can have an exact count and a slider can't, and MultiSelect, because a facet's counts should all be in view at once. It leaves out sortable too, since favorites just stay in the order that they were added.
+The page uses Stet's look, icons, data_table, dialog, toasts, tooltips, menus' popover and combobox. The combobox's list hangs under a field of the page's own, so that Enter doesn't close the message about hidden garments. It leaves out range_slider, because a price band can have an exact count and a slider can't, and MultiSelect, because a facet's counts should all be in view at once. The rooms are the browser's own selects and not menus' Select, since their options need no markup and a phone has its own picker. It leaves out sortable too, since favorites just stay in the order that they were added.

@@ -60,6 +60,16 @@ Amounts and rooms are written in the chosen unit, and rounded down to a tenth as
 
 **"Show more" moves the focus** to the first new card, also after the last batch, and keeps it clear of the tray and the header. In a window too short for the card's picture to fit between them, they cover part of it.
 
+## Where a card starts
+
+**Under Featured, a card starts on its garment's favorite,** with the heart filled. Of several, it takes the one that stands last in the tray. With none, or under a sort by price, it starts on its cheapest match.
+
+- **Only a favorite that meets your filters counts,** since every result has to be one that you can buy as described. One that's outside your ticks or your size, or has sold out, stays in the tray, and the card passes over it for the last one that does meet them. It lends the card neither its color nor its size.
+- **What you choose on the card comes first,** until a change of filters or order, or a reload. Pressing the card's heart counts as choosing what it shows, so that never changes its color or size. The heart in a garment's dialog isn't a choice on the card.
+- **A card on which nothing is chosen follows the tray at once,** whether that changes in a dialog, in the comparison, by an Undo or in another tab.
+
+Favorites never change the order of the cards, any count, or what the search offers.
+
 ## The search
 
 **Only a phrase's last word may be unfinished.** Each earlier word must be a whole word for a value, or a word that's passed over. Otherwise no ticks are offered. A phrase replaces only the ticks in its own facets.

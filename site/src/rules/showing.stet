@@ -1,9 +1,45 @@
 // Which variant a card shows, and the order of the cards.
 import ./garments { Color, LabelSize, Variant }
+import ./products { Sku }
 import ./results { Listing }
 
 // What a shopper has chosen on one card. It's only a preference, and never overrides a filter.
 pub data Choice { color: Color? = none, size: LabelSize? = none }
+
+pub fn Choice.of(variant: Variant) -> Choice { Choice { color: variant.color, size: variant.size } }
+
+// Under Featured, a card on which nothing is chosen starts on a favorite, if one meets the filters.
+// The favorites are in the tray's order.
+pub fn card_variant(listing: Listing, choice: Choice, order: Order, favorites: [Sku]) -> Variant {
+  claim listing.matches.has(result)
+
+  spec follows_tray = choice == Choice {}
+    and order == :featured
+    and any sku in favorites { is_listed(listing, sku) }
+  claim if not follows_tray { result == shown_variant(listing, choice) }
+  claim if follows_tray {
+    any at in 0..favorites.size {
+      favorites[at]
+          == Sku { garment_id: listing.garment.id, color: result.color, size: result.size }
+        and every later in at + 1..favorites.size { not is_listed(listing, favorites[later]) }
+    }
+  }
+
+  if choice == Choice {} and order == :featured {
+    for sku in reverse favorites {
+      if sku.garment_id != listing.garment.id { continue }
+      favorite = listing.matches.first_where(it => it.color == sku.color and it.size == sku.size)
+      if favorite is some(variant) { return variant }
+    }
+  }
+
+  shown_variant(listing, choice)
+}
+
+spec fn is_listed(listing: Listing, sku: Sku) -> Bool {
+  sku.garment_id == listing.garment.id
+    and any variant in listing.matches { variant.color == sku.color and variant.size == sku.size }
+}
 
 // The chosen color comes first, then the chosen size, and then the lowest price. A tie goes to the
 // smaller size if the shopper has a size of their own, and otherwise to the nearest to medium.

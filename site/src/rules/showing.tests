@@ -59,3 +59,36 @@ test "the chart decides the size up, whatever is in stock" {
   gap = [variant(:red, :s, stock: 0), variant(:red, :m, stock: 0), variant(:red, :l)]
   expect results.find([samples.garment(1, :tank, :alder, gap)], filters).is_empty()
 }
+
+fn hearted(codes: [Str]) -> List<Sku> {
+  codes.map(code => Sku.from_code(code) else panic("no sku"))
+}
+
+fn start(listing: Listing, codes: [Str]) -> Variant {
+  card_variant(listing, Choice {}, :featured, hearted(codes))
+}
+
+test "a card starts on the last of its own garment's favorites" {
+  shirt = results.find(small_catalog(), Filters {})[1]
+  expect start(shirt, []) == variant(:blue, :l)
+  expect start(shirt, ["1.red.l", "3.blue.m"]) == variant(:blue, :l)
+  expect start(shirt, ["2.red.l", "2.blue.m"]) == variant(:blue, :m, price: 80)
+  expect start(shirt, ["2.blue.m", "2.red.l", "3.blue.m"]) == variant(:red, :l)
+}
+
+test "a choice or a sort by price comes before a favorite" {
+  (shirt, tray) = (results.find(small_catalog(), Filters {})[1], hearted(["2.blue.m"]))
+  expect card_variant(shirt, Choice { color: :red }, :featured, tray) == variant(:red, :l)
+  expect card_variant(shirt, Choice {}, each(Order.cheapest, :dearest), tray) == variant(:blue, :l)
+}
+
+test "a favorite that's outside the filters, sold out or not made is passed over" {
+  large = results.find(small_catalog(), Filters { ticks: [:size(:l)] })[0]
+  expect start(large, ["2.red.l", "2.blue.m"]) == variant(:red, :l)
+
+  // It isn't made in a red medium, and the card doesn't settle for the red large.
+  expect start(large, ["2.red.m"]) == variant(:blue, :l)
+
+  pants = results.find(small_catalog(), Filters {})[2]
+  expect start(pants, ["3.blue.m"]) == variant(:green, :m, price: 60)
+}

@@ -15,9 +15,10 @@ live saved = storage.slot("favorites", Saved {})
 // each one's place.
 var history = Shortlist()
 
-pub live all = @saved.value.list.skus.filter_map(sku => products.look_up(shop.garments, sku))
+pub live skus = @saved.value.list.skus
+pub live all = @skus.filter_map(sku => products.look_up(shop.garments, sku))
 
-pub fn has(product: Product) -> Bool { @saved.value.list.skus.has(product.sku()) }
+pub fn has(product: Product) -> Bool { @skus.has(product.sku()) }
 
 pub fn toggle(product: Product) {
   sku = product.sku()
@@ -34,9 +35,7 @@ pub fn remove(product: Product) {
   remove_with_undo([product.sku()], "Removed {product.title()}.")
 }
 
-pub fn remove_all() {
-  remove_with_undo(copy @saved.value.list.skus, "Emptied the tray.")
-}
+pub fn remove_all() { remove_with_undo(copy @skus, "Emptied the tray.") }
 
 action remove_with_undo(skus: List<Sku>, message: Text) {
   overlap if running

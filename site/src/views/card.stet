@@ -4,6 +4,7 @@ import ../rules/products { Product }
 import ../rules/results { Listing }
 import ../rules/showing { Choice }
 import ../rules/sizing { Body }
+import ../state/favorites
 import ../state/place
 import ../state/shop
 import ./heart { Heart }
@@ -15,7 +16,8 @@ pub fn picture_id(garment_id: Int) -> HtmlName { "picture-{garment_id}" }
 // All that a card says is about one variant, and it only offers others that match as well.
 pub view Card(listing: Listing) {
   live garment = listing.garment
-  live shown = showing.shown_variant(listing, shop.choices.get(@garment.id) else Choice {})
+  live choice = shop.choices.get(@garment.id) else Choice {}
+  live shown = showing.card_variant(listing, @choice, shop.order, favorites.skus)
   live product = Product { garment: @garment, variant: @shown }
 
   <li class="garment">
@@ -27,7 +29,10 @@ pub view Card(listing: Listing) {
     >
       <Drawing garment={@garment} color={@shown.color}/>
     </button>
-    <div class="heart"><Heart product={@product}/></div>
+    // A press counts as a choice, or the card would jump when its favorite left the tray.
+    <div class="heart">
+      <Heart product={@product} on.press={shop.choose(@garment.id, Choice.of(@shown))}/>
+    </div>
     <div class="line">
       <h3>{@garment.name}</h3>
       <Price variant={@shown}/>

@@ -2,12 +2,16 @@ import icons { Icon }
 import ../rules/products { Product }
 import ../state/favorites
 
-pub view Heart(product: Product) {
+// on.press is called before the tray changes.
+pub view Heart(product: Product, on.press) {
   <button
     class="icon"
     aria-label="Favorite {product.title()}"
     aria-pressed={favorites.has(product)}
-    on.click={favorites.toggle(product)}
+    on.click={
+      on.press()
+      favorites.toggle(product)
+    }
   >
     <Icon name={icons.heart}/>
   </button>

@@ -1,0 +1,140 @@
+// Where a card starts when its garment has a favorite.
+import test_tabs { BrowserTab, css, open_tab }
+import ./reading { checkbox, first_card, is_painted, total }
+
+with test_tabs
+
+const pants = "Noon Tapered Pants"
+
+fn read(tab: BrowserTab, name: Str, parts: Str) -> List<Text> {
+  tab.texts(css(".garment:has([aria-label=\"Details of {name}\"]) :is({parts})"))
+}
+
+// A card's color, size and price, and a ♥ if its heart is filled.
+fn shows(tab: BrowserTab, name: Str = pants) -> Text {
+  caption = read(tab, name, ".variant")[0].split_text(" · ").list()[1]
+  heart = if read(tab, name, ".heart [aria-pressed=true]").is_empty() { "" } else { " ♥" }
+  "{caption}, {read(tab, name, ".price strong")[0]}{heart}"
+}
+
+fn heart_green_pants(tab: BrowserTab) {
+  tab.click("Show {pants} in green")
+  tab.click("Favorite {pants}, Green, M")
+}
+
+fn with_green_pants() -> BrowserTab {
+  tab = open_tab("/")
+  heart_green_pants(tab)
+  tab
+}
+
+test "after a reload, a card starts on its favorite" {
+  tab = with_green_pants()
+  tab.reload()
+  expect first_card(tab) == "Noon Tapered Pants | $103 | Alder & Ash · Green, M | 13 in stock"
+  expect shows(tab) == "Green, M, $103 ♥" and is_painted(tab, ".garment:first-child", :green)
+  expect tab.is_checked("Show {pants} in green") and tab.is_checked("Show {pants} in M")
+  expect total(tab) == "360 garments" and tab.texts(css(".garment h3"))[1] == "Heath Shirt Dress"
+  expect shows(tab, "Heath Shirt Dress") == "Blue, M, $125"
+  tab.click("Details of {pants}")
+  expect tab.texts(css(".summary p")) == ["Green, M · 13 in stock"]
+}
+
+test "under a sort by price, a card starts on its cheapest" {
+  tab = with_green_pants()
+  tab.click(checkbox("Pants"))
+  expect total(tab) == "30 garments" and tab.texts(css(".garment h3"))[0] == pants
+  expect shows(tab) == "Green, M, $103 ♥"
+  tab.type("Sort by", "Price, low to high")
+  expect tab.texts(css(".garment h3"))[14] == pants and shows(tab) == "Teal, M, $92"
+  tab.back()
+  expect tab.texts(css(".garment h3"))[0] == pants and shows(tab) == "Green, M, $103 ♥"
+}
+
+test "a card takes its last favorite, and stays put when that heart is taken off" {
+  tab = with_green_pants()
+  for target in ["Show {pants} in pink", "Show {pants} in XL", "Favorite {pants}, Pink, XL"] {
+    tab.click(target)
+  }
+
+  tab.reload()
+  expect shows(tab) == "Pink, XL, $92 ♥" and read(tab, pants, ".stock") == ["Only 3 left"]
+  tab.click("Favorite {pants}, Pink, XL")
+  expect shows(tab) == "Pink, XL, $92" and tab.is_visible("Compare 1")
+  tab.reload()
+  expect shows(tab) == "Green, M, $103 ♥"
+}
+
+test "a choice on the card comes first, until the filters change" {
+  tab = with_green_pants()
+  tab.reload()
+  tab.click("Show {pants} in teal")
+  expect shows(tab) == "Teal, M, $92"
+  tab.click("Show more")
+  expect shows(tab) == "Teal, M, $92"
+  tab.click(checkbox("Pants"))
+  expect shows(tab) == "Green, M, $103 ♥"
+}
+
+test "a card follows the dialog's heart, a removal and its Undo" {
+  (tab, skirt) = (open_tab("/"), "Clover Button Skirt")
+  expect shows(tab, skirt) == "Pink, M, $71"
+  for target in [
+    "Details of {skirt}",
+    "Red, L, $79",
+    css("dialog [aria-label^=Favorite]"),
+    "Close",
+  ] {
+    tab.click(target)
+  }
+
+  expect shows(tab, skirt) == "Red, L, $79 ♥" and read(tab, skirt, ".stock") == ["Only 3 left"]
+  for target in ["Compare 1", "Remove {skirt}, Red, L", "Close"] { tab.click(target) }
+  expect shows(tab, skirt) == "Pink, M, $71"
+  tab.click("Undo")
+  expect shows(tab, skirt) == "Red, L, $79 ♥"
+}
+
+test "a favorite in the next size up has its own note" {
+  (tab, dress) = (open_tab("/"), "Heath Shirt Dress")
+  tab.click("Try an example")
+  tab.click("Next size up too")
+  expect shows(tab, dress) == "Blue, L, $125"
+  tab.click("Show {dress} in XL")
+  tab.click("Favorite {dress}, Blue, XL")
+  tab.reload()
+  expect shows(tab, dress) == "Blue, XL, $125 ♥" and total(tab) == "347 garments"
+  expect read(tab, dress, ".fit, .size-up")
+    == ["Fits, with room at the chest, waist and hips", "One size up"]
+
+  // Without the switch it's no longer their size.
+  tab.click("Next size up too")
+  expect shows(tab, dress) == "Blue, L, $125" and tab.is_visible("Compare 1")
+}
+
+test "a card follows another tab, unless something was chosen on it" {
+  (first, second) = (open_tab("/"), open_tab("/"))
+  heart_green_pants(first)
+  expect shows(second) == "Green, M, $103 ♥"
+  for target in ["Compare 1", "Empty the tray", "Close"] { second.click(target) }
+  expect shows(second) == "Teal, M, $92" and shows(first) == "Green, M, $103"
+}
+
+test "a heart alone is a choice, which a later favorite doesn't move" {
+  (first, second) = (open_tab("/"), open_tab("/"))
+  first.click("Favorite {pants}, Teal, M")
+  heart_green_pants(second)
+  expect shows(first) == "Teal, M, $92 ♥" and first.is_visible("Compare 2")
+}
+
+test "a card never starts on a favorite that's outside the ticks or sold out" {
+  tab = open_tab("/")
+
+  // The green L has sold out.
+  tab.store(:local, "favorites", `{"list":["306.green.m","306.pink.xl","306.green.l"]}`)
+  expect shows(tab) == "Pink, XL, $92 ♥"
+  tab.click(checkbox("M"))
+  expect shows(tab) == "Green, M, $103 ♥"
+  tab.visit("/?size=xs")
+  expect shows(tab) == "Teal, XS, $92" and tab.is_visible("Compare 3")
+}

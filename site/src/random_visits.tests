@@ -8,7 +8,7 @@ import ./visits { Step, Visit }
 
 with test_tabs
 
-// Each takes about 15 seconds. Raise this for a longer search.
+// Each takes about 25 seconds. Raise this for a longer search.
 const visit_count = 8
 
 // How many times a visit tries each move.
@@ -26,6 +26,8 @@ table Move    | tries: Int {
   next_size   | 2
   allow       | 2
   choose      | 3
+  heart       | 3
+  other_tab   | 3
   show_more   | 1
   back        | 4
   forward     | 3
@@ -75,6 +77,15 @@ fn draw(edit rng: Rng, visit: Visit, move: Move) -> Step? {
       } else {
         :choose_color(at, variant.color)
       }
+    }
+    // These keep to the first two cards, so that a garment comes to have several favorites.
+    :heart | :other_tab => {
+      cards = visit.cards()
+      if cards.is_empty() { return none }
+      at = rng.below(min(cards.size, 2))
+      if move == :heart { return :press_heart(at) }
+      variant = try rng.choice(cards[at].garment.variants.filter(it => it.stock > 0))
+      :heart_in_another_tab(at, variant.color, variant.size)
     }
     :show_more if visit.cards().size < wish.found(garments).size => :show_more
     :back if not visit.shopper.behind.is_empty() => :back

@@ -1,5 +1,5 @@
 // A model of what the page remembers, written from the README: the filters, the order, the
-// browser's history, what's been typed and what's been chosen on the cards.
+// browser's history, what's been typed, what's been chosen on the cards and what's in the tray.
 import ./model { Wish }
 import ./rules/garments { Color, Garment, LabelSize, Variant }
 import ./rules/sizing { Measure }
@@ -17,6 +17,7 @@ pub type Shopper {
   pub readonly behind: List<Place> = [],
   pub readonly ahead: List<Place> = [],
   pub readonly is_in_inches: Bool = false,
+  pub readonly tray: List<(Int, Variant)> = [],
   entries: Map<Measure, Entry> = Map(),
   rooms: List<Int> = [6, 6, 6],
   next_size_up: Bool = false,
@@ -107,7 +108,7 @@ pub fn Shopper.reset_rack(edit self) {
   @most_cards = 24
 }
 
-// Measurements are saved, but an entry that was ignored isn't.
+// Measurements and the tray are saved, but an entry that was ignored isn't.
 pub fn Shopper.reload(edit self) {
   @entries.retain((_, entry) => entry.millimeters is not none)
   @reset_rack()
@@ -125,12 +126,28 @@ pub fn Shopper.cards(self, garments: [Garment]) -> List<Card> {
 
   var cards = wish.found(garments).map(garment => {
     matches = wish.buyable(garment)
-    Card { garment, matches, shown: @chosen.get(garment.id) else @cheapest(garment, matches) }
+    Card { garment, matches, shown: @chosen.get(garment.id) else @start(garment, matches) }
   })
 
   cards.sort_by(card => direction * @cheapest(card.garment, card.matches).price)
   cards.truncate(@most_cards)
   cards
+}
+
+fn Shopper.start(self, garment: Garment, matches: [Variant]) -> Variant {
+  favorites = @tray.filter(((id, variant)) => id == garment.id and matches.has(variant))
+  if @here.order == "Featured" and favorites.last() is some((_, variant)) { return variant }
+  @cheapest(garment, matches)
+}
+
+pub fn Shopper.toggle_favorite(edit self, garment: Garment, variant: Variant) {
+  favorite = (garment.id, variant)
+  if @tray.has(favorite) { @tray.retain(it => it != favorite) } else { @tray.push(favorite) }
+}
+
+pub fn Shopper.press_heart(edit self, card: Card) {
+  @chosen[card.garment.id] = card.shown
+  @toggle_favorite(card.garment, card.shown)
 }
 
 // A new color keeps the card's size, if it can be had in that size.

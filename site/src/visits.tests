@@ -27,6 +27,8 @@ pub type Step =
   | allow(centimeters: Int)
   | choose_color(card: Int, Color)
   | choose_size(card: Int, LabelSize)
+  | press_heart(card: Int)
+  | heart_in_another_tab(card: Int, Color, LabelSize)
   | show_more
   | back
   | forward
@@ -78,6 +80,12 @@ fn Visit.act_on_page(self, step: Step) {
     :allow(_) => @tab.click(css(".more-room"))
     :choose_color(at, color) => @tab.click("Show {@cards()[at].garment.name} in {color.name}")
     :choose_size(at, size) => @tab.click("Show {@cards()[at].garment.name} in {size.label}")
+    :press_heart(at) => @tab.click(css(".garment:nth-child({at + 1}) .heart button"))
+    :heart_in_another_tab(at, color, size) => {
+      other = open_tab("/?item={@cards()[at].garment.id}.{color.name}.{size.name}")
+      other.click(css("dialog [aria-label^=Favorite]"))
+      other.close()
+    }
     :show_more => @tab.click("Show more")
     :back => @tab.back()
     :forward => @tab.forward()
@@ -109,6 +117,11 @@ fn Visit.act_on_model(edit self, step: Step) {
     :choose_size(at, size) => {
       card = @cards()[at]
       @shopper.choose(card, card.shown.color, size)
+    }
+    :press_heart(at) => @shopper.press_heart(copy @cards()[at])
+    :heart_in_another_tab(at, color, size) => {
+      garment = copy @cards()[at].garment
+      @shopper.toggle_favorite(garment, garment.variant_in(color, size) else panic("it isn't made"))
     }
     :show_more => @shopper.show_more()
     :back => @shopper.back()
@@ -158,6 +171,9 @@ fn Visit.compare_cards(self) {
     == cards
       .filter(it => @shopper.wish().is_size_up(it.garment, it.shown.size))
       .map(it => it.garment.name)
+  expect @read(".garment:has(.heart [aria-pressed=true]) h3")
+    == cards.filter(it => @shopper.tray.has((it.garment.id, it.shown))).map(it => it.garment.name)
+  expect @tab.count(css(".tray li")) == @shopper.tray.size
 }
 
 fn Visit.compare_notes(self) {
@@ -213,6 +229,8 @@ test "the page agrees with the model through a visit that takes every kind of st
     :show_more,
     :choose_color(1, :green),
     :choose_size(0, :xs),
+    :press_heart(1),
+    :heart_in_another_tab(0, :green, :m),
     :sort("Price, high to low"),
     :back,
     :forward,
@@ -287,6 +305,32 @@ test "the page agrees with the model for a shopper who needs more room" {
     :way_out("fabric"),
     :set_room(:hips, 6),
     :allow(12),
+  ]
+  var visit = Visit()
+  for step in steps { visit.step(step) }
+}
+
+test "the page agrees with the model as favorites go in and out of the filters" {
+  set_time_limit(120s)
+
+  // The first card is a pair of pants, except under a sort by price.
+  steps: List<Step> = [
+    :heart_in_another_tab(0, :green, :m),
+    :heart_in_another_tab(0, :pink, :xl),
+    // A new color keeps the favorite's size.
+    :choose_color(0, :teal),
+    :toggle("color", "Green"),
+    :toggle("color", "Pink"),
+    :enter(:waist, 780),
+    :enter(:waist, 660),
+    :erase(:waist),
+    :sort("Price, high to low"),
+    :press_heart(0),
+    :back,
+    :press_heart(0),
+    :heart_in_another_tab(0, :green, :xs),
+    :reload,
+    :heart_in_another_tab(0, :green, :xs),
   ]
   var visit = Visit()
   for step in steps { visit.step(step) }

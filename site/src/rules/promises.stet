@@ -5,7 +5,9 @@ import ./filters { Filters, meets }
 import ./fit_notes
 import ./garments { Color, Garment, LabelSize, Variant }
 import ./hints
-import ./results { appears, find }
+import ./products { Sku }
+import ./results { Listing, appears, find }
+import ./showing { Choice, Order, card_variant }
 import ./sizing { Fitting, Leeway, Measure, allowed }
 import ./units { Unit }
 
@@ -89,6 +91,41 @@ pub proof fn one_size_up_is_true(catalog: [Garment], filters: Filters) {
               and Int(variant.size) == Int(own) + 1
           })
     }
+  }
+}
+
+// No favorite puts anything on a card that can't be bought as the shopper described it.
+pub proof fn every_card_meets_the_filters(
+  catalog: [Garment],
+  filters: Filters,
+  choice: Choice,
+  order: Order,
+  favorites: [Sku],
+) {
+  claim every listing in find(catalog, filters) {
+    meets(filters, listing.garment, card_variant(listing, choice, order, favorites))
+  }
+}
+
+// A press of the heart chooses what the card shows. That holds it still, whatever the tray becomes.
+pub proof fn a_heart_never_moves_its_card(
+  listing: Listing,
+  choice: Choice,
+  order: Order,
+  tray_before: [Sku],
+  tray_after: [Sku],
+) {
+  spec shown = card_variant(listing, choice, order, tray_before)
+  spec next = card_variant(listing, Choice.of(shown), order, tray_after)
+  claim next.color == shown.color and next.size == shown.size
+}
+
+pub proof fn sorted_prices_read_in_order(listings: [Listing], order: Order, favorites: [Sku]) {
+  spec cards = showing.in_order(listings, order)
+  claim every at in 1..cards.size {
+    earlier = card_variant(cards[at - 1], Choice {}, order, favorites).price
+    later = card_variant(cards[at], Choice {}, order, favorites).price
+    (if order == :cheapest { earlier <= later }) and (if order == :dearest { earlier >= later })
   }
 }
 

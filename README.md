@@ -13,7 +13,7 @@ A catalog of 360 made-up garments, whose filters and counts look at single varia
 - **Enter your chest, waist or hips** to see only your size at each maker. Measurements stay in your browser, and never go into a link.
 - **Say how much room you'll accept** at each of them, and whether you'd take the next size up. The cards say how it will fit.
 - **Open a garment** for the price of every color and size, what has sold out, and its maker's chart with you marked on it.
-- **Press a heart** to put that color and size in the tray, and then compare your favorites side by side.
+- **Press a heart** to put that color and size in the tray, and then compare your favorites side by side. The garment's card will start on it.
 
 ## Measurements
 
@@ -101,8 +101,11 @@ These are proved for every catalog and every set of filters. The files are in si
 | Another tick in a facet never removes a garment, and the first tick in a facet never adds one. The order of the ticks makes no difference. | promises.stet |
 | Ticking or unticking a value changes no other tick. Clearing a facet, or switching in a phrase's ticks, changes no other facet. None of them changes your measurements, your rooms or the switch. | filters.stet |
 | Each count is the exact number of garments that match that value under the other facets' filters, your measurements, your rooms and the switch. It's the number of results that you'd get with that value as its facet's only tick. | counts.stet, promises.stet |
-| A card's variant meets the filters. It's in the color you chose if any match is, and in the size you chose unless that would lose the color. Within that it's the cheapest, and then the smaller where a given measurement matters, or else the nearest to M. | showing.stet, results.stet |
-| A sort by price goes by each card's cheapest match. Ties, and Featured, keep the catalog's order. No card is lost or repeated. | showing.stet |
+| A card's variant meets the filters, whatever is in the tray. | showing.stet, promises.stet |
+| Under Featured, a card on which nothing is chosen shows the last of its garment's favorites that meets the filters, if any does. | showing.stet, results.stet |
+| Any other card ignores the tray. It's in the color you chose if any match is, and in the size you chose unless that would lose the color. Within that it's the cheapest, and then the smaller where a given measurement matters, or else the nearest to M. | showing.stet, results.stet |
+| Once you've chosen what a card shows, it has that same color and size whatever the tray becomes. | promises.stet |
+| A sort by price goes by each card's cheapest match, so with nothing chosen the prices read in order, whatever is in the tray. Ties, and Featured, keep the catalog's order. No card is lost or repeated. | showing.stet, promises.stet |
 | Your size is the smallest for which no measurement that matters is over the chart's range, or further under it than its room. If there is such a size it's found. The size just above counts too just when the switch is on and it's wearable. Nothing listed is tight anywhere, or looser than you allowed. | sizing.stet, promises.stet |
 | More room, or the next size up, never takes away a variant that met your filters. Choosing one room changes no other, nor the switch. | promises.stet, sizing.stet |
 | A listed variant counts as "One size up" just when the switch is on and it's the size above your own. | promises.stet |
@@ -127,6 +130,7 @@ These are proved for every catalog and every set of filters. The files are in si
 - **The search's proofs mostly say what it never offers.** They promise some suggestion when a listed garment has the name, but never any ticks. They share with the code how a phrase is split into words, and which words name a value or are passed over. They'd also allow an offer that left out a value you named, or that read "x large" as L.
 - **The proofs about sizes begin at millimeters.** Reading what you typed, and writing a length in a unit, are only tested. The proof about changing units shares those with the code, and also which entries count as ignored.
 - **The proof of the tray's Undo is about one call,** which is given the order to go by. Keeping that order through several removals is only tested.
+- **The proof that a heart holds its card still begins at the choice.** That a press makes that choice, and that the dialog's heart doesn't, are only tested. The functions for the order and the counts aren't given the tray, and tests check that the page's don't change with it.
 - **A note's proof ends at its first words.** It doesn't cover which places the note names, its amounts, or whether it says that there's room.
 - **The proof about "None" ends at the size and the places.** Putting them into words, with the amounts, is only tested.
 
@@ -136,7 +140,8 @@ The files are in site/src.
 
 | What | How |
 |-|-|
-| The cards, counts, near misses, ways out, "Loose by" notes and the offer on the page stay right as you use it. | visits.tests and random_visits.tests compare them with a separate, slow model after every step of four written visits and eight random ones, which are the same at each run. Those tick, untick, measure, change units, choose rooms, flip the switch, accept an offer, sort, search, choose on a card, reload, and go Back and Forward. They read the cards that are showing, and app.tests reads the whole rack for five sets of filters. |
+| The cards, their hearts and their order, the counts, near misses, ways out, "Loose by" notes and the offer on the page stay right as you use it. | visits.tests and random_visits.tests compare them with a separate, slow model after every step of five written visits and eight random ones, which are the same at each run. Those tick, untick, measure, change units, choose rooms, flip the switch, accept an offer, sort, search, choose on a card, press a heart on a card or in another tab's dialog, reload, and go Back and Forward. They read the cards that are showing, and app.tests reads the whole rack for five sets of filters. |
+| A card starts on its favorite after a reload, follows the tray at once, and stays put when its heart is pressed. | views/card.tests has examples, with a dialog, the comparison, Undo and two tabs. |
 | The tray keeps its order through several removals and undos. | state/favorites.tests compares it with a model after each step of four random runs, which are the same each time. |
 | Old links and saved favorites keep their meaning. | rules/published.txt pins all 360 ids with their names, colors and sizes, though not their prices or stock. rules/address.tests pins every word of an address. |
 | The search does offer what a phrase names, and choosing a suggestion puts its ticks on the page. | rules/search.tests has a separate glossary, and tries every pair of terms and every word of every name. views/search_box.tests tries the page. |

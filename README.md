@@ -65,7 +65,7 @@ Amounts and rooms are written in the chosen unit, and rounded down to a tenth as
 **Under Featured, a card starts on its garment's favorite,** with the heart filled. Of several, it takes the one that stands last in the tray. With none, or under a sort by price, it starts on its cheapest match.
 
 - **Only a favorite that meets your filters counts,** since every result has to be one that you can buy as described. One that's outside your ticks or your size, or has sold out, stays in the tray, and the card passes over it for the last one that does meet them. It lends the card neither its color nor its size.
-- **What you choose on the card comes first,** until a change of filters or order, or a reload. Pressing the card's heart counts as choosing what it shows, so that never changes its color or size. The heart in a garment's dialog isn't a choice on the card.
+- **What you choose on the card comes first,** until a change of filters or order, or a reload. Choosing a color also chooses the size that's showing, and the other way around. Clicking the one that's already showing isn't a choice. Pressing the card's heart counts as choosing what it shows, so that never changes its color or size. The heart in a garment's dialog isn't a choice on the card.
 - **A card on which nothing is chosen follows the tray at once,** whether that changes in a dialog, in the comparison, by an Undo or in another tab.
 
 Favorites never change the order of the cards, any count, or what the search offers.
@@ -81,6 +81,8 @@ Favorites never change the order of the cards, any count, or what the search off
 - "a", "an", "the", "in", "on", "and", "or", "&" and "size" are passed over, even at the end, so "blue a" is just Blue. Capitals and commas don't matter.
 - A garment is also found by its name, any word of which may be shortened. A hyphen in a name may be typed as a space, as in "v neck". A word that's passed over doesn't count there either, so Arbor takes at least "ar". A phrase that gives ticks may also list names, as "shirt dress" does.
 
+**It lists at most five sets of ticks and five garments,** and doesn't say when there are more.
+
 **It never offers a garment that your filters hide.** When there's no suggestion, but the phrase would find garments by name with no ticks and no measurements, it says how many, as in "Your filters hide 7 garments with that name." That message can't be chosen, and Enter changes nothing.
 
 **What it doesn't understand.** It knows those words, and no grammar.
@@ -91,7 +93,7 @@ Favorites never change the order of the cards, any count, or what the search off
 
 ## The rules, and what's proved
 
-These are proved for every catalog and every set of filters. The files are in site/src/rules.
+These are proved of the functions in site/src/rules, for every catalog and every set of filters. A *variant* is a garment in one color and one size, and a *match* is a variant that meets your filters.
 
 | Rule | Where |
 |-|-|
@@ -99,40 +101,41 @@ These are proved for every catalog and every set of filters. The files are in si
 | A tick matches just the variants that have its value. A price band goes by the price you'd pay, and "On sale" means below the full price. | facets.stet |
 | With one color and one size ticked, every variant that's listed is in stock in that color and size. | promises.stet |
 | Another tick in a facet never removes a garment, and the first tick in a facet never adds one. The order of the ticks makes no difference. | promises.stet |
-| Ticking or unticking a value changes no other tick. Clearing a facet, or switching in a phrase's ticks, changes no other facet. None of them changes your measurements, your rooms or the switch. | filters.stet |
+| Ticking or unticking a value changes no other tick. Clearing a facet, or switching in a phrase's ticks, changes no other facet. None of them changes your measurements, your rooms or "Next size up too", which this table calls the switch. | filters.stet |
 | Each count is the exact number of garments that match that value under the other facets' filters, your measurements, your rooms and the switch. It's the number of results that you'd get with that value as its facet's only tick. | counts.stet, promises.stet |
 | A card's variant meets the filters, whatever is in the tray. | showing.stet, promises.stet |
 | Under Featured, a card on which nothing is chosen shows the last of its garment's favorites that meets the filters, if any does. | showing.stet, results.stet |
-| Any other card ignores the tray. It's in the color you chose if any match is, and in the size you chose unless that would lose the color. Within that it's the cheapest, and then the smaller where a given measurement matters, or else the nearest to M. | showing.stet, results.stet |
+| Any other card ignores the tray. It shows a match in the chosen color if there is one, and in the chosen size too if it can. Of those it takes the cheapest. A tie goes to the smaller size where a given measurement matters, or else to the nearest to M. | showing.stet, results.stet |
 | Once you've chosen what a card shows, it has that same color and size whatever the tray becomes. | promises.stet |
 | A sort by price goes by each card's cheapest match, so with nothing chosen the prices read in order, whatever is in the tray. Ties, and Featured, keep the catalog's order. No card is lost or repeated. | showing.stet, promises.stet |
-| Your size is the smallest for which no measurement that matters is over the chart's range, or further under it than its room. If there is such a size it's found. The size just above counts too just when the switch is on and it's wearable. Nothing listed is tight anywhere, or looser than you allowed. | sizing.stet, promises.stet |
+| Your size is the smallest for which no measurement that matters is over the chart's range, or further under it than its room. If there is such a size it's found. The size just above counts too just when the switch is on and it's wearable. Nothing listed is tight, or looser than you allowed, at a measurement that you've given and that matters to it. | sizing.stet, promises.stet |
 | More room, or the next size up, never takes away a variant that met your filters. Choosing one room changes no other, nor the switch. | promises.stet, sizing.stet |
 | A listed variant counts as "One size up" just when the switch is on and it's the size above your own. | promises.stet |
-| There's an offer just when 12 or 18 cm would list more garments. It's for 12 if that would, and its number is the exact new total. Raising the rooms lowers none, and leaves the switch alone. | hints.stet, sizing.stet |
-| There's a reason for "None" just when no size is wearable. It's about the smallest size that's tight nowhere and just its places beyond your room, or else about 3XL and just its tight places. | fit_notes.stet |
-| A change of unit keeps or converts each entry by the rule above. It loses no measurement, and changes none while no entry is ignored. | entries.stet |
+| More room is offered just when 12 or 18 cm would list more garments. The offer is for 12 if that's enough to add any, and its number is the exact new total. Raising the rooms lowers none, and leaves the switch alone. | hints.stet, sizing.stet |
+| There's a reason for "None" just when no size is wearable. It picks the smallest size that's tight nowhere, and the places where that's looser than you allowed. If every size is tight, it picks 3XL and its tight places. | fit_notes.stet |
+| A change of unit keeps or converts each entry by the rule above. It never empties a measurement. It changes none while no entry is ignored, but otherwise it may: 51.1 in can become 51.1 cm. | entries.stet |
 | Once you've given a measurement that matters, a note begins "Fits" just when the size is tight nowhere and has 6 cm to spare at most, whatever your rooms. It begins "Loose by" just when the size is wearable with more, "Too tight" just when you're over somewhere, and otherwise "Too loose". No variant that meets the filters gets either warning. | fit_notes.stet, promises.stet |
 | The number of near misses is exact under your ticks, measurements, rooms and switch. None of them is listed, and each is made in a size that you could wear. | hints.stet, promises.stet |
 | The ways out of an empty rack are just the ticked facets whose clearing brings something back, each with the exact number. | hints.stet |
 | Every tick that the search offers was named in full, or completes the last word typed. It offers none unless each earlier word is whole or passed over, and never the same list of ticks twice. | search.stet |
 | The number beside a suggestion is the number of garments that meet your filters once its ticks replace those in their facets. | search.stet, filters.stet |
 | A garment that's suggested by name matches every word that isn't passed over, and is offered in its cheapest variant that meets your filters. | search.stet |
-| When there's no suggestion, your filters hide every garment with that name. The number of those that would be found with no filters is exact. | search.stet |
-| An id, a color and a size lead to that variant or to nothing. If ids are unique, they lead to nothing only when it isn't made. | products.stet |
+| The search comes up empty only if no listed garment has that name. The number that it says your filters hide is exact. | search.stet |
+| Looking up a garment's id, a color and a size, as a link or a favorite does, never gives another variant. It finds any that's made, as long as ids are unique. | products.stet |
 | No favorite is in the tray twice, and adding or removing one leaves the others there, in their order. | shortlist.stet |
 | The tray's Undo brings back just what was removed, and keeps the rest in their order. If favorites have only been removed since, it comes back to its old place among them. | shortlist.stet |
 
 ### Where the proofs stop
 
-- **They're about what those functions return.** None says that the page calls them with the right values, or draws and saves their answers. Nor do they rule out a panic: overflows, indexes and ranges that the compiler can't prove safe are checked at run time.
+- **What the page does with those functions is only tested.** No proof says that it calls them with the right values, or draws their answers. Nor does any cover saving and loading, or writing and reading the address, which every tick passes through.
+- **The proofs don't rule out a panic.** Overflows, indexes and ranges that the compiler can't prove safe are checked at run time.
 - **They take the data as given:** the catalog, the charts' numbers, each style's category and the labels.
-- **The search's proofs mostly say what it never offers.** They promise some suggestion when a listed garment has the name, but never any ticks. They share with the code how a phrase is split into words, and which words name a value or are passed over. They'd also allow an offer that left out a value you named, or that read "x large" as L.
-- **The proofs about sizes begin at millimeters.** Reading what you typed, and writing a length in a unit, are only tested. The proof about changing units shares those with the code, and also which entries count as ignored.
-- **The proof of the tray's Undo is about one call,** which is given the order to go by. Keeping that order through several removals is only tested.
-- **The proof that a heart holds its card still begins at the choice.** That a press makes that choice, and that the dialog's heart doesn't, are only tested. The functions for the order and the counts aren't given the tray, and tests check that the page's don't change with it.
-- **A note's proof ends at its first words.** It doesn't cover which places the note names, its amounts, or whether it says that there's room.
-- **The proof about "None" ends at the size and the places.** Putting them into words, with the amounts, is only tested.
+- **What counts as a choice on a card is only tested.** The proofs say what a card shows for a given choice. Tests check that pressing its heart makes one, and that the dialog's heart doesn't.
+- **That favorites change no count and no card's place is only tested on the page.** The functions that work those out aren't given the tray.
+- **The search's proofs mostly say what it never offers.** They promise some suggestion when a listed garment has the name, but not that garment, and never any ticks. They'd allow an offer that left out a value you named, or that read "x large" as L. They also trust the code to split a phrase into words, and to know which words name a value or are passed over.
+- **Reading what you typed, and writing a length in a unit, are only tested.** The proofs about sizes work in millimeters. The proof about changing units trusts that reading and writing, and the code that says which entries are ignored.
+- **The wording of notes and reasons is only tested,** apart from a note's first words. That includes the amounts, the places that a note names, and whether it says that there's room.
+- **The tray's Undo is proved for one removal,** given the tray's earlier order. Remembering that order through several removals is only tested.
 
 ## What's only tested
 
@@ -144,7 +147,7 @@ The files are in site/src.
 | A card starts on its favorite after a reload, follows the tray at once, and stays put when its heart is pressed. | views/card.tests has examples, with a dialog, the comparison, Undo and two tabs. |
 | The tray keeps its order through several removals and undos. | state/favorites.tests compares it with a model after each step of four random runs, which are the same each time. |
 | Old links and saved favorites keep their meaning. | rules/published.txt pins all 360 ids with their names, colors and sizes, though not their prices or stock. rules/address.tests pins every word of an address. |
-| The search does offer what a phrase names, and choosing a suggestion puts its ticks on the page. | rules/search.tests has a separate glossary, and tries every pair of terms and every word of every name. views/search_box.tests tries the page. |
+| The search does offer what a phrase names, up to five of each kind, and choosing a suggestion puts its ticks on the page. | rules/search.tests has a separate glossary, and tries every pair of terms and every word of every name. views/search_box.tests tries the page. |
 | A note names the right places. | rules/fit_notes.tests tries every mix of tight, too loose, loose, roomy, right and not given, in one maker's M. |
 | The rooms and the switch are saved, forgotten and brought back, stay out of links, and change only when you ask. "None" says why by mouse, touch and keyboard. | views/leeway.tests has examples, with two tabs and with measurements that were saved earlier. |
 | "Show more" moves the focus, and the tray and the rack's header don't hide it. | views/tray.tests tabs both ways, and asks for each batch, in three sizes of window. |

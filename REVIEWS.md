@@ -34,3 +34,38 @@ Each of these is deliberate, or follows README.md, but could hurt a shopper.
 5. **The Undo of "Forget them" erases what another tab has saved since.** Forget chest 95, type waist 80 in a second tab, and press Undo. The waist is gone from both.
 6. **In inches, the chart can seem to contradict the note.** Type chest 92.1, press "in", and open Birch Shirt Dress in Blue, S. It says "you: 36.2", gives S as 33.8–36.2, and says "Too tight at the chest".
 7. **On a phone, Undo notices cover the comparison's "Remove" buttons.** At 360 by 640 that happens after two removals, until the notices go or are closed.
+
+## 2027-01-08, a second review, at d601b61
+
+I found two small bugs, and no wrong number or lost data. The code hasn't changed since the review above, so its bug and its questions still stand.
+
+### What I tried
+
+I looked where that review didn't, on the released site in Chromium.
+
+- A model of my own for what's outside the rack, under 60 random sets of measurements, rooms, units and ticks. It read every garment's dialog once, 180 comparisons (before a removal, after it and after its Undo), the table of sizes with each reason for "None", and 60 suggestions with their counts. The page always agreed.
+- Where the scroll and the focus end up after a dialog, a tick, a sort, a removal and Back. Also held keys, an input method in the search, and double clicks on a dozen controls.
+- Leaving the site and coming back, with and without the browser's cache of pages. Restarting the browser, storage that's refused, two tabs pressing hearts in turn, and 251 quick presses of one tick.
+- Dark mode, high contrast, a phone on its side, and windows from 280 to 2,560 px wide.
+
+### Bugs
+
+**1. On a phone, a new sort leaves you far down the list, past the garments that you sorted for.** It happens in a narrow desktop window too.
+
+- Input: at 390 by 780, scroll down to the 21st card. In the header, which stays in view, choose "Price, low to high".
+- Right answer: the rack shows its start, Thistle Crew Tee at $12, as it does after a tick or a search from that same header. The old position means nothing in the new order.
+- What it did: it shows cards 21 to 24, all at $27, and then "Show more". The first 20 are above the screen, so $27 looks like the lowest price. "Price, high to low" lands on $159, though the dearest is $296. Sorting from the 61st card lands on the 23rd.
+
+**2. Unticking a value whose count is zero loses the keyboard's place.**
+
+- Input: in a wide window, open `?size=xs` and press "Try an example", which gives 0 garments. Tab to XS in the panel, press Space, and then Tab.
+- Right answer: the focus goes on to S. With `?size=s`, whose count isn't zero, the same keys go on to M.
+- What it did: after Space nothing has the focus. Tab then goes to the search, skipping the rest of the panel.
+
+### For the owner to decide
+
+These go on from the seven above.
+
+8. **In high contrast (forced colors), sizes and colors don't show what's chosen.** Open `?size=m.l&color=blue.green`. In the panel, the ticked sizes and colors look just like the others. A card's colors are identical empty rings, and its chosen size isn't marked. The tags above the rack and the card's text are still right. Should the page support that mode?
+9. **Inches as people write them are refused, with advice that they seem to meet.** Press "in", and type a waist of `36 1/2` or `36"`. The page says "Waist ignored. Enter 20 to 78 in.", and lists garments without regard to the waist. With two ignored entries, that sentence names only the first.
+10. **A comma doesn't keep two values apart.** "navy, blue, teal" offers Navy · Teal and drops Blue, while "blue, navy" offers both. "shirt, dress" drops Shirts. That follows README.md's "commas don't matter".

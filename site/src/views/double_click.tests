@@ -1,0 +1,30 @@
+// A double click counts as one press.
+import test_tabs { open_tab }
+import ./reading { entries, fill_in, rooms, total }
+
+with test_tabs
+
+test "a double click on Forget them only forgets" {
+  tab = open_tab("/")
+  fill_in(tab, ["110", "100"])
+  expect total(tab) == "262 garments"
+  tab.double_click("Forget them")
+  expect entries(tab) == ["", "", ""] and total(tab) == "360 garments" and tab.count("Undo") == 1
+  tab.click("Undo")
+  expect entries(tab) == ["110", "100", ""]
+  tab.double_click("Forget them")
+  tab.reload()
+  expect entries(tab) == ["", "", ""]
+  tab.click("Try an example")
+  expect entries(tab) == ["95", "78", "101"] and total(tab) == "340 garments"
+}
+
+test "a double click on Try an example shows it, and leaves the rooms and the switch alone" {
+  tab = open_tab("/")
+  tab.type("Room at the hips", "12 cm")
+  tab.click("Next size up too")
+  tab.double_click("Try an example")
+  expect entries(tab) == ["95", "78", "101"] and rooms(tab) == ["6 cm", "6 cm", "12 cm"]
+  expect tab.is_checked("Next size up too")
+  expect total(tab) == "348 garments" and not tab.is_visible("Undo")
+}

@@ -1,5 +1,5 @@
 // A double click counts as one press.
-import test_tabs { open_tab }
+import test_tabs { BrowserTab, css, open_tab }
 import ./reading { entries, fill_in, rooms, total }
 
 with test_tabs
@@ -27,4 +27,35 @@ test "a double click on Try an example shows it, and leaves the rooms and the sw
   expect entries(tab) == ["95", "78", "101"] and rooms(tab) == ["6 cm", "6 cm", "12 cm"]
   expect tab.is_checked("Next size up too")
   expect total(tab) == "348 garments" and not tab.is_visible("Undo")
+}
+
+fn begin(typed: [Str], browser: Str) -> BrowserTab {
+  tab = open_tab("/?kind=pants", browser: browser)
+  tab.type("Room at the chest", "12 cm")
+  fill_in(tab, typed)
+  tab
+}
+
+fn outcome(tab: BrowserTab) -> List<Text> {
+  entries(tab) + rooms(tab) + ["{tab.is_checked("Next size up too")}", total(tab)]
+}
+
+// Whatever can be pressed among the measurements or above the cards, including any that's added.
+const controls = ":is(.entries, .nothing) :is(button, label:has([type=checkbox])), .rack > button"
+
+test "a double click on a control leaves the measurements and choices that one click does" {
+  set_time_limit(120s)
+
+  // The second shopper is offered more room, and the third has typed inches.
+  typed: List<Str> = each([], ["107", "102", "105"], ["52.25", "46"])
+  labels = begin(typed, "first").texts(css(controls))
+  expect labels.size >= 4
+  differing = labels.filter(label => {
+    (once, twice) = (begin(typed, "{label} once"), begin(typed, "{label} twice"))
+    once.click(css(controls, text: label))
+    twice.double_click(css(controls, text: label))
+    outcome(twice) != outcome(once)
+  })
+
+  expect differing == []
 }

@@ -27,6 +27,8 @@ The page can't always know what was meant. A lone 52 passes as centimeters, so i
 
 **"Forget them" offers an Undo.** Forgetting also puts the rooms back to 6 cm and turns "Next size up too" off. Undo puts back the forgotten measurements and choices, in place of anything typed or chosen since, and saves them. They show in whichever unit is chosen by then. Ignored entries don't come back, and if there were only those and the starting choices, no Undo is offered. Each press has its own Undo, which also replaces what was typed in another tab.
 
+**A double click or double tap counts as one press** on "Forget them", "Try an example", a unit, "Next size up too" and the offer of room. On a tick or a heart it counts as two.
+
 ## Room, and the next size up
 
 **Chest, waist and hips each have a room** of 6, 12 or 18 cm, which starts at 6. A size is *wearable* if no given measurement that matters is over the chart's range, or further under it than that measurement's room. *Your size* is the smallest wearable one.
@@ -52,7 +54,7 @@ Amounts and rooms are written in the chosen unit, and rounded down to a tenth as
 
 **"None" in the table says why,** by mouse, touch or keyboard. It takes the smallest size that's tight nowhere, and names the places beyond your room, as in "L would be loose by 7 cm at the hips". If every size is tight, it says where the largest is, as in "3XL is too tight at the waist".
 
-**The rack offers more room** if raising every room to at least 12 cm would list more garments under your filters, as in "Allow 12 cm of room to see 161". The number is the new total. If 12 cm adds nothing it tries 18, and if neither helps there's no offer. It shows once, whether or not the rack is empty. Pressing it raises the rooms and lowers none, and nothing is loosened until you ask. The next offer takes its place, so a double click counts as one press.
+**The rack offers more room** if raising every room to at least 12 cm would list more garments under your filters, as in "Allow 12 cm of room to see 161". The number is the new total. If 12 cm adds nothing it tries 18, and if neither helps there's no offer. It shows once, whether or not the rack is empty. Pressing it raises the rooms and lowers none, and nothing is loosened until you ask.
 
 ## The rack
 

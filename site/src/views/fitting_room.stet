@@ -7,6 +7,7 @@ import ../rules/garments { Maker }
 import ../rules/sizing { Body, Cut, Fitting, Measure, Room }
 import ../rules/units { Unit }
 import ../state/measurements
+import ./parts { is_repeat }
 
 const example = Body { chest: 950, waist: 780, hips: 1010 }
 
@@ -40,7 +41,7 @@ view UnitSwitch() {
       <button
         class="small"
         aria-pressed={unit == measurements.unit}
-        on.click={measurements.switch_to(unit)}
+        on.click={if not is_repeat(event) { measurements.switch_to(unit) }}
       >
         {unit.symbol}
       </button>
@@ -93,6 +94,7 @@ view NextSizeSwitch() {
       type="checkbox"
       role="switch"
       checked={measurements.leeway.next_size_up}
+      on.click={if is_repeat(event) { event.prevent_default() }}
       on.change={measurements.set_next_size_up(checked)}
     />
     "Next size up too"
@@ -112,6 +114,7 @@ view Advice() {
     <button
       class="link"
       on.click={
+        if is_repeat(event) { return }
         if is_blank {
           measurements.replace_all(example, measurements.leeway)
         } else {

@@ -7,7 +7,7 @@ import ../state/measurements
 import ../state/shop
 import ./card { Card }
 import ./filter_drawer { FilterDrawer }
-import ./parts { Swatch }
+import ./parts { Swatch, is_repeat }
 import ./search_box { SearchBox }
 
 pub view Rack() {
@@ -83,7 +83,7 @@ view MoreRoom() {
     // The next offer takes this one's place, so a double click would accept that too, unread.
     <button
       class="more-room"
-      on.click={if event.click_count < 2 { measurements.raise_rooms(offer.room) }}
+      on.click={if not is_repeat(event) { measurements.raise_rooms(offer.room) }}
     >
       "Allow {measurements.unit.with_symbol(offer.room.millimeters)} of room to see {offer.garments}"
     </button>

@@ -105,3 +105,29 @@ test "a tick that's made far down the page brings the first result into view" {
   tab.click(reading.checkbox("Blue"))
   expect 0.0 <= tab.bounding_box(css(".total")).y < 100.0
 }
+
+fn scroll_to_card(tab: BrowserTab, card: Int) {
+  while tab.count(css(".garment")) < card { tab.click("Show more") }
+  tab.focus(css(".garment:nth-child({card}) .picture"))
+  expect not is_first_card_in_view(tab)
+}
+
+// On a phone, the whole of it is between the header and the bottom of the window.
+fn is_first_card_in_view(tab: BrowserTab) -> Bool {
+  header = tab.bounding_box(css(".rack > header"))
+  card = tab.bounding_box(css(".garment:first-child"))
+  header.y + header.height <= card.y and card.y + card.height <= 780.0
+}
+
+test "on a phone, a new order shows the start of the rack" {
+  tab = open_tab("/")
+  tab.resize(390, 780)
+  for (order, first) in [
+    ("Price, low to high", "Thistle Crew Tee | $12"),
+    ("Price, high to low", "Cove Trench | $296"),
+  ] {
+    scroll_to_card(tab, 21)
+    tab.type("Sort by", order)
+    expect first_card(tab).starts_with(first) and is_first_card_in_view(tab)
+  }
+}

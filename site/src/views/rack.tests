@@ -1,5 +1,6 @@
 import test_tabs { BrowserTab, css, open_tab }
 import ../rules/catalog
+import ../rules/showing { Order }
 import ./reading { first_card, is_painted, total }
 
 with test_tabs
@@ -130,4 +131,36 @@ test "on a phone, a new order shows the start of the rack" {
     tab.type("Sort by", order)
     expect first_card(tab).starts_with(first) and is_first_card_in_view(tab)
   }
+}
+
+// All that a phone's header can do to the list.
+type Change = sort(Order) | search | press_in_filters(Text)
+
+test "however a phone's header changes the list, its start comes into view" {
+  set_time_limit(120s)
+
+  changes = Order.all.map(order => Change.sort(order))
+    + [:search, :press_in_filters(reading.checkbox("Blue")), :press_in_filters("Clear Size")]
+
+  // A new list has 24 cards, so the page is too short for the second of these afterward.
+  card = each(9, 45)
+  tab = open_tab("/?size=m&sort=dearest")
+  tab.resize(390, 780)
+  left_behind = changes.filter(change => {
+    scroll_to_card(tab, card)
+    match change {
+      :sort(order) => tab.type("Sort by", order.label)
+      :search => {
+        tab.type("Search", "green")
+        tab.press("enter")
+      }
+      :press_in_filters(target) => {
+        for step in [css("button.opener"), target, css("button.done")] { tab.click(step) }
+      }
+    }
+
+    not is_first_card_in_view(tab)
+  })
+
+  expect left_behind == []
 }

@@ -60,6 +60,8 @@ Amounts and rooms are written in the chosen unit, and rounded down to a tenth as
 
 **A near miss** is a garment that isn't listed, but has a variant for each ticked facet and a variant in your size, even sold-out ones. Where no given measurement matters to a garment, all its sizes count. The rack gives their number whenever it's above zero, even with nothing ticked.
 
+**A tick or a new order shows the start of the rack,** however far down you were.
+
 **"Show more" moves the focus** to the first new card, also after the last batch, and keeps it clear of the tray and the header. In a window too short for the card's picture to fit between them, they cover part of it.
 
 ## Where a card starts

@@ -42,7 +42,7 @@ pub fn choose(garment_id: Int, choice: Choice) { @choices[garment_id] = choice }
 
 pub fn show_more() { @batches += 1 }
 
-pub fn sort(chosen: Order) { place.go(Address { ..place.here, order: chosen }) }
+pub fn sort(chosen: Order) { relist(Address { ..place.here, order: chosen }) }
 
 pub fn set_tick(tick: Tick, is_ticked: Bool) {
   changed = if is_ticked { @wanted.with_tick(tick) } else { @wanted.without_tick(tick) }
@@ -51,7 +51,10 @@ pub fn set_tick(tick: Tick, is_ticked: Bool) {
 
 pub fn clear_facet(facet: Facet) { set_ticks(@wanted.without_facet(facet).ticks) }
 
-pub fn set_ticks(ticks: List<Tick>) {
-  place.go(Address { ..place.here, ticks })
+pub fn set_ticks(ticks: List<Tick>) { relist(Address { ..place.here, ticks }) }
+
+// A place in the old list means nothing in the new one, so this shows its start.
+fn relist(to: Address) {
+  place.go(to)
   Window.scroll_into_view("rack-top")
 }

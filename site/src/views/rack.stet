@@ -12,8 +12,8 @@ import ./search_box { SearchBox }
 
 pub view Rack() {
   <section class="rack" aria-label="Results" tabindex="-1">
-    // A new tick scrolls back to here. The header wouldn't do, since on a phone it's always in
-    // view.
+    // A new tick or order scrolls back to here. The header wouldn't do, since on a phone it's
+    // always in view.
     <div id="rack-top"></div>
     <header>
       <h2 class="total" aria-live="polite">

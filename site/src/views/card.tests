@@ -1,4 +1,4 @@
-// Where a card starts when its garment has a favorite.
+// Where a card starts when its garment has a favorite, and what it keeps of the shopper's choices.
 import test_tabs { BrowserTab, css, open_tab }
 import ./reading { checkbox, first_card, is_painted, total }
 
@@ -137,4 +137,35 @@ test "a card never starts on a favorite that's outside the ticks or sold out" {
   expect shows(tab) == "Green, M, $103 ♥"
   tab.visit("/?size=xs")
   expect shows(tab) == "Teal, XS, $92" and tab.is_visible("Compare 3")
+}
+
+fn choose(tab: BrowserTab, choices: [Str]) {
+  for choice in choices { tab.click("Show {pants} in {choice}") }
+}
+
+test "a chosen size outlasts a color that lacks it, until another is chosen" {
+  tab = open_tab("/")
+  choose(tab, ["XL", "green"])
+  expect shows(tab) == "Green, M, $103"
+  choose(tab, ["teal"])
+  expect shows(tab) == "Teal, XL, $92" and tab.is_checked("Show {pants} in XL")
+  choose(tab, ["green", "pink"])
+  expect shows(tab) == "Pink, XL, $92" and read(tab, pants, ".stock") == ["Only 3 left"]
+  choose(tab, ["green", "XS", "teal"])
+  expect shows(tab) == "Teal, XS, $92"
+}
+
+test "a heart replaces the chosen size with the one that's showing" {
+  tab = open_tab("/")
+  choose(tab, ["XL", "green"])
+  tab.click("Favorite {pants}, Green, M")
+  expect shows(tab) == "Green, M, $103 ♥" and tab.is_visible("Compare 1")
+  choose(tab, ["teal"])
+  expect shows(tab) == "Teal, M, $92"
+}
+
+test "clicking the size that stands in for the chosen one isn't a choice" {
+  tab = open_tab("/")
+  choose(tab, ["XL", "green", "M", "teal"])
+  expect shows(tab) == "Teal, XL, $92"
 }

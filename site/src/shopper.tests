@@ -21,7 +21,7 @@ pub type Shopper {
   entries: Map<Measure, Entry> = Map(),
   rooms: List<Int> = [6, 6, 6],
   next_size_up: Bool = false,
-  chosen: Map<Int, Variant> = Map(),
+  chosen: Map<Int, (Color, LabelSize)> = Map(),
   most_cards: Int = 24,
 }
 
@@ -126,12 +126,19 @@ pub fn Shopper.cards(self, garments: [Garment]) -> List<Card> {
 
   var cards = wish.found(garments).map(garment => {
     matches = wish.buyable(garment)
-    Card { garment, matches, shown: @chosen.get(garment.id) else @start(garment, matches) }
+    Card { garment, matches, shown: @shown(garment, matches) }
   })
 
   cards.sort_by(card => direction * @cheapest(card.garment, card.matches).price)
   cards.truncate(@most_cards)
   cards
+}
+
+// A color that lacks the chosen size shows its cheapest.
+fn Shopper.shown(self, garment: Garment, matches: [Variant]) -> Variant {
+  (color, size) = @chosen.get(garment.id) else return @start(garment, matches)
+  in_color = matches.filter(it => it.color == color)
+  in_color.first_where(it => it.size == size) else @cheapest(garment, in_color)
 }
 
 fn Shopper.start(self, garment: Garment, matches: [Variant]) -> Variant {
@@ -146,15 +153,19 @@ pub fn Shopper.toggle_favorite(edit self, garment: Garment, variant: Variant) {
 }
 
 pub fn Shopper.press_heart(edit self, card: Card) {
-  @chosen[card.garment.id] = card.shown
+  @chosen[card.garment.id] = (card.shown.color, card.shown.size)
   @toggle_favorite(card.garment, card.shown)
 }
 
-// A new color keeps the card's size, if it can be had in that size.
-pub fn Shopper.choose(edit self, card: Card, color: Color, size: LabelSize) {
-  in_color = card.matches.filter(it => it.color == color)
-  @chosen[card.garment.id] =
-    in_color.first_where(it => it.size == size) else @cheapest(card.garment, in_color)
+// Clicking what a card already shows isn't a choice.
+pub fn Shopper.choose_color(edit self, card: Card, color: Color) {
+  if color == card.shown.color { return }
+  size = if @chosen.get(card.garment.id) is some((_, chosen)) { chosen } else { card.shown.size }
+  @chosen[card.garment.id] = (color, size)
+}
+
+pub fn Shopper.choose_size(edit self, card: Card, size: LabelSize) {
+  if size != card.shown.size { @chosen[card.garment.id] = (card.shown.color, size) }
 }
 
 fn Shopper.cheapest(self, garment: Garment, variants: [Variant]) -> Variant {

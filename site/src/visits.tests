@@ -110,14 +110,8 @@ fn Visit.act_on_model(edit self, step: Step) {
     :set_room(measure, room) => @shopper.set_room(measure, room)
     :flip_next_size => @shopper.flip_next_size()
     :allow(room) => @shopper.allow(room)
-    :choose_color(at, color) => {
-      card = @cards()[at]
-      @shopper.choose(card, color, card.shown.size)
-    }
-    :choose_size(at, size) => {
-      card = @cards()[at]
-      @shopper.choose(card, card.shown.color, size)
-    }
+    :choose_color(at, color) => @shopper.choose_color(copy @cards()[at], color)
+    :choose_size(at, size) => @shopper.choose_size(copy @cards()[at], size)
     :press_heart(at) => @shopper.press_heart(copy @cards()[at])
     :heart_in_another_tab(at, color, size) => {
       garment = copy @cards()[at].garment
@@ -271,6 +265,24 @@ test "a card's color and size outlast a change of the other, but not a new measu
   visit.step(:choose_color(0, :green))
   visit.step(:choose_size(0, :m))
   visit.step(:enter(:chest, 950))
+}
+
+test "a size that came with a color outlasts one that lacks it, until the order changes" {
+  set_time_limit(120s)
+
+  // The first card starts on this favorite, and has no XL in green.
+  steps: List<Step> = [
+    :heart_in_another_tab(0, :pink, :xl),
+    :choose_color(0, :green),
+    :choose_color(0, :teal),
+    :choose_size(0, :xxl),
+    :choose_color(0, :green),
+    :sort("Price, low to high"),
+    :back,
+    :choose_color(0, :teal),
+  ]
+  var visit = Visit()
+  for step in steps { visit.step(step) }
 }
 
 test "a number that a reload or a conversion left in a field is kept like one that was typed" {

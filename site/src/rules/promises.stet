@@ -120,6 +120,26 @@ pub proof fn a_heart_never_moves_its_card(
   claim next.color == shown.color and next.size == shown.size
 }
 
+// The size that was chosen, or else the one that was showing, is there in any color that has it.
+pub proof fn a_card_keeps_its_size(
+  listing: Listing,
+  choice: Choice,
+  color: Color,
+  order: Order,
+  tray_before: [Sku],
+  tray_after: [Sku],
+) {
+  spec shown = card_variant(listing, choice, order, tray_before)
+  spec size = choice.size else shown.size
+  spec next = card_variant(listing, choice.with_color(color, shown), order, tray_after)
+  claim if any variant in listing.matches { variant.color == color and variant.size == size } {
+    next.color == color and next.size == size
+  }
+
+  // It's still the choice even if this color lacks it, so the same goes for every later color.
+  claim choice.with_color(color, shown).size == size
+}
+
 pub proof fn sorted_prices_read_in_order(listings: [Listing], order: Order, favorites: [Sku]) {
   spec cards = showing.in_order(listings, order)
   claim every at in 1..cards.size {

@@ -8,6 +8,10 @@ pub data Choice { color: Color? = none, size: LabelSize? = none }
 
 pub fn Choice.of(variant: Variant) -> Choice { Choice { color: variant.color, size: variant.size } }
 
+pub fn Choice.with_color(self, color: Color, shown: Variant) -> Choice {
+  Choice { color, size: shown.size }
+}
+
 // Under Featured, a card on which nothing is chosen starts on a favorite, if one meets the filters.
 // The favorites are in the tray's order.
 pub fn card_variant(listing: Listing, choice: Choice, order: Order, favorites: [Sku]) -> Variant {

@@ -44,7 +44,7 @@ pub view Card(listing: Listing) {
       <Stock variant={@shown}/>
     </p>
     if shop.wanted.body != Body {} { <FitNote garment={@garment} size={@shown.size}/> }
-    <Colors listing={listing} shown={@shown}/>
+    <Colors listing={listing} choice={@choice} shown={@shown}/>
     <div class="size-row">
       <Sizes listing={listing} shown={@shown}/>
       if listing.is_size_up(@shown) { <span class="size-up badge">"One size up"</span> }
@@ -52,7 +52,7 @@ pub view Card(listing: Listing) {
   </li>
 }
 
-view Colors(listing: Listing, shown: Variant) {
+view Colors(listing: Listing, choice: Choice, shown: Variant) {
   live id = listing.garment.id
 
   <div class="colors" role="radiogroup" aria-label="Color of {listing.garment.name}">
@@ -63,7 +63,7 @@ view Colors(listing: Listing, shown: Variant) {
           name="color-{@id}"
           aria-label="Show {listing.garment.name} in {color.name}"
           checked={color == shown.color}
-          on.change={shop.choose(@id, Choice { color, size: shown.size })}
+          on.change={shop.choose(@id, choice.with_color(color, shown))}
         />
         <Swatch color={color}/>
       </label>

@@ -69,7 +69,8 @@ Amounts and rooms are written in the chosen unit, and rounded down to a tenth as
 **Under Featured, a card starts on its garment's favorite,** with the heart filled. Of several, it takes the one that stands last in the tray. With none, or under a sort by price, it starts on its cheapest match.
 
 - **Only a favorite that meets your filters counts,** since every result has to be one that you can buy as described. One that's outside your ticks or your size, or has sold out, stays in the tray, and the card passes over it for the last one that does meet them. It lends the card neither its color nor its size.
-- **What you choose on the card comes first,** until a change of filters or order, or a reload. Choosing a color also chooses the size that's showing, and the other way around. Clicking the one that's already showing isn't a choice. Pressing the card's heart counts as choosing what it shows, so that never changes its color or size. The heart in a garment's dialog isn't a choice on the card.
+- **What you choose on the card comes first,** until a change of filters or order, or a reload. Choosing a size also chooses the color that's showing. Clicking a color or a size that's already showing isn't a choice. Pressing the card's heart counts as choosing what it shows, so that never changes its color or size. The heart in a garment's dialog isn't a choice on the card.
+- **Choosing a color keeps the size that you chose,** or chooses the one that's showing if you've chosen none. A color that lacks that size shows its cheapest match, and your size is back in the next color that has it. Only another size or the card's heart replaces it.
 - **A card on which nothing is chosen follows the tray at once,** whether that changes in a dialog, in the comparison, by an Undo or in another tab.
 
 Favorites never change the order of the cards, any count, or what the search offers.

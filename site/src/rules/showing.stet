@@ -8,8 +8,9 @@ pub data Choice { color: Color? = none, size: LabelSize? = none }
 
 pub fn Choice.of(variant: Variant) -> Choice { Choice { color: variant.color, size: variant.size } }
 
+// The size that's showing may only stand in for the chosen one, so it never replaces that.
 pub fn Choice.with_color(self, color: Color, shown: Variant) -> Choice {
-  Choice { color, size: shown.size }
+  Choice { color, size: @size else shown.size }
 }
 
 // Under Featured, a card on which nothing is chosen starts on a favorite, if one meets the filters.

@@ -91,6 +91,44 @@ test "so do centimeters that could pass for inches, and they're saved" {
   expect entries(tab) == ["95", "78", "101"] and total(tab) == "340 garments"
 }
 
+test "inches may have a fraction and an inch mark" {
+  (waist, garments, in_centimeters) = each(
+    ("36.5", 330, "92.8"),
+    ("36 1/2", 330, "92.8"),
+    ("36½", 330, "92.8"),
+    ("36 ½”", 330, "92.8"),
+    ("36 4/8 in", 330, "92.8"),
+    (`36"`, 339, "91.5"),
+  )
+  tab = open_tab("/")
+  tab.click("in")
+  tab.type("Waist", waist)
+  expect total(tab) == "{garments} garments" and tab.value("Waist") == waist
+  tab.click("cm")
+  expect total(tab) == "{garments} garments" and tab.value("Waist") == in_centimeters
+}
+
+test "a fraction that isn't on a tape, or isn't a body's, is ignored" {
+  tab = open_tab("/")
+  tab.click("in")
+  for waist in ["36 1/0", "36 3/2", "36 1/3", "36.5 1/2", "36 1/", "19 1/2"] {
+    tab.type("Waist", waist)
+    expect total(tab) == "360 garments" and tab.is_visible("Waist ignored. Enter 20 to 78 in.")
+  }
+}
+
+test "inch marks are ignored in centimeters, until a change of unit reads them" {
+  tab = open_tab("/")
+  fill_in(tab, [`52"`, "46", "54\u{2033}"])
+  expect total(tab) == "360 garments"
+  expect tab.is_visible("Chest, waist and hips ignored. Enter 50 to 200 cm.")
+  tab.click("in")
+  expect entries(tab) == [`52"`, "46", "54\u{2033}"] and total(tab) == "71 garments"
+  tab.type("Chest", "big")
+  tab.type("Hips", "9")
+  expect tab.is_visible("Chest and hips ignored. Enter 20 to 78 in.")
+}
+
 test "measurements outlast a reload and follow another tab, but aren't in the address" {
   tab = open_tab("/")
   tab.type("Hips", "101.5")

@@ -1,4 +1,5 @@
 import sim
+import ./sizing { Millimeters }
 
 test "lengths are read as people write them" {
   expect Unit.centimeters.read(each("92.5", " 92,5 ", "92.5 CM", "92.50")) == 925
@@ -58,4 +59,60 @@ test "a number is read as the first millimeter that isn't less" (unit: Unit, pla
 
 test "places past the twelfth are dropped" {
   expect Unit.centimeters.read(each("94.00000000000001", "93.99999999999999999999999")) == 940
+}
+
+// Every way to write a number of eighths of an inch, without the unit.
+fn spellings(eighths: Int) -> List<Text> {
+  (whole, part) = (eighths / 8, eighths % 8)
+  var texts: List<Text> = ["{whole}.{(part * 125).zero_pad(3)}"]
+  if part == 0 { texts.push("{whole}") }
+  for space in [" ", "\u{a0}"] {
+    for parts in [2, 4, 8] {
+      if part * parts % 8 == 0 { texts.push("{whole}{space}{part * parts / 8}/{parts}") }
+    }
+  }
+
+  for (at, sign) in [(2, "¼"), (4, "½"), (6, "¾")] {
+    if part == at {
+      texts += ["{whole}{sign}", "{whole} {sign}", "{whole}\u{a0}{sign}"]
+    }
+  }
+
+  texts
+}
+
+const inch_endings: List<Text> = ["in", " IN ", `"`, ` "`, "”", "\u{2033}"]
+
+test "every eighth of an inch is the same length however it's written, and only in inches" {
+  for eighths in 0..=8 * 210 {
+    // An eighth of an inch is 3.175 mm.
+    length = Millimeters.of((eighths * 3175 + 999) / 1000)
+    for text in spellings(eighths) {
+      for entry in [text] + inch_endings.map(ending => text + ending) {
+        expect (entry, Unit.inches.read(entry)) == (entry, length)
+        is_decimal = entry.to_float() is not none
+        expect is_decimal or Unit.centimeters.read(entry) is none
+      }
+    }
+  }
+}
+
+test "no other fraction is accepted" {
+  for top in 0..=17 {
+    for bottom in 0..=17 {
+      expect (Unit.inches.read("36 {top}/{bottom}") is not none)
+        == (bottom is 2 | 4 | 8 and top < bottom)
+    }
+  }
+}
+
+test "a fraction needs a whole number before it, and an entry has one unit at most" {
+  texts = [
+    "½", "1/2", "361/2", "73/2", "36-1/2", "36 1/", "36 /2", "36 1 /2", "36 -1/2", "36 1/2/2",
+    "36 1.0/2", "36.5 1/2", "36,0 1/2", "36. ½", "36.½", "3e1 1/2", "-36 1/2", "3 6 1/2", "36½½",
+    "36 1/2 ½", "36 ½.", "36½0", "36⅛", "36 1/2 cm", `36" 1/2`, `36""`, `36" in`, `36 in"`, "36'",
+    `"`, "9223372036854775807 1/2", "36 9223372036854775807/8",
+  ]
+  expect Unit.inches.read(each(texts)) is none
+  expect Unit.centimeters.read(each("92 1/2 cm", "92½ cm", `92" cm`, `92 cm"`)) is none
 }

@@ -129,6 +129,22 @@ test "inch marks are ignored in centimeters, until a change of unit reads them" 
   expect tab.is_visible("Chest and hips ignored. Enter 20 to 78 in.")
 }
 
+test "the advice names just the entries that are ignored, in the fields' order" {
+  tab = open_tab("/")
+  for (texts, names) in [
+    (["95", "78", "x"], "Hips"),
+    (["95", "x", "x"], "Waist and hips"),
+    (["x", "x", "x"], "Chest, waist and hips"),
+    (["x", "", "x"], "Chest and hips"),
+    (["x", "x", "101"], "Chest and waist"),
+    (["", "x", "101"], "Waist"),
+    (["x", "78", ""], "Chest"),
+  ] {
+    fill_in(tab, texts)
+    expect tab.texts(css("#measuring-advice")) == ["{names} ignored. Enter 50 to 200 cm."]
+  }
+}
+
 test "measurements outlast a reload and follow another tab, but aren't in the address" {
   tab = open_tab("/")
   tab.type("Hips", "101.5")

@@ -17,6 +17,14 @@ A catalog of 360 made-up garments, whose filters and counts look at single varia
 
 ## Measurements
 
+**Inches may be typed as they're read off a tape.** These mean the same as the decimal, with the same limits and rounding.
+
+- A whole number may be followed by a space and a fraction below one in halves, quarters or eighths, as in `36 1/2` or `36 4/8`. Or it may be followed by ¼, ½ or ¾, with or without a space.
+- Any entry in inches may end in `"`, `”` or `″` in place of "in".
+- In centimeters they're ignored, and a change of unit treats them like any other entry.
+
+The fields ask a phone for its keypad of digits, which may have no space or slash.
+
 **Changing the unit** while no entry is ignored never changes a measurement or the rack.
 
 - If an entry that's being ignored is an accepted length in the new unit, then every entry that's accepted in the new unit keeps its number and is read in that unit. The other measurements are converted. So 52, 46 and 54 become inches when you press "in", while 95 and 31 become 37.4 and 31.
@@ -164,7 +172,7 @@ The files are in site/src.
 - The starting room of 6 cm is for people whose measurements fall in different sizes. The card then says where there's room. On the line between two sizes, you get the smaller.
 - Measurements and ticked sizes are separate filters, and a variant has to meet both.
 - Measurements are rounded up to a whole millimeter. Decimal places past the twelfth don't count.
-- An entry that isn't a length from 50 to 200 cm is ignored, and the page says so. It's gone after a reload.
+- An entry that isn't a length from 50 to 200 cm is ignored, and is gone after a reload. The page names all such entries, as in "Chest, waist and hips ignored".
 - A value whose count is zero can't be ticked in the panel.
 - A change of filters or order forgets what was chosen on the cards, and goes back to the first 24.
 - Favorites stand in the order that they were added, and Undo keeps to that, whichever removal is undone first. Each tab remembers the places by itself, so if another changes the tray meanwhile, a favorite may come back elsewhere.

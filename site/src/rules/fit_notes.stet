@@ -101,7 +101,7 @@ fn amounts(fitting: Fitting, size: LabelSize, places: [Measure], unit: Unit) -> 
   listed(phrases, "and")
 }
 
-fn names(measures: [Measure], conjunction: Str) -> Text {
+pub fn names(measures: [Measure], conjunction: Str) -> Text {
   listed(measures.map(measure => measure.name), conjunction)
 }
 

@@ -104,10 +104,13 @@ view NextSizeSwitch() {
 view Advice() {
   <footer>
     <p id="measuring-advice" role="status">
-      if measurements.unreadable.first() is some(measure) {
-        <span class="danger">"{measure.label} ignored. Enter {measurements.unit.accepts}."</span>
-      } else {
+      if measurements.unreadable.is_empty() {
         "They stay in this browser."
+      } else {
+        names = fit_notes.names(measurements.unreadable, "and")
+        <span class="danger">
+          "{names[..1].upper_ascii()}{names[1..]} ignored. Enter {measurements.unit.accepts}."
+        </span>
       }
     </p>
     is_blank = measurements.body == Body {} and measurements.unreadable.is_empty()

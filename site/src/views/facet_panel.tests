@@ -1,4 +1,4 @@
-import test_tabs { css, open_tab }
+import test_tabs { css, open_tab, wait }
 import ./reading { checkbox, first_card, is_painted, total }
 
 with test_tabs
@@ -56,4 +56,25 @@ test "a tick keeps the path that the page is served from" {
   expect tab.address() == "/shop.html?color=blue"
   tab.click("Untick all")
   expect tab.address() == "/shop.html"
+}
+
+test "unticking a value whose count is zero keeps the keyboard's place" {
+  width = each(1400, 390)
+  tab = open_tab("/?size=xs")
+  tab.resize(width, 900)
+  tab.click("Try an example")
+  expect total(tab) == "0 garments"
+  if width == 390 { tab.click(css("button.opener")) }
+  tab.press_in(checkbox("XS"), "space")
+  wait(1s)
+  expect total(tab) == "340 garments" and tab.count(css(".facets :focus")) == 1
+
+  // Nor does Space scroll the panel.
+  before = tab.bounding_box(checkbox("XS"))
+  tab.press("space")
+  wait(1s)
+  expect tab.address() == "/" and tab.is_disabled("XS, 0 garments")
+  expect tab.bounding_box(checkbox("XS")) == before
+  tab.press("tab")
+  expect tab.is_focused("S, 71 garments")
 }

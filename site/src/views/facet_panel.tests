@@ -1,4 +1,4 @@
-import test_tabs { css, open_tab, wait }
+import test_tabs { BrowserTab, css, open_tab, wait }
 import ./reading { checkbox, first_card, is_painted, total }
 
 with test_tabs
@@ -77,4 +77,50 @@ test "unticking a value whose count is zero keeps the keyboard's place" {
   expect tab.bounding_box(checkbox("XS")) == before
   tab.press("tab")
   expect tab.is_focused("S, 71 garments")
+}
+
+// The focus is in the panel, and Tab takes it to this control.
+fn goes_on_to(tab: BrowserTab, next: Str) -> Bool {
+  wait(1s)
+  is_in_panel = tab.count(css(".facets :focus")) == 1
+  tab.press("tab")
+  is_in_panel and tab.is_focused(next)
+}
+
+test "in every facet, Tab goes on from a value that was unticked at zero" {
+  tab = open_tab("/")
+
+  // Nothing fits this waist, so only the ticked values and the buttons to clear them are enabled.
+  tab.type("Waist", "190")
+  ticks = [
+    ("size=m", "M"), ("color=blue", "Blue"), ("kind=tees", "Tees"), ("price=under_40", "Under $40"),
+    ("offer=sale", "On sale"), ("maker=kinu", "Kinu"), ("fabric=wool", "Wool"),
+    ("pattern=plain", "Plain"),
+  ]
+  tab.visit("/?{ticks.map(tick => tick.0).join("&")}&pattern=floral")
+  headings = tab.texts(css(".facets h2"))
+  expect headings.size == ticks.size
+  var lost = List<Text>()
+  for at, (_, label) in ticks {
+    tab.press_in(checkbox(label), "space")
+    next = if headings.get(at + 1) is some(name) { "Clear {name}" } else { checkbox("Floral") }
+    if not goes_on_to(tab, next) { lost.push(label) }
+  }
+
+  expect lost == []
+}
+
+test "so it does when another tab takes the count to zero" {
+  (tab, other) = (open_tab("/"), open_tab("/"))
+  tab.focus(checkbox("XS"))
+  other.click("Try an example")
+  expect tab.is_disabled("XS, 0 garments") and goes_on_to(tab, "S, 71 garments")
+}
+
+test "so it does when Back takes the count to zero" {
+  tab = open_tab("/?kind=tees")
+  tab.click("Untick all")
+  tab.focus(checkbox("Wool"))
+  tab.back()
+  expect tab.is_disabled("Wool, 0 garments") and goes_on_to(tab, checkbox("Plain"))
 }

@@ -173,7 +173,7 @@ The files are in site/src.
 - Measurements and ticked sizes are separate filters, and a variant has to meet both.
 - Measurements are rounded up to a whole millimeter. Decimal places past the twelfth don't count.
 - An entry that isn't a length from 50 to 200 cm is ignored, and is gone after a reload. The page names all such entries, as in "Chest, waist and hips ignored".
-- A value whose count is zero can't be ticked in the panel.
+- A value whose count is zero can't be ticked in the panel. If it has the focus when it's unticked or reaches zero, the focus stays there, and Tab goes on to the next control. That goes for the filters on a phone too.
 - A change of filters or order forgets what was chosen on the cards, and goes back to the first 24.
 - Favorites stand in the order that they were added, and Undo keeps to that, whichever removal is undone first. Each tab remembers the places by itself, so if another changes the tray meanwhile, a favorite may come back elsewhere.
 - The filters decide the results, but not the tray or a garment's own dialog. Those also show variants that are outside the filters, and mark them.

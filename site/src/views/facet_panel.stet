@@ -33,13 +33,22 @@ view FacetGroup(facet: Facet) {
 // A value with nothing behind it can't be ticked, but one that's ticked can always be unticked.
 view Value(count: Count, is_tile: Bool) {
   live is_ticked = shop.wanted.ticks.has(count.tick)
+  live is_disabled = count.garments == 0 and not @is_ticked
 
-  <label class="value" class.choice={is_tile}>
+  // A checkbox that's disabled drops the focus, but one that's replaced passes it to this label.
+  // There Space would scroll the panel.
+  <label
+    class="value"
+    class.choice={is_tile}
+    tabindex="-1"
+    on.keydown.space={if @is_disabled { event.prevent_default() }}
+  >
     <input
+      key={@is_disabled}
       type="checkbox"
       aria-label="{count.tick.label()}, {count.garments.with_noun("garment", "garments")}"
       checked={@is_ticked}
-      disabled={count.garments == 0 and not @is_ticked}
+      disabled={@is_disabled}
       on.change={shop.set_tick(count.tick, checked)}
     />
     if count.tick is :color(color) { <Swatch color={color}/> }

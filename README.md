@@ -31,7 +31,7 @@ The fields ask a phone for its keypad of digits, which may have no space or slas
 - Otherwise all measurements are converted.
 - An entry that neither unit accepts stays as typed, and ignored.
 
-The page can't always know what was meant. A lone 52 passes as centimeters, so it's still converted, to 20.4 inches.
+The page can't always know what was meant. A lone 52 passes as centimeters, so it's still converted, to 20.4 inches. And a number that the page itself converted counts like one that you typed: with a chest of 130 cm showing as 51.1 in, typing a waist of 110 and pressing "cm" makes the chest 51.1 cm, with no Undo.
 
 **"Forget them" offers an Undo.** Forgetting also puts the rooms back to 6 cm and turns "Next size up too" off. Undo puts back the forgotten measurements and choices, in place of anything typed or chosen since, and saves them. They show in whichever unit is chosen by then. Ignored entries don't come back, and if there were only those and the starting choices, no Undo is offered. Each press has its own Undo, which also replaces what was typed in another tab.
 
@@ -91,7 +91,7 @@ Favorites never change the order of the cards, any count, or what the search off
 - "ash gray" and "ash grey" mean Gray, and "navy blue" means Navy. "alder & ash gray" and "navy or blue" are still two values each.
 - "t shirt", "tshirt", "t-shirt", "tee shirt" and "tee-shirt" mean Tees, and "shirt dress" means Dresses. So do their plurals.
 - "x small", "x large", "xx large" and "xxx large" mean XS, XL, 2XL and 3XL, and "extra small" and "extra large" mean XS and XL. Each may have a space or a hyphen.
-- "a", "an", "the", "in", "on", "and", "or", "&" and "size" are passed over, even at the end, so "blue a" is just Blue. Capitals and commas don't matter.
+- "a", "an", "the", "in", "on", "and", "or", "&" and "size" are passed over, even at the end, so "blue a" is just Blue. Capitals and commas don't matter, so "navy, blue" is just Navy too.
 - A garment is also found by its name, any word of which may be shortened. A hyphen in a name may be typed as a space, as in "v neck". A word that's passed over doesn't count there either, so Arbor takes at least "ar". A phrase that gives ticks may also list names, as "shirt dress" does.
 
 **It lists at most five sets of ticks and five garments,** and doesn't say when there are more.
@@ -103,6 +103,12 @@ Favorites never change the order of the cards, any count, or what the search off
 - It offers no ticks for prices, "not", misspellings or any other word, as in "under 100", "not blue", "2 xl" or "blue jeans". Nor can a phrase mix values with a name, as "blue cardigan" does.
 - A term with a space counts only once both its words are whole, so "t sh" and "x lar" offer no ticks yet. One with a hyphen is a single word, so "extra" already offers XS and XL.
 - Neighbors are otherwise read one by one, so "short dress" offers Shorts · Dresses.
+
+## Other limits
+
+- **In inches, a chart can seem to contradict a note,** since lengths are compared in millimeters and written rounded down to a tenth. A chest of 92.1 cm shows as 36.2 in, and is too tight for a size that ends at 92 cm, which shows as 36.2 too.
+- **On a phone, Undo notices can cover the comparison's "Remove" buttons,** until they go or are closed.
+- **High contrast (forced colors) isn't supported.** There, ticked sizes and colors look unticked, a card's swatches are blank and its size isn't marked. The tags above the rack and a card's text are still right.
 
 ## The rules, and what's proved
 
@@ -119,7 +125,8 @@ These are proved of the functions in site/src/rules, for every catalog and every
 | A card's variant meets the filters, whatever is in the tray. | showing.stet, promises.stet |
 | Under Featured, a card on which nothing is chosen shows the last of its garment's favorites that meets the filters, if any does. | showing.stet, results.stet |
 | Any other card ignores the tray. It shows a match in the chosen color if there is one, and in the chosen size too if it can. Of those it takes the cheapest. A tie goes to the smaller size where a given measurement matters, or else to the nearest to M. | showing.stet, results.stet |
-| Once you've chosen what a card shows, it has that same color and size whatever the tray becomes. | promises.stet |
+| Choosing a color keeps the size that's chosen, or else chooses the one that's showing. The card then shows that color and size if they're among its matches, whatever colors came between. | promises.stet |
+| Once you've chosen the color and size that a card shows, it has that same color and size whatever the tray becomes. | promises.stet |
 | A sort by price goes by each card's cheapest match, so with nothing chosen the prices read in order, whatever is in the tray. Ties, and Featured, keep the catalog's order. No card is lost or repeated. | showing.stet, promises.stet |
 | Your size is the smallest for which no measurement that matters is over the chart's range, or further under it than its room. If there is such a size it's found. The size just above counts too just when the switch is on and it's wearable. Nothing listed is tight, or looser than you allowed, at a measurement that you've given and that matters to it. | sizing.stet, promises.stet |
 | More room, or the next size up, never takes away a variant that met your filters. Choosing one room changes no other, nor the switch. | promises.stet, sizing.stet |
@@ -143,7 +150,7 @@ These are proved of the functions in site/src/rules, for every catalog and every
 - **What the page does with those functions is only tested.** No proof says that it calls them with the right values, or draws their answers. Nor does any cover saving and loading, or writing and reading the address, which every tick passes through.
 - **The proofs don't rule out a panic.** Overflows, indexes and ranges that the compiler can't prove safe are checked at run time.
 - **They take the data as given:** the catalog, the charts' numbers, each style's category and the labels.
-- **What counts as a choice on a card is only tested.** The proofs say what a card shows for a given choice. Tests check that pressing its heart makes one, and that the dialog's heart doesn't.
+- **What counts as a choice on a card is only tested.** The proofs say what a card shows for a given choice, and what a new color does to that choice. Tests check that choosing a size or pressing the card's heart replaces it, and that the dialog's heart doesn't.
 - **That favorites change no count and no card's place is only tested on the page.** The functions that work those out aren't given the tray.
 - **The search's proofs mostly say what it never offers.** They promise some suggestion when a listed garment has the name, but not that garment, and never any ticks. They'd allow an offer that left out a value you named, or that read "x large" as L. They also trust the code to split a phrase into words, and to know which words name a value or are passed over.
 - **Reading what you typed, and writing a length in a unit, are only tested.** The proofs about sizes work in millimeters. The proof about changing units trusts that reading and writing, and the code that says which entries are ignored.
@@ -156,14 +163,18 @@ The files are in site/src.
 
 | What | How |
 |-|-|
-| The cards, their hearts and their order, the counts, near misses, ways out, "Loose by" notes and the offer on the page stay right as you use it. | visits.tests and random_visits.tests compare them with a separate, slow model after every step of five written visits and eight random ones, which are the same at each run. Those tick, untick, measure, change units, choose rooms, flip the switch, accept an offer, sort, search, choose on a card, press a heart on a card or in another tab's dialog, reload, and go Back and Forward. They read the cards that are showing, and app.tests reads the whole rack for five sets of filters. |
-| A card starts on its favorite after a reload, follows the tray at once, and stays put when its heart is pressed. | views/card.tests has examples, with a dialog, the comparison, Undo and two tabs. |
+| The cards, their hearts and their order, the counts, near misses, ways out, "Loose by" notes and the offer on the page stay right as you use it. | visits.tests and random_visits.tests compare them with a separate, slow model after every step of six written visits and eight random ones, which are the same at each run. Those tick, untick, measure, change units, choose rooms, flip the switch, accept an offer, sort, search, choose on a card, press a heart on a card or in another tab's dialog, reload, and go Back and Forward. They read the cards that are showing, and app.tests reads the whole rack for five sets of filters. |
+| A card starts on its favorite after a reload, follows the tray at once, stays put when its heart is pressed, and keeps its chosen size. | views/card.tests has examples, with a dialog, the comparison, Undo and two tabs. |
 | The tray keeps its order through several removals and undos. | state/favorites.tests compares it with a model after each step of four random runs, which are the same each time. |
 | Old links and saved favorites keep their meaning. | rules/published.txt pins all 360 ids with their names, colors and sizes, though not their prices or stock. rules/address.tests pins every word of an address. |
 | The search does offer what a phrase names, up to five of each kind, and choosing a suggestion puts its ticks on the page. | rules/search.tests has a separate glossary, and tries every pair of terms and every word of every name. views/search_box.tests tries the page. |
 | A note names the right places. | rules/fit_notes.tests tries every mix of tight, too loose, loose, roomy, right and not given, in one maker's M. |
 | The rooms and the switch are saved, forgotten and brought back, stay out of links, and change only when you ask. "None" says why by mouse, touch and keyboard. | views/leeway.tests has examples, with two tabs and with measurements that were saved earlier. |
 | "Show more" moves the focus, and the tray and the rack's header don't hide it. | views/tray.tests tabs both ways, and asks for each batch, in three sizes of window. |
+| A double click leaves the measurements, rooms and switch that one click does. | views/double_click.tests presses each button and switch among the measurements, and the offer of room, once and twice for three shoppers. A test can't make a double tap, so that was only tried by hand, in Chromium's emulation of a phone. |
+| A tick or a new order shows the start of the rack. | views/rack.tests tries each order, a search, a tick and a clearing on a phone, from two places in the list. |
+| A length in inches is the same however it's written. | rules/units.tests tries every eighth of an inch up to 210, as a decimal and as each fraction, with each mark. |
+| The keyboard keeps its place on a value whose count is zero. | views/facet_panel.tests unticks one in each facet, and on a phone, and takes one to zero by Back and from another tab. |
 | Reading and writing lengths, categories, saving, forgetting and its Undo, keeping measurements out of links, and all that the dialogs and the tray show. | Examples, beside the code that they test. Lengths and links are also tried on generated input. |
 
 ## Where the brief was silent

@@ -40,6 +40,20 @@ test "after a reload, a card starts on its favorite" {
   expect tab.texts(css(".summary p")) == ["Green, M · 13 in stock"]
 }
 
+test "the search offers the cheapest match, while the card and the tray keep the favorite" {
+  tab = with_green_pants()
+  tab.reload()
+  expect shows(tab) == "Green, M, $103 ♥"
+  tab.type("Search", "noon taper")
+  expect tab.texts(css(".suggestion > :is(.what, .price)")) == ["{pants}, Teal, M", "$92"]
+  tab.press("enter")
+  expect tab.texts(css(".summary p")) == ["Teal, M · 7 in stock"]
+  tab.click("Close")
+  tab.click("Open {pants}, Green, M")
+  expect tab.texts(css(".summary :is(.price, p)")) == ["$103", "Green, M · 13 in stock"]
+  expect tab.address() == "/?item=306.green.m"
+}
+
 test "under a sort by price, a card starts on its cheapest" {
   tab = with_green_pants()
   tab.click(checkbox("Pants"))
@@ -168,4 +182,15 @@ test "clicking the size that stands in for the chosen one isn't a choice" {
   tab = open_tab("/")
   choose(tab, ["XL", "green", "M", "teal"])
   expect shows(tab) == "Teal, XL, $92"
+}
+
+test "clicking the color that's showing isn't a choice, so the card still follows the tray" {
+  tab = open_tab("/")
+  choose(tab, ["teal"])
+  tab.click("Details of {pants}")
+  for target in ["Green, M, $103", css("dialog [aria-label^=Favorite]"), "Close"] {
+    tab.click(target)
+  }
+
+  expect shows(tab) == "Green, M, $103 ♥"
 }

@@ -34,6 +34,14 @@ test "favorites are compared as they were saved, whatever is ticked since" {
   expect row(tab, "filters") == ["Outside them", "Meets them", "Outside them"]
 }
 
+test "a lone favorite has its own total, and says when no other color comes in its size" {
+  (tab, pants) = (open_tab("/"), "Noon Tapered Pants")
+  for choice in ["pink", "3XL"] { tab.click("Show {pants} in {choice}") }
+  tab.click("Favorite {pants}, Pink, 3XL")
+  tab.click("Compare 1")
+  expect tab.is_visible("1 favorite, $92 in all") and row(tab, "other_colors") == ["No other color"]
+}
+
 test "a favorite is drawn in its own color, and a second press takes it out" {
   tab = open_tab("/")
   tab.click("Favorite Noon Tapered Pants, Teal, M")

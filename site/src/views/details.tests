@@ -57,6 +57,13 @@ test "a link opens its variant, says if it's sold out, and opens nothing if it i
   expect not open_tab("/?item=306.black.l").is_visible(role(:dialog))
 }
 
+test "a variant that has sold out has no heart" {
+  (tab, heart) = (open_tab("/?item=306.green.l"), css("dialog [aria-label^=Favorite]"))
+  expect tab.texts(css(".summary p")) == ["Green, L · Sold out"] and tab.count(heart) == 0
+  tab.click("Green, M, $103")
+  expect tab.count(heart) == 1
+}
+
 test "the chart has just the measurements that matter, in the shopper's unit" {
   tab = open_tab("/")
   tab.click("in")
@@ -66,4 +73,15 @@ test "the chart has just the measurements that matter, in the shopper's unit" {
     and cells[8] == "Hips"
     and cells[15..] == ["49.6–53.5"]
   expect tab.is_visible("Plain corduroy, by Alder & Ash")
+}
+
+test "the note and the chart's mark go by millimeters, though the inches look the same" {
+  tab = open_tab("/")
+  tab.type("Chest", "92.1")
+  tab.click("in")
+  tab.visit("/?item=236.blue.s")
+  expect tab.texts(css(".summary .fit")) == ["Too tight at the chest"]
+  expect tab.texts(css(".size-chart th"))[2..4] == ["S", "M"]
+  expect tab.texts(css(".size-chart td"))[2..4] == ["33.8–36.2", "36.2–38.5"]
+  expect tab.texts(css("mark")) == ["you: 36.2", "36.2–38.5"]
 }

@@ -1,6 +1,6 @@
-// A double click counts as one press.
+// A double click counts as one press where it changes measurements, and as two on a tick or heart.
 import test_tabs { BrowserTab, css, open_tab }
-import ./reading { entries, fill_in, rooms, total }
+import ./reading { checkbox, entries, fill_in, rooms, total }
 
 with test_tabs
 
@@ -58,4 +58,14 @@ test "a double click on a control leaves the measurements and choices that one c
   })
 
   expect differing == []
+}
+
+test "a double click on a heart or a tick counts twice" {
+  (tab, heart) = (open_tab("/"), "Favorite Noon Tapered Pants, Teal, M")
+  tab.double_click(heart)
+  expect not tab.is_visible(css(".tray"))
+  tab.double_click(checkbox("Blue"))
+  expect not tab.is_checked(checkbox("Blue")) and total(tab) == "360 garments"
+  tab.click(heart)
+  expect tab.is_visible(css(".tray"))
 }

@@ -91,6 +91,18 @@ test "so do centimeters that could pass for inches, and they're saved" {
   expect entries(tab) == ["95", "78", "101"] and total(tab) == "340 garments"
 }
 
+test "a number that the page converted is read again like one that was typed, with no Undo" {
+  tab = open_tab("/")
+  tab.type("Chest", "130")
+  tab.click("in")
+  expect tab.value("Chest") == "51.1"
+  tab.type("Waist", "110")
+  expect tab.is_visible("Waist ignored. Enter 20 to 78 in.")
+  tab.click("cm")
+  expect entries(tab) == ["51.1", "110", ""] and total(tab) == "50 garments"
+  expect not tab.is_visible("Undo")
+}
+
 test "inches may have a fraction and an inch mark" {
   (waist, garments, in_centimeters) = each(
     ("36.5", 330, "92.8"),
@@ -106,6 +118,17 @@ test "inches may have a fraction and an inch mark" {
   expect total(tab) == "{garments} garments" and tab.value("Waist") == waist
   tab.click("cm")
   expect total(tab) == "{garments} garments" and tab.value("Waist") == in_centimeters
+}
+
+test "an eighth of an inch is saved as a length, and comes back rounded down to a tenth" {
+  tab = open_tab("/")
+  tab.click("in")
+  tab.type("Waist", "36 1/8")
+  expect total(tab) == "339 garments"
+  tab.reload()
+  expect tab.value("Waist") == "36.1" and total(tab) == "339 garments"
+  tab.click("cm")
+  expect tab.value("Waist") == "91.8"
 }
 
 test "a fraction that isn't on a tape, or isn't a body's, is ignored" {
@@ -203,6 +226,14 @@ test "forgetting only ignored entries offers no Undo" {
   tab.type("Chest", "abc")
   tab.click("Forget them")
   expect entries(tab) == ["", "", ""] and not tab.is_visible("Undo")
+}
+
+test "the focus stays on the button as it goes from Try an example to Forget them and back" {
+  tab = open_tab("/")
+  tab.press_in("Try an example", "enter")
+  expect tab.is_focused("Forget them")
+  tab.press("enter")
+  expect tab.is_focused("Try an example")
 }
 
 test "each Undo brings back what its own press forgot" {

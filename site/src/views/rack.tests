@@ -91,6 +91,18 @@ test "an empty rack offers a way out, which gives what it promised" {
   expect total(tab) == "45 garments"
 }
 
+test "on a phone, an empty rack shows how many ticks there are, and says what to try" {
+  tab = open_tab("/?kind=tees&fabric=wool")
+  tab.resize(390, 780)
+  expect tab.texts(css(".opener .badge")) == ["2"]
+  expect tab.texts(css(".nothing :is(p, button)"))
+    == ["Try ticking less.", "Clear Category to see 52", "Clear Fabric to see 45"]
+  tab.type("Waist", "78")
+  expect tab.texts(css(".nothing p")) == ["Your measurements count as a filter too."]
+  expect tab.texts(css(".nothing button"))
+    == ["Clear Category to see 50", "Clear Fabric to see 42", "Check my measurements"]
+}
+
 test "a rack that measurements have emptied points back to them" {
   tab = open_tab("/")
   tab.type("Waist", "190")

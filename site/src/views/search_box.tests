@@ -52,6 +52,12 @@ test "the two values can still be asked for" {
   expect offers(tab, "navy or blue coat") == ["Navy · Blue · Coats", "14 garments"]
 }
 
+test "a comma doesn't keep apart two words that name one value" {
+  tab = open_tab("/")
+  expect offers(tab, "navy, blue") == ["Navy", "81 garments"]
+  expect offers(tab, "blue, navy") == ["Blue · Navy", "151 garments"]
+}
+
 test "a shirt dress is a dress, and a name too" {
   shown = offers(open_tab("/"), "shirt dress")
   expect shown[..2] == ["Dresses", "45 garments"]

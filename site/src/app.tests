@@ -2,6 +2,7 @@
 import test_tabs { css, open_tab }
 import ./model { Wish, facet_names }
 import ./rules/catalog
+import ./views/acting { show_all_cards }
 import ./views/reading { checkbox, total }
 
 with test_tabs
@@ -40,7 +41,7 @@ test "every count and every card agrees with the model" {
   }
 
   found = wish.found(garments)
-  while tab.is_visible("Show more") { tab.click("Show more") }
+  show_all_cards(tab)
   expect total(tab) == "{found.size} garments"
   expect tab.texts(css(".garment h3")) == found.map(garment => garment.name)
 

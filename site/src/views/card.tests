@@ -1,20 +1,16 @@
 // Where a card starts when its garment has a favorite, and what it keeps of the shopper's choices.
 import test_tabs { BrowserTab, css, open_tab }
-import ./reading { checkbox, first_card, is_painted, total }
+import ./reading { checkbox, first_card, is_painted, on_card, total }
 
 with test_tabs
 
 const pants = "Noon Tapered Pants"
 
-fn read(tab: BrowserTab, name: Str, parts: Str) -> List<Text> {
-  tab.texts(css(".garment:has([aria-label=\"Details of {name}\"]) :is({parts})"))
-}
-
 // A card's color, size and price, and a ♥ if its heart is filled.
 fn shows(tab: BrowserTab, name: Str = pants) -> Text {
-  caption = read(tab, name, ".variant")[0].split_text(" · ").list()[1]
-  heart = if read(tab, name, ".heart [aria-pressed=true]").is_empty() { "" } else { " ♥" }
-  "{caption}, {read(tab, name, ".price strong")[0]}{heart}"
+  caption = on_card(tab, name, ".variant")[0].split_text(" · ").list()[1]
+  heart = if on_card(tab, name, ".heart [aria-pressed=true]").is_empty() { "" } else { " ♥" }
+  "{caption}, {on_card(tab, name, ".price strong")[0]}{heart}"
 }
 
 fn heart_green_pants(tab: BrowserTab) {
@@ -72,7 +68,7 @@ test "a card takes its last favorite, and stays put when that heart is taken off
   }
 
   tab.reload()
-  expect shows(tab) == "Pink, XL, $92 ♥" and read(tab, pants, ".stock") == ["Only 3 left"]
+  expect shows(tab) == "Pink, XL, $92 ♥" and on_card(tab, pants, ".stock") == ["Only 3 left"]
   tab.click("Favorite {pants}, Pink, XL")
   expect shows(tab) == "Pink, XL, $92" and tab.is_visible("Compare 1")
   tab.reload()
@@ -102,7 +98,7 @@ test "a card follows the dialog's heart, a removal and its Undo" {
     tab.click(target)
   }
 
-  expect shows(tab, skirt) == "Red, L, $79 ♥" and read(tab, skirt, ".stock") == ["Only 3 left"]
+  expect shows(tab, skirt) == "Red, L, $79 ♥" and on_card(tab, skirt, ".stock") == ["Only 3 left"]
   for target in ["Compare 1", "Remove {skirt}, Red, L", "Close"] { tab.click(target) }
   expect shows(tab, skirt) == "Pink, M, $71"
   tab.click("Undo")
@@ -118,7 +114,7 @@ test "a favorite in the next size up has its own note" {
   tab.click("Favorite {dress}, Blue, XL")
   tab.reload()
   expect shows(tab, dress) == "Blue, XL, $125 ♥" and total(tab) == "347 garments"
-  expect read(tab, dress, ".fit, .size-up")
+  expect on_card(tab, dress, ".fit, .size-up")
     == ["Fits, with room at the chest, waist and hips", "One size up"]
 
   // Without the switch it's no longer their size.
@@ -164,7 +160,7 @@ test "a chosen size outlasts a color that lacks it, until another is chosen" {
   choose(tab, ["teal"])
   expect shows(tab) == "Teal, XL, $92" and tab.is_checked("Show {pants} in XL")
   choose(tab, ["green", "pink"])
-  expect shows(tab) == "Pink, XL, $92" and read(tab, pants, ".stock") == ["Only 3 left"]
+  expect shows(tab) == "Pink, XL, $92" and on_card(tab, pants, ".stock") == ["Only 3 left"]
   choose(tab, ["green", "XS", "teal"])
   expect shows(tab) == "Teal, XS, $92"
 }

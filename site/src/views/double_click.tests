@@ -1,6 +1,7 @@
 // A double click counts as one press where it changes measurements, and as two on a tick or heart.
 import test_tabs { BrowserTab, css, open_tab }
-import ./reading { checkbox, entries, fill_in, rooms, total }
+import ./acting { fill_in }
+import ./reading { checkbox, entries, rooms, total }
 
 with test_tabs
 

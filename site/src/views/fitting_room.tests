@@ -1,5 +1,6 @@
 import test_tabs { css, open_tab }
-import ./reading { entries, fill_in, total, undo_button, your_sizes }
+import ./acting { fill_in }
+import ./reading { checkbox, entries, total, undo_button, your_sizes }
 
 with test_tabs
 
@@ -182,7 +183,7 @@ test "measurements outlast a reload and follow another tab, but aren't in the ad
 test "no later step puts the measurements in the address" {
   tab = open_tab("/")
   tab.click("Try an example")
-  tab.click(reading.checkbox("Teal"))
+  tab.click(checkbox("Teal"))
   tab.click("Details of Noon Tapered Pants")
   expect tab.address() == "/?color=teal&item=306.teal.m"
   tab.click("Close")

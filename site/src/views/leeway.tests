@@ -1,27 +1,11 @@
 // What the shopper will accept, tried on the whole page.
 import test_tabs { BrowserTab, css, open_blank_tab, open_tab, wait }
-import ./reading { checkbox, entries, fill_in, rooms, total, your_sizes }
+import ./acting { allow_everywhere, fill_in, show_all_cards, show_cards_up_to, with_a_large_waist }
+import ./reading {
+  checkbox, entries, first_card, headline, offer, on_card, rooms, total, your_sizes,
+}
 
 with test_tabs
-
-// With the starting choices, no bottoms are made in this shopper's size.
-fn with_a_large_waist(at: Str = "/") -> BrowserTab {
-  tab = open_tab(at)
-  fill_in(tab, ["107", "102", "105"])
-  tab
-}
-
-fn allow_everywhere(tab: BrowserTab, room: Str) {
-  for place in ["chest", "waist", "hips"] { tab.type("Room at the {place}", room) }
-}
-
-// Reads some parts of one garment's card.
-fn card(tab: BrowserTab, name: Str, parts: Str = ".price strong, .variant, .fit") -> List<Text> {
-  while tab.count(css(".picture[aria-label=\"Details of {name}\"]")) == 0 { tab.click("Show more") }
-  tab.texts(css(".garment:has([aria-label=\"Details of {name}\"]) :is({parts})"))
-}
-
-fn offer(tab: BrowserTab) -> Text { tab.texts(css(".more-room")).join("|") }
 
 const starting_rooms: List<Text> = ["6 cm", "6 cm", "6 cm"]
 
@@ -41,13 +25,14 @@ test "a loose size says by how much, until it's beyond the room" {
   allow_everywhere(tab, "18 cm")
   tab.click(checkbox("Dresses"))
   expect total(tab) == "28 garments"
-  expect card(tab, "Vale Sundress")
+  show_cards_up_to(tab, "Vale Sundress")
+  expect on_card(tab, "Vale Sundress", ".price strong, .variant, .fit")
     == ["$125", "Fjellby · Yellow, 2XL", "Loose by 9 cm at the chest and 11 cm at the hips"]
 
   tab.click("in")
   expect rooms(tab) == ["7 in", "7 in", "7 in"] and total(tab) == "28 garments"
   note = "Loose by 3.5 in at the chest and 4.3 in at the hips"
-  expect card(tab, "Vale Sundress", parts: ".fit-loose") == [note]
+  expect on_card(tab, "Vale Sundress", ".fit-loose") == [note]
   tab.click("Details of Vale Sundress")
   expect tab.texts(css(".summary .fit-loose")) == [note] and tab.is_visible("Yellow, 2XL, $125")
   tab.click("Close")
@@ -122,8 +107,6 @@ test "two tabs share the choices, and neither undoes the other's" {
   expect rooms(first) == ["7 in", "2.3 in", "4.7 in"] and rooms(second) == rooms(first)
 }
 
-fn headline(tab: BrowserTab) -> List<Text> { tab.texts(css(".total, .near-misses strong")) }
-
 test "the example gains nothing from more room, but does from the next size up" {
   tab = open_tab("/")
   tab.click("Try an example")
@@ -137,12 +120,14 @@ test "the example gains nothing from more room, but does from the next size up" 
   expect tab.texts(css(".best"))[1..3] == ["M", "S, M"]
 
   parts = ".size-up, .price strong, .variant, .fit"
-  expect card(tab, "Inlet V-Neck", parts: parts)
+  show_cards_up_to(tab, "Inlet V-Neck")
+  expect on_card(tab, "Inlet V-Neck", parts)
     == ["$18", "Fjellby · Teal, M", "Fits, with room at the chest and waist", "One size up"]
-  expect card(tab, "Bayou Button-Down", parts: ".size-up, .price strong, .sizes :has(:checked)")
+  show_cards_up_to(tab, "Bayou Button-Down")
+  expect on_card(tab, "Bayou Button-Down", ".size-up, .price strong, .sizes :has(:checked)")
     == ["$69", "S"]
   tab.click("Show Bayou Button-Down in M")
-  expect card(tab, "Bayou Button-Down", parts: ".size-up, .price strong") == ["$69", "One size up"]
+  expect on_card(tab, "Bayou Button-Down", ".size-up, .price strong") == ["$69", "One size up"]
 }
 
 test "the next size up counts in the results, the near misses and the search" {
@@ -152,7 +137,8 @@ test "the next size up counts in the results, the near misses and the search" {
   tab.click("Next size up too")
   expect headline(tab) == ["64 garments", "23 near misses left out."]
   expect offer(tab) == "Allow 12 cm of room to see 72"
-  expect card(tab, "Cove Overalls", parts: ".size-up, .sizes label") == ["L", "One size up"]
+  show_cards_up_to(tab, "Cove Overalls")
+  expect on_card(tab, "Cove Overalls", ".size-up, .sizes label") == ["L", "One size up"]
   tab.type("Search", "blue")
   expect tab.texts(css(".suggestion > *")) == ["Blue", "64 garments"]
   tab.type("Search", "cove overalls")
@@ -181,7 +167,7 @@ test "changing a room or the switch starts the rack afresh" {
 }
 
 fn whole_rack(tab: BrowserTab) -> List<Text> {
-  while tab.is_visible("Show more") { tab.click("Show more") }
+  show_all_cards(tab)
   tab.texts(css(".garment"))
 }
 
@@ -259,8 +245,8 @@ test "an empty rack offers more room, and each offer gives what it promised" {
   tab.click("Allow 12 cm of room to see 8")
   expect total(tab) == "8 garments" and rooms(tab) == ["12 cm", "12 cm", "12 cm"]
   expect tab.texts(css(".facet-size .count")) == ["0", "0", "0", "2", "0", "6", "0"]
-  expect tab.texts(css(".garment:first-child :is(h3, .variant, .fit)"))
-    == ["Dune Wide Pants", "Fjellby · Pink, 2XL", "Loose by 11 cm at the hips"]
+  expect first_card(tab, parts: "h3, .variant, .fit")
+    == "Dune Wide Pants | Fjellby · Pink, 2XL | Loose by 11 cm at the hips"
   tab.click("Allow 18 cm of room to see 13")
   expect headline(tab) == ["13 garments", "1 near miss left out."] and offer(tab) == ""
   expect tab.address() == "/?kind=pants"

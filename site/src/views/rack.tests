@@ -1,13 +1,13 @@
 import test_tabs { BrowserTab, css, open_tab }
 import ../rules/catalog
 import ../rules/showing { Order }
-import ./reading { first_card, is_painted, total }
+import ./reading { checkbox, first_card, headline, is_painted, on_card, total }
 
 with test_tabs
 
 test "the cards come 24 at a time" {
   tab = open_tab("/")
-  expect tab.texts(css(".total")) == ["360 garments"]
+  expect total(tab) == "360 garments"
   expect tab.count(css(".garment .drawing")) == 24
   tab.click("Show more")
   expect tab.count(css(".garment .drawing")) == 48 and tab.is_visible("Showing 48 of 360")
@@ -41,15 +41,15 @@ test "a card redraws in the color and size that are chosen, with their price and
   // Green isn't made in 2XL, and its S and L have sold out.
   tab.click("Show Noon Tapered Pants in green")
   expect first_card(tab) == "Noon Tapered Pants | $103 | Alder & Ash · Green, M | 13 in stock"
-  expect tab.texts(css(".garment:first-child .sizes label")) == ["XS", "M"]
+  expect on_card(tab, "Noon Tapered Pants", ".sizes label") == ["XS", "M"]
   expect tab.is_checked("Show Noon Tapered Pants in M")
   expect is_painted(tab, ".garment:first-child", :green)
 }
 
 test "a sale shows the old price beside the new one" {
   tab = open_tab("/?offer=sale&size=m")
-  expect tab.texts(css(".garment:first-child :is(h3, .price strong)")) == ["Inlet V-Neck", "$18"]
-  expect tab.texts(css(".garment:first-child .price s"))[0].ends_with("$31")
+  expect first_card(tab, parts: "h3, .price strong") == "Inlet V-Neck | $18"
+  expect on_card(tab, "Inlet V-Neck", ".price s")[0].ends_with("$31")
 }
 
 test "near misses are counted, and never shown" {
@@ -64,16 +64,14 @@ test "near misses are counted, and never shown" {
   expect tab.texts(css(".variant")).all(text => text.ends_with("Blue, M"))
 }
 
-fn headline(tab: BrowserTab) -> List<Text> { tab.texts(css(".total, .near-misses strong")) }
-
 test "near misses go by your size, even with nothing ticked" {
   tab = open_tab("/")
   expect headline(tab) == ["360 garments"]
   tab.click("Try an example")
   expect headline(tab) == ["340 garments", "11 near misses left out."]
-  tab.click(reading.checkbox("Blue"))
+  tab.click(checkbox("Blue"))
   expect headline(tab) == ["52 garments", "35 near misses left out."]
-  tab.click(reading.checkbox("M"))
+  tab.click(checkbox("M"))
   expect headline(tab) == ["20 garments", "67 near misses left out."]
 }
 
@@ -115,7 +113,7 @@ test "a tick that's made far down the page brings the first result into view" {
   tab.resize(1400, 900)
   tab.click("Show more")
   expect tab.bounding_box(css(".total")).y < -500.0
-  tab.click(reading.checkbox("Blue"))
+  tab.click(checkbox("Blue"))
   expect 0.0 <= tab.bounding_box(css(".total")).y < 100.0
 }
 
@@ -152,7 +150,7 @@ test "however a phone's header changes the list, its start comes into view" {
   set_time_limit(120s)
 
   changes = Order.all.map(order => Change.sort(order))
-    + [:search, :press_in_filters(reading.checkbox("Blue")), :press_in_filters("Clear Size")]
+    + [:search, :press_in_filters(checkbox("Blue")), :press_in_filters("Clear Size")]
 
   // A new list has 24 cards, so the page is too short for the second of these afterward.
   card = each(9, 45)

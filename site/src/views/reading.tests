@@ -1,9 +1,15 @@
-// Helpers that read the page back, for the page tests.
+// Helpers that read the page back, or name a part of it. Those that act on it are in acting.tests.
 import test_tabs { BrowserTab, css }
 import ../rules/garments { Color }
+import ../rules/sizing { Measure }
 
-pub fn first_card(tab: BrowserTab) -> Text {
-  tab.texts(css(".garment:first-child :is(h3, .price, .variant, .stock)")).join(" | ")
+// Reads the parts that a selector picks out of one garment's card.
+pub fn on_card(tab: BrowserTab, name: Str, parts: Str) -> List<Text> {
+  tab.texts(css(".garment:has([aria-label=\"Details of {name}\"]) :is({parts})"))
+}
+
+pub fn first_card(tab: BrowserTab, parts: Str = "h3, .price, .variant, .stock") -> Text {
+  on_card(tab, tab.texts(css(".garment h3"))[0], parts).join(" | ")
 }
 
 // The browser reports a color as rgb(…), however it was written.
@@ -14,6 +20,10 @@ pub fn is_painted(tab: BrowserTab, selector: Str, color: Color) -> Bool {
 }
 
 pub fn total(tab: BrowserTab) -> Text { tab.texts(css(".total")).join("") }
+
+pub fn headline(tab: BrowserTab) -> List<Text> { tab.texts(css(".total, .near-misses strong")) }
+
+pub fn offer(tab: BrowserTab) -> Text { tab.texts(css(".more-room")).join("|") }
 
 // A checkbox's label ends in its count, so this finds it by how that begins.
 pub fn checkbox(label: Str) -> Text { css("input[type=checkbox][aria-label^=\"{label},\"]") }
@@ -28,12 +38,6 @@ pub fn your_sizes(tab: BrowserTab) -> List<Text> {
   rows
 }
 
-const labels: List<Text> = ["Chest", "Waist", "Hips"]
-
-pub fn fill_in(tab: BrowserTab, texts: [Str]) {
-  for at, text in texts { tab.type(labels[at], text) }
-}
-
-pub fn entries(tab: BrowserTab) -> List<Text> { labels.map(label => tab.value(label)) }
+pub fn entries(tab: BrowserTab) -> List<Text> { Measure.all.map(it => tab.value(it.label)) }
 
 pub fn rooms(tab: BrowserTab) -> List<Text> { tab.texts(css(".fitting-room option:checked")) }

@@ -1,4 +1,5 @@
 import test_tabs { BrowserTab, css, open_tab, role }
+import ./acting { fill_in }
 import ./reading { checkbox, total }
 
 with test_tabs
@@ -94,10 +95,7 @@ test "whole words come before a last word that may be unfinished" {
 test "a phrase keeps the measurements and the other facets' ticks, and counts under them" {
   tab = open_tab("/")
   for label in ["Red", "Linen"] { tab.click(checkbox(label)) }
-  for (measure, length) in [("Chest", "95"), ("Waist", "78"), ("Hips", "101")] {
-    tab.type(measure, length)
-  }
-
+  fill_in(tab, ["95", "78", "101"])
   expect offers(tab, "white t shirt") == ["White · Tees", "3 garments"]
   tab.press("enter")
   expect tab.texts(css(".tag")) == ["White", "Tees", "Linen"] and total(tab) == "3 garments"

@@ -1,4 +1,4 @@
-// Where a card starts when its garment has a favorite, and what it keeps of the shopper's choices.
+// What a card shows: under the filters, after a choice on it, and when its garment has a favorite.
 import test_tabs { BrowserTab, css, open_tab }
 import ./reading { checkbox, first_card, is_painted, on_card, total }
 
@@ -13,6 +13,10 @@ fn shows(tab: BrowserTab, name: Str = pants) -> Text {
   "{caption}, {on_card(tab, name, ".price strong")[0]}{heart}"
 }
 
+fn choose(tab: BrowserTab, choices: [Str]) {
+  for choice in choices { tab.click("Show {pants} in {choice}") }
+}
+
 fn heart_green_pants(tab: BrowserTab) {
   tab.click("Show {pants} in green")
   tab.click("Favorite {pants}, Green, M")
@@ -22,6 +26,46 @@ fn with_green_pants() -> BrowserTab {
   tab = open_tab("/")
   heart_green_pants(tab)
   tab
+}
+
+test "a card redraws in the color and size that are chosen, with their price and stock" {
+  tab = open_tab("/")
+  expect first_card(tab) == "Noon Tapered Pants | $92 | Alder & Ash · Teal, M | 7 in stock"
+  tab.click("Show {pants} in 2XL")
+  expect first_card(tab) == "Noon Tapered Pants | $92 | Alder & Ash · Teal, 2XL | Only 2 left"
+
+  // Green isn't made in 2XL, and its S and L have sold out.
+  tab.click("Show {pants} in green")
+  expect first_card(tab) == "Noon Tapered Pants | $103 | Alder & Ash · Green, M | 13 in stock"
+  expect on_card(tab, pants, ".sizes label") == ["XS", "M"]
+  expect tab.is_checked("Show {pants} in M")
+  expect is_painted(tab, ".garment:first-child", :green)
+}
+
+test "a sale shows the old price beside the new one" {
+  tab = open_tab("/?offer=sale&size=m")
+  expect first_card(tab, parts: "h3, .price strong") == "Inlet V-Neck | $18"
+  expect on_card(tab, "Inlet V-Neck", ".price s")[0].ends_with("$31")
+}
+
+test "cards redraw in the color and the price that match" {
+  tab = open_tab("/")
+  tab.click(checkbox("Green"))
+  expect first_card(tab) == "Noon Tapered Pants | $103 | Alder & Ash · Green, M | 13 in stock"
+  expect is_painted(tab, ".garment:first-child", :green)
+  expect tab.count(css(".garment:first-child .swatch")) == 1
+
+  // Those pants come in L, but their green L has sold out.
+  tab.click(checkbox("L"))
+  expect first_card(tab) == "Heath Shirt Dress | $125 | Kinu · Green, L | 13 in stock"
+  expect tab.texts(css(".variant")).count(text => text.ends_with("Green, L")) == 24
+}
+
+test "a choice on a card gives way to a tick" {
+  tab = open_tab("/")
+  tab.click("Show {pants} in pink")
+  tab.click(checkbox("Teal"))
+  expect first_card(tab) == "Noon Tapered Pants | $92 | Alder & Ash · Teal, M | 7 in stock"
 }
 
 test "after a reload, a card starts on its favorite" {
@@ -147,10 +191,6 @@ test "a card never starts on a favorite that's outside the ticks or sold out" {
   expect shows(tab) == "Green, M, $103 ♥"
   tab.visit("/?size=xs")
   expect shows(tab) == "Teal, XS, $92" and tab.is_visible("Compare 3")
-}
-
-fn choose(tab: BrowserTab, choices: [Str]) {
-  for choice in choices { tab.click("Show {pants} in {choice}") }
 }
 
 test "a chosen size outlasts a color that lacks it, until another is chosen" {

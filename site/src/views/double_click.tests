@@ -1,7 +1,7 @@
 // A double click counts as one press where it changes measurements, and as two on a tick or heart.
 import test_tabs { BrowserTab, css, open_tab }
-import ./acting { fill_in }
-import ./reading { checkbox, entries, rooms, total }
+import ./acting { fill_in, with_a_large_waist }
+import ./reading { checkbox, entries, offer, rooms, total }
 
 with test_tabs
 
@@ -28,6 +28,12 @@ test "a double click on Try an example shows it, and leaves the rooms and the sw
   expect entries(tab) == ["95", "78", "101"] and rooms(tab) == ["6 cm", "6 cm", "12 cm"]
   expect tab.is_checked("Next size up too")
   expect total(tab) == "348 garments" and not tab.is_visible("Undo")
+}
+
+test "a double click accepts only the offer that was showing" {
+  tab = with_a_large_waist()
+  tab.double_click(css(".more-room"))
+  expect rooms(tab) == ["12 cm", "12 cm", "12 cm"] and offer(tab).starts_with("Allow 18 cm")
 }
 
 fn begin(typed: [Str], browser: Str) -> BrowserTab {

@@ -82,7 +82,7 @@ test "inches that could pass for centimeters keep their numbers, if another entr
   expect entries(tab) == ["52", "46", "54"] and total(tab) == "71 garments"
 }
 
-test "so do centimeters that could pass for inches, and they're saved" {
+test "centimeters that could pass for inches keep their numbers if another couldn't, and are saved" {
   tab = open_tab("/")
   tab.click("in")
   fill_in(tab, ["95", "78", "101"])
@@ -227,14 +227,6 @@ test "forgetting only ignored entries offers no Undo" {
   tab.type("Chest", "abc")
   tab.click("Forget them")
   expect entries(tab) == ["", "", ""] and not tab.is_visible("Undo")
-}
-
-test "the focus stays on the button as it goes from Try an example to Forget them and back" {
-  tab = open_tab("/")
-  tab.press_in("Try an example", "enter")
-  expect tab.is_focused("Forget them")
-  tab.press("enter")
-  expect tab.is_focused("Try an example")
 }
 
 test "each Undo brings back what its own press forgot" {

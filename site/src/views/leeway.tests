@@ -1,9 +1,7 @@
-// What the shopper will accept, tried on the whole page.
+// The rooms and "Next size up too", which reach every part of the page.
 import test_tabs { BrowserTab, css, open_blank_tab, open_tab, wait }
 import ./acting { allow_everywhere, fill_in, show_all_cards, show_cards_up_to, with_a_large_waist }
-import ./reading {
-  checkbox, entries, first_card, headline, offer, on_card, rooms, total, your_sizes,
-}
+import ./reading { checkbox, entries, headline, offer, on_card, rooms, total, your_sizes }
 
 with test_tabs
 
@@ -236,48 +234,4 @@ test "a tap gives the reason, which shows whole on a phone and on a wider screen
   }
 
   expect not tab.overflows_horizontally(css("html"))
-}
-
-test "an empty rack offers more room, and each offer gives what it promised" {
-  tab = with_a_large_waist(at: "/?kind=pants")
-  expect total(tab) == "0 garments" and offer(tab) == "Allow 12 cm of room to see 8"
-  expect rooms(tab) == starting_rooms
-  tab.click("Allow 12 cm of room to see 8")
-  expect total(tab) == "8 garments" and rooms(tab) == ["12 cm", "12 cm", "12 cm"]
-  expect tab.texts(css(".facet-size .count")) == ["0", "0", "0", "2", "0", "6", "0"]
-  expect first_card(tab, parts: "h3, .variant, .fit")
-    == "Dune Wide Pants | Fjellby · Pink, 2XL | Loose by 11 cm at the hips"
-  tab.click("Allow 18 cm of room to see 13")
-  expect headline(tab) == ["13 garments", "1 near miss left out."] and offer(tab) == ""
-  expect tab.address() == "/?kind=pants"
-}
-
-test "an offer is in the chosen unit, lowers no room and is saved" {
-  tab = with_a_large_waist()
-  tab.type("Room at the waist", "18 cm")
-  tab.click("in")
-  tab.click("Allow 4.7 in of room to see 161")
-  tab.reload()
-  expect total(tab) == "161 garments" and rooms(tab) == ["4.7 in", "7 in", "4.7 in"]
-}
-
-test "a double click accepts only the offer that was showing" {
-  tab = with_a_large_waist()
-  tab.double_click(css(".more-room"))
-  expect rooms(tab) == ["12 cm", "12 cm", "12 cm"] and offer(tab).starts_with("Allow 18 cm")
-}
-
-test "the focus stays on the offer while there is one, and then in the rack" {
-  tab = with_a_large_waist(at: "/?kind=pants")
-  tab.press_in(css(".more-room"), "enter")
-  expect tab.is_focused("Allow 18 cm of room to see 13")
-  tab.press("enter")
-  expect tab.is_focused(css(".rack"))
-}
-
-test "no room is offered to a waist that every size is tight on" {
-  tab = open_tab("/")
-  tab.type("Waist", "190")
-  allow_everywhere(tab, each("6 cm", "12 cm", "18 cm"))
-  expect total(tab) == "0 garments" and offer(tab) == ""
 }

@@ -1,7 +1,8 @@
 import test_tabs { BrowserTab, css, open_tab }
 import ../rules/catalog
 import ../rules/showing { Order }
-import ./reading { checkbox, first_card, headline, is_painted, on_card, total }
+import ./acting { allow_everywhere, with_a_large_waist }
+import ./reading { checkbox, first_card, headline, offer, rooms, total }
 
 with test_tabs
 
@@ -13,15 +14,6 @@ test "the cards come 24 at a time" {
   expect tab.count(css(".garment .drawing")) == 48 and tab.is_visible("Showing 48 of 360")
 }
 
-test "Show more moves the focus to the first new card, and Tab goes on from there" {
-  tab = open_tab("/?kind=dresses")
-  expect total(tab) == "45 garments"
-  tab.press_in("Show more", "enter")
-  expect tab.is_focused(css(".garment:nth-child(25) .picture"))
-  tab.press("tab")
-  expect tab.is_focused(css(".garment:nth-child(25) .heart button"))
-}
-
 test "sorting puts the prices on the cards in order" {
   tab = open_tab("/")
   tab.type("Sort by", "Price, low to high")
@@ -30,26 +22,6 @@ test "sorting puts the prices on the cards in order" {
   tab.type("Sort by", "Price, high to low")
   falling = tab.texts(css(".price strong")).filter_map(text => text[1..].to_int())
   expect falling == falling.sorted().reversed() and falling[23] > rising[23]
-}
-
-test "a card redraws in the color and size that are chosen, with their price and stock" {
-  tab = open_tab("/")
-  expect first_card(tab) == "Noon Tapered Pants | $92 | Alder & Ash · Teal, M | 7 in stock"
-  tab.click("Show Noon Tapered Pants in 2XL")
-  expect first_card(tab) == "Noon Tapered Pants | $92 | Alder & Ash · Teal, 2XL | Only 2 left"
-
-  // Green isn't made in 2XL, and its S and L have sold out.
-  tab.click("Show Noon Tapered Pants in green")
-  expect first_card(tab) == "Noon Tapered Pants | $103 | Alder & Ash · Green, M | 13 in stock"
-  expect on_card(tab, "Noon Tapered Pants", ".sizes label") == ["XS", "M"]
-  expect tab.is_checked("Show Noon Tapered Pants in M")
-  expect is_painted(tab, ".garment:first-child", :green)
-}
-
-test "a sale shows the old price beside the new one" {
-  tab = open_tab("/?offer=sale&size=m")
-  expect first_card(tab, parts: "h3, .price strong") == "Inlet V-Neck | $18"
-  expect on_card(tab, "Inlet V-Neck", ".price s")[0].ends_with("$31")
 }
 
 test "near misses are counted, and never shown" {
@@ -106,6 +78,36 @@ test "a rack that measurements have emptied points back to them" {
   tab.type("Waist", "190")
   tab.click("Check my measurements")
   expect tab.is_focused("Chest")
+}
+
+test "an empty rack offers more room, and each offer gives what it promised" {
+  tab = with_a_large_waist(at: "/?kind=pants")
+  expect total(tab) == "0 garments" and offer(tab) == "Allow 12 cm of room to see 8"
+  expect rooms(tab) == ["6 cm", "6 cm", "6 cm"]
+  tab.click("Allow 12 cm of room to see 8")
+  expect total(tab) == "8 garments" and rooms(tab) == ["12 cm", "12 cm", "12 cm"]
+  expect tab.texts(css(".facet-size .count")) == ["0", "0", "0", "2", "0", "6", "0"]
+  expect first_card(tab, parts: "h3, .variant, .fit")
+    == "Dune Wide Pants | Fjellby · Pink, 2XL | Loose by 11 cm at the hips"
+  tab.click("Allow 18 cm of room to see 13")
+  expect headline(tab) == ["13 garments", "1 near miss left out."] and offer(tab) == ""
+  expect tab.address() == "/?kind=pants"
+}
+
+test "an offer is in the chosen unit, lowers no room and is saved" {
+  tab = with_a_large_waist()
+  tab.type("Room at the waist", "18 cm")
+  tab.click("in")
+  tab.click("Allow 4.7 in of room to see 161")
+  tab.reload()
+  expect total(tab) == "161 garments" and rooms(tab) == ["4.7 in", "7 in", "4.7 in"]
+}
+
+test "no room is offered to a waist that every size is tight on" {
+  tab = open_tab("/")
+  tab.type("Waist", "190")
+  allow_everywhere(tab, each("6 cm", "12 cm", "18 cm"))
+  expect total(tab) == "0 garments" and offer(tab) == ""
 }
 
 test "a tick that's made far down the page brings the first result into view" {

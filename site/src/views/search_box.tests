@@ -47,7 +47,7 @@ test "an everyday name is one value, though its words could be two" {
   expect offers(tab, "extra-large coat") == ["XL · Coats", "30 garments"]
 }
 
-test "the two values can still be asked for" {
+test "the two values in an everyday name can still be asked for" {
   tab = open_tab("/")
   expect offers(tab, "alder & ash gray") == ["Alder & Ash · Gray", "18 garments"]
   expect offers(tab, "navy or blue coat") == ["Navy · Blue · Coats", "14 garments"]
@@ -134,7 +134,7 @@ test "the search says that the filters hide a name, and that can't be chosen" {
   expect tab.address() == "/?color=black" and tab.value("Search") == "noon tapered pants"
 }
 
-test "it counts every hidden garment with the name, but only when it has nothing to suggest" {
+test "the search counts every hidden garment with the name, but only when it has nothing to suggest" {
   tab = open_tab("/?color=black")
   expect offers(tab, "noon").map(title => "{title.cut(',').0}")
     == ["Noon Raglan", "Noon Button-Down"]
@@ -153,7 +153,7 @@ test "measurements hide a name as ticks do" {
   expect tab.is_visible("Your filters hide 15 garments with that name.")
 }
 
-test "the message goes with Escape or the focus, comes back at a click, and needs some text" {
+test "the search's message goes with Escape or the focus, comes back at a click, and needs text" {
   tab = open_tab("/?color=gray")
   message = "Your filters hide 7 garments with that name."
   tab.type("Search", "noon")

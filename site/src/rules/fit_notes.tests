@@ -1,5 +1,7 @@
 import ./sizing { Body, Cut, Leeway, Millimeters, Room }
 
+const twelve_everywhere = Leeway { chest: :twelve, waist: :twelve, hips: :twelve }
+
 test "a note names the worst of the fit, and where that is" {
   fitting = Fitting { body: Body { chest: 900, waist: 780, hips: 1010 }, maker: :alder, cut: :full }
   expect describe(fitting, :s, :centimeters)
@@ -31,21 +33,38 @@ test "a note changes at the very millimeter where the fit does" {
     == text
 }
 
-test "a note names just the places that matter and fit worst" {
-  // Each list runs from not given, through right, roomy and loose, to tight, in that same M.
-  chests: List<Millimeters?> = [none, 950, 900, 800, 1100]
-  waists: List<Millimeters?> = [none, 800, 750, 600, 1100]
-  hips: List<Millimeters?> = [none, 1000, 950, 800, 1100]
-  openings = ["Add your", "Fits your", "Fits, with room", "Too loose", "Too tight"]
+// A note's first words, with a chest, a waist and hips that each get them in that same M.
+data Rung { opening: Text, lengths: List<Millimeters?> }
 
-  ranks = [each(0..5), each(0..5), each(0..5)]
+// These run from the best fit to the worst. Only a room of over 6 cm lets a size be loose.
+const starting_ladder: List<Rung> = [
+  Rung { opening: "Add your", lengths: [none, none, none] },
+  Rung { opening: "Fits your", lengths: [950, 800, 1000] },
+  Rung { opening: "Fits, with room", lengths: [900, 750, 950] },
+  Rung { opening: "Too loose", lengths: [800, 600, 800] },
+  Rung { opening: "Too tight", lengths: [1100, 1100, 1100] },
+]
+
+const ladder_with_twelve: List<Rung> = [
+  Rung { opening: "Add your", lengths: [none, none, none] },
+  Rung { opening: "Fits your", lengths: [950, 800, 1000] },
+  Rung { opening: "Fits, with room", lengths: [900, 750, 950] },
+  Rung { opening: "Loose by", lengths: [830, 680, 870] },
+  Rung { opening: "Too loose", lengths: [790, 600, 800] },
+  Rung { opening: "Too tight", lengths: [1100, 1100, 1100] },
+]
+
+test "a note names just the places that matter and fit worst, with or without more room" {
+  (leeway, ladder) = each((Leeway {}, starting_ladder), (twelve_everywhere, ladder_with_twelve))
+  ranks = [each(0..ladder.size), each(0..ladder.size), each(0..ladder.size)]
   (cut, from, to) = each((Cut.top, 0, 2), (Cut.bottom, 1, 3), (Cut.full, 0, 3))
-  body = Body { chest: chests[ranks[0]], waist: waists[ranks[1]], hips: hips[ranks[2]] }
-  text = describe(Fitting { body, maker: :alder, cut }, :m, :centimeters).text
+  lengths = List.filled_by(3, at => ladder[ranks[at]].lengths[at])
+  body = Body { chest: lengths[0], waist: lengths[1], hips: lengths[2] }
+  text = describe(Fitting { body, leeway, maker: :alder, cut }, :m, :centimeters).text
   worst = ranks[from..to].max() else panic("every cut has measurements")
-  expect text.starts_with(openings[worst])
-  for i, place in ["chest", "waist", "hips"] {
-    expect text.contains(place) == (from <= i < to and ranks[i] == worst)
+  expect text.starts_with(ladder[worst].opening)
+  for at, place in ["chest", "waist", "hips"] {
+    expect text.contains(place) == (from <= at < to and ranks[at] == worst)
   }
 }
 
@@ -70,8 +89,6 @@ test "with more room, a note still changes at the very millimeter where the fit 
   expect describe(fitting, :m, :centimeters) == Note { verdict, text }
 }
 
-const twelve_everywhere = Leeway { chest: :twelve, waist: :twelve, hips: :twelve }
-
 test "a loose note gives each amount, in order and in the chosen unit" {
   // That M begins at 92, 76 and 98 cm.
   body = Body { chest: 830, waist: 685, hips: 870 }
@@ -80,25 +97,6 @@ test "a loose note gives each amount, in order and in the chosen unit" {
     == "Loose by 9 cm at the chest, 7.5 cm at the waist and 11 cm at the hips"
   expect describe(Fitting { ..fitting, cut: :bottom }, :m, :inches).text
     == "Loose by 2.9 in at the waist and 4.3 in at the hips"
-}
-
-test "with more room, a note still names just the places that matter and fit worst" {
-  // Each list runs from not given, through right, roomy, loose and too loose, to tight.
-  chests: List<Millimeters?> = [none, 950, 900, 830, 790, 1100]
-  waists: List<Millimeters?> = [none, 800, 750, 680, 600, 1100]
-  hips: List<Millimeters?> = [none, 1000, 950, 870, 800, 1100]
-  openings = ["Add your", "Fits your", "Fits, with room", "Loose by", "Too loose", "Too tight"]
-
-  ranks = [each(0..6), each(0..6), each(0..6)]
-  (cut, from, to) = each((Cut.top, 0, 2), (Cut.bottom, 1, 3), (Cut.full, 0, 3))
-  body = Body { chest: chests[ranks[0]], waist: waists[ranks[1]], hips: hips[ranks[2]] }
-  fitting = Fitting { body, leeway: twelve_everywhere, maker: :alder, cut }
-  text = describe(fitting, :m, :centimeters).text
-  worst = ranks[from..to].max() else panic("every cut has measurements")
-  expect text.starts_with(openings[worst])
-  for i, place in ["chest", "waist", "hips"] {
-    expect text.contains(place) == (from <= i < to and ranks[i] == worst)
-  }
 }
 
 test "the reason for no size names just the places that are beyond their room" {

@@ -1,7 +1,8 @@
 // A slow model of the brief. It works on the words that the page prints, and shares only the
 // catalog and the charts' numbers with the real code.
+import ./rules/bodies { Measure }
+import ./rules/charts
 import ./rules/garments { Garment, LabelSize, Variant }
-import ./rules/sizing { Measure }
 
 // The facets are in the order that the page lists them.
 pub const facet_names: List<Text> = [
@@ -47,7 +48,7 @@ fn Wish.given_for(self, garment: Garment) -> List<(Measure, Int)> {
 fn Wish.sizes_for(self, garment: Garment) -> List<LabelSize> {
   given = @given_for(garment)
   sizes = LabelSize.all.filter(size => given.all(((measure, length)) => {
-    cell = sizing.span(garment.maker, size, measure)
+    cell = charts.span(garment.maker, size, measure)
     cell.least - 10 * @rooms[Int(measure)] <= length <= cell.most
   }))
 
@@ -65,7 +66,7 @@ pub fn Wish.is_size_up(self, garment: Garment, size: LabelSize) -> Bool {
 // The places where a size has over 6 cm to spare, each with the amount in millimeters.
 pub fn Wish.loose_places(self, garment: Garment, size: LabelSize) -> List<(Measure, Int)> {
   @given_for(garment)
-    .map(((measure, length)) => (measure, sizing.span(garment.maker, size, measure).least - length))
+    .map(((measure, length)) => (measure, charts.span(garment.maker, size, measure).least - length))
     .filter(((_, spare)) => spare > 60)
 }
 

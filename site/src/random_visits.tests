@@ -2,7 +2,7 @@
 import random { Rng }
 import test_tabs
 import ./model { facet_names }
-import ./rules/sizing { Measure }
+import ./rules/bodies { Measure }
 import ./shopper { orders }
 import ./visits { Step, Visit }
 

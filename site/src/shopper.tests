@@ -1,8 +1,8 @@
 // A model of what the page remembers, written from the README: the filters, the order, the
 // browser's history, what's been typed, what's been chosen on the cards and what's in the tray.
 import ./model { Wish }
+import ./rules/bodies { Measure }
 import ./rules/garments { Color, Garment, LabelSize, Variant }
-import ./rules/sizing { Measure }
 
 pub const orders: List<Text> = ["Featured", "Price, low to high", "Price, high to low"]
 

@@ -1,10 +1,10 @@
 // Takes the same steps on the page and in the model, and compares the two after each one.
 import test_tabs { BrowserTab, css, open_tab }
 import ./model { facet_names }
+import ./rules/bodies { Measure }
 import ./rules/catalog
 import ./rules/garments { Color, Garment, LabelSize }
 import ./rules/showing { Order }
-import ./rules/sizing { Measure }
 import ./shopper { Card, Place, Shopper }
 import ./views/reading { checkbox, total }
 

@@ -1,5 +1,5 @@
 // What's in the three fields, and what a change of unit does to it.
-import ./sizing { Body, Measure }
+import ./bodies { Body, Measure }
 import ./units { Unit }
 
 // What's been typed stays in its field as it is, even while it isn't a measurement.

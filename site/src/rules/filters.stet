@@ -1,7 +1,10 @@
 // What a shopper has asked for, and what it means for a variant to meet that.
+import ./bodies { Body }
 import ./facets { Facet, Tick, is_true_of }
+import ./fittings { Fitting }
 import ./garments { Garment, Variant }
-import ./sizing { Body, Fitting, Leeway, Room }
+import ./rooms { Leeway, Room }
+import ./size_rule
 
 pub data Filters { ticks: List<Tick> = [], body: Body = Body {}, leeway: Leeway = Leeway {} }
 
@@ -10,7 +13,7 @@ pub data Filters { ticks: List<Tick> = [], body: Body = Body {}, leeway: Leeway 
 // facet that has any ticks, one of those ticks describes it.
 pub spec fn meets(filters: Filters, garment: Garment, variant: Variant) -> Bool {
   variant.stock > 0
-    and sizing.is_their_size(filters.body, filters.leeway, garment, variant.size)
+    and size_rule.is_their_size(filters.body, filters.leeway, garment, variant.size)
     and every facet: Facet { meets_facet(filters.ticks, facet, garment, variant) }
 }
 
@@ -19,12 +22,12 @@ pub spec fn meets_facet(ticks: [Tick], facet: Facet, garment: Garment, variant: 
     or any tick in ticks { tick.facet() == facet and is_true_of(tick, garment, variant) }
 }
 
-pub fn Filters.fitting(self, garment: Garment) -> Fitting { @body.fitting(@leeway, garment) }
+pub fn Filters.fitting(self, garment: Garment) -> Fitting { Fitting.of(@body, @leeway, garment) }
 
 pub fn Filters.matching_variants(self, garment: Garment) -> List<Variant> {
   claim result == garment.variants.filter(variant => meets(self, garment, variant))
 
-  proof sizing.fitting_finds_their_size(@body, @leeway, garment)
+  proof fittings.fitting_finds_their_size(@body, @leeway, garment)
   sizes = @fitting(garment).sizes()
   garment.variants.filter(
     variant => variant.stock > 0

@@ -1,6 +1,8 @@
 // Says in a few words how a size would fit, or why none would.
+import ./bodies { Measure }
+import ./charts
+import ./fittings { Ease, Fitting, is_tight }
 import ./garments { LabelSize }
-import ./sizing { Ease, Fitting, Measure, is_tight }
 import ./units { Unit }
 
 pub type Verdict = unknown | good | loose | poor
@@ -8,11 +10,11 @@ pub data Note { verdict: Verdict, text: Text }
 
 pub fn describe(fitting: Fitting, size: LabelSize, unit: Unit) -> Note {
   claim (result.verdict == :unknown) == not fitting.is_measured()
-  claim (result.verdict == :poor) == not sizing.is_wearable(fitting, size)
+  claim (result.verdict == :poor) == not fittings.is_wearable(fitting, size)
   claim result.text.starts_with("Fits") == (result.verdict == :good)
   claim result.text.starts_with("Loose by") == (result.verdict == :loose)
   claim (result.verdict == :loose)
-    == (sizing.is_wearable(fitting, size)
+    == (fittings.is_wearable(fitting, size)
       and any measure: Measure { fitting.ease(size, measure) == :loose })
   claim result.text.starts_with("Too tight")
     == any measure: Measure { fitting.ease(size, measure) == :tight }
@@ -20,7 +22,7 @@ pub fn describe(fitting: Fitting, size: LabelSize, unit: Unit) -> Note {
     == (result.text.starts_with("Too tight") or result.text.starts_with("Too loose"))
 
   missing = Measure.all.filter(
-    measure => sizing.depends_on(fitting.cut, measure) and fitting.length(measure) is none
+    measure => bodies.depends_on(fitting.cut, measure) and fitting.length(measure) is none
   )
   if not fitting.is_measured() {
     return Note { verdict: :unknown, text: "Add your {names(missing, "or")} to check the fit" }
@@ -55,7 +57,7 @@ const remarks: List<(Ease, Verdict, Text)> = [
 data Misfit { size: LabelSize, ease: Ease, places: List<Measure> }
 
 fn misfit(fitting: Fitting) -> Misfit {
-  claim result.places.is_empty() == any size: LabelSize { sizing.is_wearable(fitting, size) }
+  claim result.places.is_empty() == any size: LabelSize { fittings.is_wearable(fitting, size) }
   claim every measure: Measure {
     result.places.has(measure) == (fitting.ease(result.size, measure) == result.ease)
   }
@@ -68,7 +70,7 @@ fn misfit(fitting: Fitting) -> Misfit {
 
   claim every size: LabelSize { Int(size) >= Int(result.size) or is_tight(fitting, size) }
 
-  proof sizing.charts_rise(fitting.maker)
+  proof charts.charts_rise(fitting.maker)
   (size, ease): (LabelSize, Ease) = if fitting.smallest_not_tight() is some(it) {
     (it, :too_loose)
   } else {
@@ -80,7 +82,7 @@ fn misfit(fitting: Fitting) -> Misfit {
 
 // Returns none if there is a size.
 pub fn why_no_size(fitting: Fitting, unit: Unit) -> Text? {
-  claim (result is none) == any size: LabelSize { sizing.is_wearable(fitting, size) }
+  claim (result is none) == any size: LabelSize { fittings.is_wearable(fitting, size) }
 
   Misfit { size, ease, places } = misfit(fitting)
   if places.is_empty() { return none }

@@ -1,4 +1,5 @@
-import ./sizing { Body, Cut, Leeway, Millimeters, Room }
+import ./bodies { Body, Cut, Millimeters }
+import ./rooms { Leeway, Room }
 
 const twelve_everywhere = Leeway { chest: :twelve, waist: :twelve, hips: :twelve }
 

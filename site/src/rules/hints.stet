@@ -1,9 +1,12 @@
 // What the page says about the garments that it doesn't show.
+import ./bodies { Body }
 import ./facets { Facet, Tick }
 import ./filters { Filters, meets_facet }
+import ./fittings
 import ./garments { Garment }
 import ./results { appears }
-import ./sizing { Body, Room, is_their_size }
+import ./rooms { Room }
+import ./size_rule { is_their_size }
 
 // Counts the garments that a shop would wrongly list if it tried each facet by itself. The
 // shopper's size counts as one more facet.
@@ -45,7 +48,7 @@ fn is_made_in_their_size(filters: Filters, garment: Garment) -> Bool {
     is_their_size(filters.body, filters.leeway, garment, variant.size)
   }
 
-  proof sizing.fitting_finds_their_size(filters.body, filters.leeway, garment)
+  proof fittings.fitting_finds_their_size(filters.body, filters.leeway, garment)
   sizes = filters.fitting(garment).sizes()
   garment.variants.any(variant => sizes.has(variant.size))
 }

@@ -1,5 +1,6 @@
+import ./bodies { Body }
+import ./rooms { Leeway }
 import ./samples { small_catalog }
-import ./sizing { Body, Leeway }
 
 fn misses(ticks: List<Tick>, body: Body = Body {}) -> Size {
   near_misses(small_catalog(), Filters { ticks, body })
@@ -39,7 +40,7 @@ test "a way out keeps the measurements" {
   expect ways_out(small_catalog(), filters) == [WayOut { facet: :fabric, garments: 1 }]
 }
 
-fn offer_for(waist: sizing.Millimeters, leeway: Leeway = Leeway {}) -> RoomOffer? {
+fn offer_for(waist: bodies.Millimeters, leeway: Leeway = Leeway {}) -> RoomOffer? {
   // These hips need the pants in M, whose waist begins at 76 cm.
   filters = Filters { ticks: [:kind(:pants)], body: Body { waist, hips: 1000 }, leeway }
   room_offer(small_catalog(), filters)

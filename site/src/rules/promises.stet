@@ -1,14 +1,18 @@
 // What a shopper can rely on, in their terms. These are proved for every catalog and every filter.
+import ./bodies { Measure }
+import ./charts
 import ./counts { exact_count }
 import ./facets { Tick, is_true_of }
 import ./filters { Filters, meets }
 import ./fit_notes
+import ./fittings { Fitting }
 import ./garments { Color, Garment, LabelSize, Variant }
 import ./hints
 import ./products { Sku }
 import ./results { Listing, appears, find }
+import ./rooms { Leeway }
 import ./showing { Choice, Order, card_variant }
-import ./sizing { Fitting, Leeway, Measure, allowed }
+import ./size_rule { allowed }
 import ./units { Unit }
 
 // The complaint in the brief: whatever else is asked for, one color and one size never bring up
@@ -38,8 +42,8 @@ pub proof fn blue_and_medium_means_both(
 pub proof fn nothing_listed_is_tight_or_too_loose(catalog: [Garment], filters: Filters) {
   claim every listing in find(catalog, filters) {
     every variant in listing.matches {
-      sizing.is_wearable(filters.fitting(listing.garment), variant.size)
-        and sizing.can_wear(filters.body, filters.leeway, listing.garment, variant.size)
+      fittings.is_wearable(filters.fitting(listing.garment), variant.size)
+        and size_rule.can_wear(filters.body, filters.leeway, listing.garment, variant.size)
     }
   }
 }
@@ -61,7 +65,7 @@ pub proof fn fits_means_6_cm_to_spare_at_most(fitting: Fitting, size: LabelSize,
   claim if fit_notes.describe(fitting, size, unit) returns note and note.text.starts_with("Fits") {
     every measure: Measure {
       if fitting.length(measure) is some(length) {
-        cell = sizing.span(fitting.maker, size, measure)
+        cell = charts.span(fitting.maker, size, measure)
         cell.least - 60 <= length <= cell.most
       }
     }
@@ -85,9 +89,9 @@ pub proof fn one_size_up_is_true(catalog: [Garment], filters: Filters) {
     every variant in listing.matches {
       listing.is_size_up(variant)
         == (filters.leeway.next_size_up
-          and sizing.is_measured_for(body, listing.garment)
+          and size_rule.is_measured_for(body, listing.garment)
           and any own: LabelSize {
-            sizing.is_smallest_wearable(body, filters.leeway, listing.garment, own)
+            size_rule.is_smallest_wearable(body, filters.leeway, listing.garment, own)
               and Int(variant.size) == Int(own) + 1
           })
     }
@@ -158,7 +162,7 @@ pub proof fn no_near_miss_is_listed(catalog: [Garment], filters: Filters) {
 pub proof fn every_near_miss_is_made_to_fit(filters: Filters, garment: Garment) {
   require hints.is_near_miss(filters, garment)
   claim any variant in garment.variants {
-    sizing.can_wear(filters.body, filters.leeway, garment, variant.size)
+    size_rule.can_wear(filters.body, filters.leeway, garment, variant.size)
   }
 }
 

@@ -1,7 +1,8 @@
 // Which garments appear.
 import ./filters { Filters, meets }
+import ./fittings
 import ./garments { Garment, LabelSize, Variant }
-import ./sizing
+import ./size_rule
 
 // A garment that appears, with just those of its variants that meet the filters. It has the
 // shopper's own size if a measurement that they've given matters, even if that size has sold out.
@@ -41,11 +42,11 @@ pub fn find(catalog: [Garment], filters: Filters) -> List<Listing> {
 fn own_size_in(filters: Filters, garment: Garment) -> LabelSize? {
   claim every size: LabelSize {
     (result == size)
-      == (sizing.is_measured_for(filters.body, garment)
-        and sizing.is_smallest_wearable(filters.body, filters.leeway, garment, size))
+      == (size_rule.is_measured_for(filters.body, garment)
+        and size_rule.is_smallest_wearable(filters.body, filters.leeway, garment, size))
   }
 
-  proof sizing.fitting_finds_their_size(filters.body, filters.leeway, garment)
+  proof fittings.fitting_finds_their_size(filters.body, filters.leeway, garment)
   fitting = filters.fitting(garment)
   if fitting.is_measured() { fitting.best_size() } else { none }
 }

@@ -1,6 +1,6 @@
+import ./bodies { Body }
 import ./facets { Tick }
 import ./samples { small_catalog }
-import ./sizing { Body }
 
 fn ids_found(ticks: List<Tick>) -> List<Int> {
   find(small_catalog(), Filters { ticks }).map(listing => listing.garment.id)

@@ -1,6 +1,7 @@
+import ./bodies { Body }
 import ./filters { Filters }
+import ./rooms { Leeway }
 import ./samples { small_catalog, variant }
-import ./sizing { Body, Leeway }
 
 test "a card shows its cheapest match until something else is chosen" {
   shirt = results.find(small_catalog(), Filters {})[1]

@@ -1,6 +1,6 @@
 // Reads and writes lengths in the shopper's unit.
 import unicode
-import ./sizing { Millimeters }
+import ./bodies { Millimeters }
 
 pub table Unit | symbol: Str | micrometers: Int | accepts: Str {
   centimeters  | "cm"        | 10_000           | "50 to 200 cm"

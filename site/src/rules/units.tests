@@ -1,5 +1,5 @@
 import sim
-import ./sizing { Millimeters }
+import ./bodies { Millimeters }
 
 test "lengths are read as people write them" {
   expect Unit.centimeters.read(each("92.5", " 92,5 ", "92.5 CM", "92.50")) == 925

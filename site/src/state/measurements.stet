@@ -2,8 +2,9 @@
 import json { Json }
 import storage
 import widgets/toasts
+import ../rules/bodies { Body, Measure }
 import ../rules/entries { Entries }
-import ../rules/sizing { Body, Leeway, Measure, Room }
+import ../rules/rooms { Leeway, Room }
 import ../rules/units { Unit }
 
 data Saved { body: Body = Body {}, unit: Unit = :centimeters, leeway: Leeway = Leeway {} }

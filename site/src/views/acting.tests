@@ -1,6 +1,6 @@
 // Helpers that take steps on the page. Those that read it back are in reading.tests.
 import test_tabs { BrowserTab, open_tab }
-import ../rules/sizing { Measure }
+import ../rules/bodies { Measure }
 
 // Types the chest, the waist and the hips, or as many of them as are given.
 pub fn fill_in(tab: BrowserTab, texts: [Str]) {

@@ -1,9 +1,9 @@
 import ../art/drawing { Drawing }
+import ../rules/bodies { Body }
 import ../rules/garments { LabelSize, Variant }
 import ../rules/products { Product }
 import ../rules/results { Listing }
 import ../rules/showing { Choice }
-import ../rules/sizing { Body }
 import ../state/favorites
 import ../state/place
 import ../state/shop

@@ -2,9 +2,11 @@
 import fields
 import extra/data_table
 import widgets/menus
+import ../rules/bodies { Body, Cut, Measure }
 import ../rules/fit_notes
+import ../rules/fittings { Fitting }
 import ../rules/garments { Maker }
-import ../rules/sizing { Body, Cut, Fitting, Measure, Room }
+import ../rules/rooms { Room }
 import ../rules/units { Unit }
 import ../state/measurements
 import ./parts { is_repeat }

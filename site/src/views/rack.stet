@@ -1,8 +1,8 @@
 // The results: how many there are, their order, and their cards.
 import icons { Icon }
+import ../rules/bodies { Body }
 import ../rules/hints
 import ../rules/showing { Order }
-import ../rules/sizing { Body }
 import ../state/measurements
 import ../state/shop
 import ./card { Card }

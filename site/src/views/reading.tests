@@ -1,7 +1,7 @@
 // Helpers that read the page back, or name a part of it. Those that act on it are in acting.tests.
 import test_tabs { BrowserTab, css }
+import ../rules/bodies { Measure }
 import ../rules/garments { Color }
-import ../rules/sizing { Measure }
 
 // Reads the parts that a selector picks out of one garment's card.
 pub fn on_card(tab: BrowserTab, name: Str, parts: Str) -> List<Text> {

@@ -1,8 +1,9 @@
 // A maker's chart for the measurements that matter to a garment, with the shopper's marked on it.
 import fields
 import extra/data_table
+import ../rules/bodies { Measure }
+import ../rules/charts
 import ../rules/garments { Garment, LabelSize }
-import ../rules/sizing { Measure }
 import ../state/measurements
 import ../state/shop
 
@@ -13,7 +14,7 @@ pub view SizeChart(garment: Garment) {
   live unit = measurements.unit
   live fitting = shop.wanted.fitting(garment)
   live rows = Measure.all
-    .filter(measure => sizing.depends_on(@fitting.cut, measure))
+    .filter(measure => bodies.depends_on(@fitting.cut, measure))
     .map(measure => MeasureRow { measure })
   live columns = [data_table.column("measure", "Body ({@unit.symbol})", sortable: false)]
     + LabelSize.all.map(size => data_table.column(size.name, size.label, has_data: false))
@@ -22,7 +23,7 @@ pub view SizeChart(garment: Garment) {
   <data_table.Table table={@table} label="Size chart" cards={false} class="quiet-table size-chart">
     view cell(row, field) {
       if LabelSize.from_name(field) is some(size) {
-        span = sizing.span(garment.maker, size, row.measure)
+        span = charts.span(garment.maker, size, row.measure)
         range = "{@unit.write(span.least)}–{@unit.write(span.most)}"
         if @fitting.ease(size, row.measure) == :right { <mark>{range}</mark> } else { {range} }
       } else {

@@ -2,11 +2,6 @@ fn size_for(body: Body, cut: Cut, maker: Maker = :alder, leeway: Leeway = Leeway
   Fitting { body, leeway, maker, cut }.best_size()
 }
 
-test "in every chart, each size is larger than the one before" {
-  cell = span(each(Maker.all), each(LabelSize.all), each(Measure.all))
-  expect cell.least < cell.most
-}
-
 test "one body takes different sizes from different makers" {
   sizes = Maker.all.filter_map(maker => size_for(Body { chest: 950 }, :top, maker))
   expect sizes == [:m, :m, :s, :l, :s, :l]

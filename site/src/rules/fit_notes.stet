@@ -10,12 +10,11 @@ pub data Note { verdict: Verdict, text: Text }
 
 pub fn describe(fitting: Fitting, size: LabelSize, unit: Unit) -> Note {
   claim (result.verdict == :unknown) == not fitting.is_measured()
-  claim (result.verdict == :poor) == not fittings.is_wearable(fitting, size)
+  claim (result.verdict == :poor) == not fitting.accepts(size)
   claim result.text.starts_with("Fits") == (result.verdict == :good)
   claim result.text.starts_with("Loose by") == (result.verdict == :loose)
   claim (result.verdict == :loose)
-    == (fittings.is_wearable(fitting, size)
-      and any measure: Measure { fitting.ease(size, measure) == :loose })
+    == (fitting.accepts(size) and any measure: Measure { fitting.ease(size, measure) == :loose })
   claim result.text.starts_with("Too tight")
     == any measure: Measure { fitting.ease(size, measure) == :tight }
   claim (result.verdict == :poor)
@@ -57,7 +56,7 @@ const remarks: List<(Ease, Verdict, Text)> = [
 data Misfit { size: LabelSize, ease: Ease, places: List<Measure> }
 
 fn misfit(fitting: Fitting) -> Misfit {
-  claim result.places.is_empty() == any size: LabelSize { fittings.is_wearable(fitting, size) }
+  claim result.places.is_empty() == any size: LabelSize { fitting.accepts(size) }
   claim every measure: Measure {
     result.places.has(measure) == (fitting.ease(result.size, measure) == result.ease)
   }
@@ -82,7 +81,7 @@ fn misfit(fitting: Fitting) -> Misfit {
 
 // Returns none if there is a size.
 pub fn why_no_size(fitting: Fitting, unit: Unit) -> Text? {
-  claim (result is none) == any size: LabelSize { fittings.is_wearable(fitting, size) }
+  claim (result is none) == any size: LabelSize { fitting.accepts(size) }
 
   Misfit { size, ease, places } = misfit(fitting)
   if places.is_empty() { return none }

@@ -1,10 +1,11 @@
 import ./bodies { Body, Cut, Millimeters }
 import ./rooms { Leeway, Room }
+import ./samples { fitting_for }
 
 const twelve_everywhere = Leeway { chest: :twelve, waist: :twelve, hips: :twelve }
 
 test "a note names the worst of the fit, and where that is" {
-  fitting = Fitting { body: Body { chest: 900, waist: 780, hips: 1010 }, maker: :alder, cut: :full }
+  fitting = fitting_for(Body { chest: 900, waist: 780, hips: 1010 }, :full)
   expect describe(fitting, :s, :centimeters)
     == Note { verdict: :poor, text: "Too tight at the waist and hips" }
   expect describe(fitting, :m, :centimeters)
@@ -14,7 +15,7 @@ test "a note names the worst of the fit, and where that is" {
 }
 
 test "a note says only what was measured" {
-  fitting = Fitting { body: Body { chest: 950 }, maker: :alder, cut: :full }
+  fitting = fitting_for(Body { chest: 950 }, :full)
   expect describe(fitting, :m, :centimeters).text == "Fits your chest"
   expect describe(Fitting { ..fitting, cut: :bottom }, :m, :centimeters)
     == Note { verdict: :unknown, text: "Add your waist or hips to check the fit" }
@@ -30,8 +31,7 @@ test "a note changes at the very millimeter where the fit does" {
     (980, "Fits your chest"),
     (981, "Too tight at the chest"),
   )
-  expect describe(Fitting { body: Body { chest }, maker: :alder, cut: :top }, :m, :centimeters).text
-    == text
+  expect describe(fitting_for(Body { chest }, :top), :m, :centimeters).text == text
 }
 
 // A note's first words, with a chest, a waist and hips that each get them in that same M.
@@ -61,7 +61,7 @@ test "a note names just the places that matter and fit worst, with or without mo
   (cut, from, to) = each((Cut.top, 0, 2), (Cut.bottom, 1, 3), (Cut.full, 0, 3))
   lengths = List.filled_by(3, at => ladder[ranks[at]].lengths[at])
   body = Body { chest: lengths[0], waist: lengths[1], hips: lengths[2] }
-  text = describe(Fitting { body, leeway, maker: :alder, cut }, :m, :centimeters).text
+  text = describe(fitting_for(body, cut, leeway: leeway), :m, :centimeters).text
   worst = ranks[from..to].max() else panic("every cut has measurements")
   expect text.starts_with(ladder[worst].opening)
   for at, place in ["chest", "waist", "hips"] {
@@ -80,20 +80,14 @@ test "with more room, a note still changes at the very millimeter where the fit 
     (:eighteen, 739, :poor, "Too loose at the chest"),
     (:eighteen, 981, :poor, "Too tight at the chest"),
   )
-  fitting = Fitting {
-    body: Body { chest },
-    leeway: Leeway { chest: room },
-    maker: :alder,
-    cut: :top,
-  }
-
+  fitting = fitting_for(Body { chest }, :top, leeway: Leeway { chest: room })
   expect describe(fitting, :m, :centimeters) == Note { verdict, text }
 }
 
 test "a loose note gives each amount, in order and in the chosen unit" {
   // That M begins at 92, 76 and 98 cm.
   body = Body { chest: 830, waist: 685, hips: 870 }
-  fitting = Fitting { body, leeway: twelve_everywhere, maker: :alder, cut: :full }
+  fitting = fitting_for(body, :full, leeway: twelve_everywhere)
   expect describe(fitting, :m, :centimeters).text
     == "Loose by 9 cm at the chest, 7.5 cm at the waist and 11 cm at the hips"
   expect describe(Fitting { ..fitting, cut: :bottom }, :m, :inches).text
@@ -102,12 +96,7 @@ test "a loose note gives each amount, in order and in the chosen unit" {
 
 test "the reason for no size names just the places that are beyond their room" {
   // The waist needs Fjellby's 2XL, which begins at 116 cm for both the chest and the hips.
-  fitting = Fitting {
-    body: Body { chest: 1070, waist: 1020, hips: 1050 },
-    maker: :fjellby,
-    cut: :full,
-  }
-
+  fitting = fitting_for(Body { chest: 1070, waist: 1020, hips: 1050 }, :full, :fjellby)
   expect why_no_size(fitting, :centimeters)
     == "2XL would be loose by 9 cm at the chest and 11 cm at the hips"
   expect why_no_size(Fitting { ..fitting, leeway: Leeway { chest: :twelve } }, :inches)
@@ -120,11 +109,11 @@ test "if every size is tight, the reason is where the largest is, even if it's l
     (Body { chest: 600, waist: 1141 }, "3XL is too tight at the waist"),
     (Body { chest: 1301, waist: 1140, hips: 1361 }, "3XL is too tight at the chest and hips"),
   )
-  expect why_no_size(Fitting { body, maker: :alder, cut: :full }, :centimeters) == text
+  expect why_no_size(fitting_for(body, :full), :centimeters) == text
 }
 
 test "a body below the chart is told about the smallest size, and one that isn't measured nothing" {
-  fitting = Fitting { body: Body { chest: 739 }, maker: :alder, cut: :top }
+  fitting = fitting_for(Body { chest: 739 }, :top)
   expect why_no_size(fitting, :centimeters) == "XS would be loose by 6.1 cm at the chest"
   expect why_no_size(Fitting { ..fitting, cut: :bottom }, :centimeters) is none
 }

@@ -7,9 +7,9 @@ import ./size_rule {
   allowed, can_wear, given, is_measured_for, is_smallest_wearable, is_their_size, matters,
 }
 
-// A size still fits if it's cut for a body that's this many centimeters larger. Without that
-// allowance, anyone whose chest and hips are in different rows of a chart could never buy a dress.
-pub const spare_centimeters = 6
+// With up to this much to spare a note says "Fits", and with more it says "Loose by". Which sizes
+// are listed goes by the shopper's Room, which is never less than this.
+const spare_centimeters = 6
 
 // A size that's loose no longer fits, but is within the room that the shopper allows.
 pub type Ease = tight | right | roomy | loose | too_loose
@@ -22,7 +22,7 @@ fn ease_in(cell: Span, length: Millimeters, room: Room) -> Ease {
 }
 
 // A body, held against one maker's chart for one cut.
-pub data Fitting { body: Body, leeway: Leeway = Leeway {}, maker: Maker, cut: Cut }
+pub data Fitting { body: Body, leeway: Leeway, maker: Maker, cut: Cut }
 
 pub fn Fitting.of(body: Body, leeway: Leeway, garment: Garment) -> Fitting {
   claim result.body == body and result.leeway == leeway and result.maker == garment.maker
@@ -71,6 +71,19 @@ fn Fitting.is_anywhere(self, size: LabelSize, ease: Ease) -> Bool {
   Measure.all.any(measure => @ease(size, measure) == ease)
 }
 
+// Whether a size is wearable by this code's own lengths and ranges, so it's no independent check.
+// That's size_rule.can_wear, which needs a garment. A Fitting has none, so its claims use this, and
+// fitting_finds_their_size proves that the two agree.
+pub spec fn Fitting.accepts(self, size: LabelSize) -> Bool {
+  every measure: Measure {
+    if depends_on(@cut, measure) and @body.get(measure) is some(length) {
+      span(@maker, size, measure).least - 10 * allowed(@leeway, measure)
+        <= length
+        <= span(@maker, size, measure).most
+    }
+  }
+}
+
 pub spec fn is_tight(fitting: Fitting, size: LabelSize) -> Bool {
   any measure: Measure { fitting.ease(size, measure) == :tight }
 }
@@ -86,17 +99,17 @@ pub fn Fitting.smallest_not_tight(self) -> LabelSize? {
 
 // The smallest size that's tight nowhere, unless that one is too loose somewhere.
 pub fn Fitting.best_size(self) -> LabelSize? {
-  claim if result is some(size) { is_wearable(self, size) }
+  claim if result is some(size) { @accepts(size) }
 
   // Nobody is told that there's no size for them, or sent to a larger one, when this one would do.
   claim every size: LabelSize {
-    if is_wearable(self, size) { result is some(best) and Int(best) <= Int(size) }
+    if @accepts(size) { result is some(best) and Int(best) <= Int(size) }
   }
 
   // Charts only rise, so if the first size that isn't tight is too loose, so are the larger ones.
   proof charts_rise(@maker)
   prove every other: LabelSize {
-    is_wearable(self, other) == not (@is_anywhere(other, :tight) or @is_anywhere(other, :too_loose))
+    @accepts(other) == not (@is_anywhere(other, :tight) or @is_anywhere(other, :too_loose))
   }
 
   size = try @smallest_not_tight()
@@ -110,7 +123,7 @@ pub fn Fitting.sizes(self) -> List<LabelSize> {
       == (not @is_measured()
         or (@best_size() is some(best)
           and (size == best
-            or (@leeway.next_size_up and Int(size) == Int(best) + 1 and is_wearable(self, size)))))
+            or (@leeway.next_size_up and Int(size) == Int(best) + 1 and @accepts(size)))))
   }
 
   if not @is_measured() { return LabelSize.all }
@@ -120,22 +133,11 @@ pub fn Fitting.sizes(self) -> List<LabelSize> {
   if @is_anywhere(larger, :too_loose) { [best] } else { [best, larger] }
 }
 
-// No measurement that matters is over what the chart gives for the size, or further under
-// than its room.
-pub spec fn is_wearable(fitting: Fitting, size: LabelSize) -> Bool {
-  every measure: Measure {
-    if depends_on(fitting.cut, measure) and fitting.body.get(measure) is some(length) {
-      span(fitting.maker, size, measure).least - 10 * allowed(fitting.leeway, measure)
-        <= length
-        <= span(fitting.maker, size, measure).most
-    }
-  }
-}
-
+// For any garment, the code above gives just what the independent rule does.
 pub proof fn fitting_finds_their_size(body: Body, leeway: Leeway, garment: Garment) {
   spec fitting = Fitting.of(body, leeway, garment)
   claim every size: LabelSize {
-    is_wearable(fitting, size) == can_wear(body, leeway, garment, size)
+    fitting.accepts(size) == can_wear(body, leeway, garment, size)
   }
 
   claim fitting.is_measured() == is_measured_for(body, garment)

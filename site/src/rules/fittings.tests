@@ -1,5 +1,7 @@
+import ./samples { fitting_for }
+
 fn size_for(body: Body, cut: Cut, maker: Maker = :alder, leeway: Leeway = Leeway {}) -> LabelSize? {
-  Fitting { body, leeway, maker, cut }.best_size()
+  fitting_for(body, cut, maker, leeway).best_size()
 }
 
 test "one body takes different sizes from different makers" {
@@ -17,7 +19,7 @@ test "only the measurements that a garment covers matter" {
   expect size_for(body, :top) == :s
   expect size_for(body, :bottom) == :m
   expect size_for(body, :full) == :m
-  expect not Fitting { body: Body { chest: 920 }, maker: :alder, cut: :bottom }.is_measured()
+  expect not fitting_for(Body { chest: 920 }, :bottom).is_measured()
 }
 
 test "sizing up may leave 6 cm to spare, and no more" {
@@ -51,7 +53,7 @@ test "more room never moves a size that fits, or lets a tight one through" {
 
 fn sizes_up_for(chest: Millimeters, room: Room) -> List<LabelSize> {
   leeway = Leeway { chest: room, next_size_up: true }
-  Fitting { body: Body { chest }, leeway, maker: :alder, cut: :top }.sizes()
+  fitting_for(Body { chest }, :top, leeway: leeway).sizes()
 }
 
 test "the next size up counts only while it's wearable, and the one after it never does" {

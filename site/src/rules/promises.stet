@@ -42,7 +42,7 @@ pub proof fn blue_and_medium_means_both(
 pub proof fn nothing_listed_is_tight_or_too_loose(catalog: [Garment], filters: Filters) {
   claim every listing in find(catalog, filters) {
     every variant in listing.matches {
-      fittings.is_wearable(filters.fitting(listing.garment), variant.size)
+      filters.fitting(listing.garment).accepts(variant.size)
         and size_rule.can_wear(filters.body, filters.leeway, listing.garment, variant.size)
     }
   }

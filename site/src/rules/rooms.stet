@@ -2,7 +2,8 @@
 import ./bodies { Measure }
 import ./size_rule { allowed }
 
-// How far under a chart's range a measurement may be. The names are in centimeters.
+// How far under a chart's range a measurement may be. With no room at all, anyone whose chest and
+// hips are in different rows of a chart could never buy a dress. The names are in centimeters.
 pub table Room | millimeters: Int {
   six          | 60
   twelve       | 120

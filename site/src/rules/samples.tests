@@ -1,5 +1,8 @@
-// A catalog that's small enough to work out answers by hand.
+// Values for the rules' tests, and a catalog that's small enough to work out answers by hand.
+import ./bodies { Body, Cut }
+import ./fittings { Fitting }
 import ./garments { Color, Dollars, Garment, LabelSize, Maker, Style, Variant }
+import ./rooms { Leeway }
 
 pub fn variant(color: Color, size: LabelSize, price: Dollars = 50, stock: Size = 5) -> Variant {
   Variant { color, size, price, full_price: max(price, 50), stock }
@@ -15,6 +18,15 @@ pub fn garment(id: Int, style: Style, maker: Maker, variants: List<Variant>) -> 
     pattern: :plain,
     variants,
   }
+}
+
+pub fn fitting_for(
+  body: Body,
+  cut: Cut,
+  maker: Maker = :alder,
+  leeway: Leeway = Leeway {},
+) -> Fitting {
+  Fitting { body, leeway, maker, cut }
 }
 
 pub fn small_catalog() -> List<Garment> {

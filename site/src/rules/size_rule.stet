@@ -31,6 +31,7 @@ pub spec fn is_smallest_wearable(
   }
 }
 
+// No measurement that matters is over the chart's range, or further under it than its room.
 pub spec fn can_wear(body: Body, leeway: Leeway, garment: Garment, size: LabelSize) -> Bool {
   every measure: Measure {
     if matters(measure, garment) and given(body, measure) is some(length) {

@@ -69,7 +69,7 @@ pub fn suggest(catalog: [Garment], filters: Filters, phrase: Str) -> List<Sugges
   )
     + named.map(it => Suggestion.product(Product {
       garment: it.garment,
-      variant: showing.shown_variant(it),
+      variant: showing.cheapest_match(it),
     }))
 }
 

@@ -13,6 +13,11 @@ pub fn Choice.with_color(self, color: Color, shown: Variant) -> Choice {
   Choice { color, size: @size else shown.size }
 }
 
+// A size is chosen among those of the color that's showing, so that color is chosen with it.
+pub fn Choice.of_size(size: LabelSize, shown: Variant) -> Choice {
+  Choice { color: shown.color, size }
+}
+
 // Under Featured, a card on which nothing is chosen starts on a favorite, if one meets the filters.
 // The favorites are in the tray's order.
 pub fn card_variant(listing: Listing, choice: Choice, order: Order, favorites: [Sku]) -> Variant {
@@ -21,7 +26,7 @@ pub fn card_variant(listing: Listing, choice: Choice, order: Order, favorites: [
   spec follows_tray = choice == Choice {}
     and order == :featured
     and any sku in favorites { is_listed(listing, sku) }
-  claim if not follows_tray { result == shown_variant(listing, choice) }
+  claim if not follows_tray { result == closest_match(listing, choice) }
   claim if follows_tray {
     any at in 0..favorites.size {
       favorites[at]
@@ -38,7 +43,7 @@ pub fn card_variant(listing: Listing, choice: Choice, order: Order, favorites: [
     }
   }
 
-  shown_variant(listing, choice)
+  closest_match(listing, choice)
 }
 
 spec fn is_listed(listing: Listing, sku: Sku) -> Bool {
@@ -46,9 +51,11 @@ spec fn is_listed(listing: Listing, sku: Sku) -> Bool {
     and any variant in listing.matches { variant.color == sku.color and variant.size == sku.size }
 }
 
-// The chosen color comes first, then the chosen size, and then the lowest price. A tie goes to the
-// smaller size if the shopper has a size of their own, and otherwise to the nearest to medium.
-pub fn shown_variant(listing: Listing, choice: Choice = Choice {}) -> Variant {
+// What a sort by price goes by, and what the search offers.
+pub fn cheapest_match(listing: Listing) -> Variant { closest_match(listing, Choice {}) }
+
+// The chosen color comes first, then the chosen size, and then the lowest price.
+fn closest_match(listing: Listing, choice: Choice) -> Variant {
   claim listing.matches.has(result)
   claim if choice == Choice {} {
     every other in listing.matches { result.price <= other.price }
@@ -77,13 +84,18 @@ pub fn shown_variant(listing: Listing, choice: Choice = Choice {}) -> Variant {
     }
   }
 
-  favored: LabelSize = if listing.own_size is none { :m } else { :xs }
   best = listing.matches.min_by(variant => {
-    distance = (Int(variant.size) - Int(favored)).abs()
-    (choice.color != variant.color, choice.size != variant.size, variant.price, distance)
+    rank = rank_in_a_tie(listing, variant.size)
+    (choice.color != variant.color, choice.size != variant.size, variant.price, rank)
   })
 
   best else panic("a listing always has a match")
+}
+
+// A tie in price goes to the smaller size if the shopper has a size of their own, and otherwise to
+// the nearest to medium.
+fn rank_in_a_tie(listing: Listing, size: LabelSize) -> Int {
+  if listing.own_size is none { (Int(size) - Int(LabelSize.m)).abs() } else { Int(size) }
 }
 
 spec fn are_equally_chosen(choice: Choice, a: Variant, b: Variant) -> Bool {
@@ -126,8 +138,8 @@ pub fn in_order(listings: [Listing], order: Order) -> List<Listing> {
 
   listings.sorted_by(listing => match order {
     :featured => 0
-    :cheapest => shown_variant(listing).price
-    :dearest => -shown_variant(listing).price
+    :cheapest => cheapest_match(listing).price
+    :dearest => -cheapest_match(listing).price
   })
 }
 

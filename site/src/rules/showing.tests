@@ -5,10 +5,10 @@ import ./samples { small_catalog, variant }
 
 test "a card shows its cheapest match until something else is chosen" {
   shirt = results.find(small_catalog(), Filters {})[1]
-  expect shown_variant(shirt) == variant(:blue, :l)
-  expect shown_variant(shirt, Choice { size: :m }) == variant(:blue, :m, price: 80)
-  expect shown_variant(shirt, Choice { color: :red, size: :m }) == variant(:red, :l)
-  expect shown_variant(shirt, Choice { color: :pink }) == variant(:blue, :l)
+  expect cheapest_match(shirt) == variant(:blue, :l)
+  expect closest_match(shirt, Choice { size: :m }) == variant(:blue, :m, price: 80)
+  expect closest_match(shirt, Choice { color: :red, size: :m }) == variant(:red, :l)
+  expect closest_match(shirt, Choice { color: :pink }) == variant(:blue, :l)
 }
 
 test "cards are sorted by the price that matches, and not by the garment's lowest" {
@@ -38,18 +38,18 @@ fn listing_for_a_small_chest(style: garments.Style, variants: List<Variant>) -> 
 test "a tie in price goes to the smaller size, but only where a measurement matters" {
   (style, size) = each((garments.Style.tank, LabelSize.s), (:wide_pants, :m))
   listing = listing_for_a_small_chest(style, [variant(:red, :m), variant(:blue, :s)])
-  expect shown_variant(listing).size == size and not listing.is_size_up(shown_variant(listing))
+  expect cheapest_match(listing).size == size and not listing.is_size_up(cheapest_match(listing))
 }
 
 test "the size up is shown if it's cheaper or chosen" {
   tank = listing_for_a_small_chest(:tank, [variant(:red, :s), variant(:red, :m, price: 49)])
-  expect shown_variant(tank).size == :m and tank.is_size_up(shown_variant(tank))
-  expect not tank.is_size_up(shown_variant(tank, Choice { size: :s }))
+  expect cheapest_match(tank).size == :m and tank.is_size_up(cheapest_match(tank))
+  expect not tank.is_size_up(closest_match(tank, Choice { size: :s }))
 }
 
 test "the chart decides the size up, whatever is in stock" {
   tank = listing_for_a_small_chest(:tank, [variant(:red, :s, stock: 0), variant(:red, :m)])
-  expect tank.is_size_up(shown_variant(tank))
+  expect tank.is_size_up(cheapest_match(tank))
 
   // With this much room the L is wearable too, but it's two sizes up.
   filters = Filters {

@@ -83,7 +83,7 @@ view Sizes(listing: Listing, shown: Variant) {
           name="size-{@id}"
           aria-label="Show {listing.garment.name} in {size.label}"
           checked={size == shown.size}
-          on.change={shop.choose(@id, Choice { color: shown.color, size })}
+          on.change={shop.choose(@id, Choice.of_size(size, shown))}
         />
         {size.label}
       </label>

@@ -13,6 +13,9 @@ pub type Millimeters = Int where 500 <= it <= 2000
 
 pub data Body { chest: Millimeters? = none, waist: Millimeters? = none, hips: Millimeters? = none }
 
+// No measurement is given.
+pub fn Body.is_empty(self) -> Bool { self == Body {} }
+
 pub fn Body.get(self, measure: Measure) -> Millimeters? {
   match measure {
     :chest => @chest

@@ -1,6 +1,7 @@
-// What's in the three fields, and what a change of unit does to it.
+// What's in the three fields, which of it is ignored, and what a change of unit does to it.
 import ./bodies { Body, Measure }
 import ./units { Unit }
+import ./wording { listed }
 
 // What's been typed stays in its field as it is, even while it isn't a measurement.
 pub data Entries { body: Body, unit: Unit, typed: Map<Measure, Text> = Map() }
@@ -12,6 +13,16 @@ pub fn Entries.text(self, measure: Measure) -> Text {
 
 pub fn Entries.is_ignored(self, measure: Measure) -> Bool {
   @body.get(measure) is none and not @text(measure).is_blank()
+}
+
+pub fn Entries.ignored(self) -> List<Measure> { Measure.all.filter(it => @is_ignored(it)) }
+
+// As in "Chest and hips ignored. Enter 50 to 200 cm.", or none if no entry is ignored.
+pub fn Entries.warning(self) -> Text? {
+  ignored = @ignored()
+  first = try ignored.first()
+  names: List<Text> = ignored.map(it => if it == first { it.label } else { it.name })
+  "{listed(names, "and")} ignored. Enter {@unit.accepts}."
 }
 
 // If an ignored entry makes sense in the new unit, that unit was likely meant all along, so every

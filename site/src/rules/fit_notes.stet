@@ -4,6 +4,7 @@ import ./charts
 import ./fittings { Ease, Fitting, is_tight }
 import ./garments { LabelSize }
 import ./units { Unit }
+import ./wording { listed }
 
 pub type Verdict = unknown | good | loose | poor
 pub data Note { verdict: Verdict, text: Text }
@@ -102,11 +103,6 @@ fn amounts(fitting: Fitting, size: LabelSize, places: [Measure], unit: Unit) -> 
   listed(phrases, "and")
 }
 
-pub fn names(measures: [Measure], conjunction: Str) -> Text {
+fn names(measures: [Measure], conjunction: Str) -> Text {
   listed(measures.map(measure => measure.name), conjunction)
-}
-
-fn listed(words: [Text], conjunction: Str) -> Text {
-  last = words.size - 1
-  if last == 0 { words[0] } else { "{words[..last].join(", ")} {conjunction} {words[last]}" }
 }

@@ -1,5 +1,4 @@
 // What the page says about the garments that it doesn't show.
-import ./bodies { Body }
 import ./facets { Facet, Tick }
 import ./filters { Filters, meets_facet }
 import ./fittings
@@ -96,7 +95,7 @@ pub fn room_offer(catalog: [Garment], filters: Filters) -> RoomOffer? {
     }
   }
 
-  if filters.body == Body {} { return none }
+  if filters.body.is_empty() { return none }
   listed = count_listed(catalog, filters)
   for room in [Room.twelve, :eighteen] {
     garments = count_listed(catalog, filters.with_room(room))

@@ -10,6 +10,8 @@ import ../rules/units { Unit }
 data Saved { body: Body = Body {}, unit: Unit = :centimeters, leeway: Leeway = Leeway {} }
 Saved is Json
 
+const example = Body { chest: 950, waist: 780, hips: 1010 }
+
 var typed = Map<Measure, Text>()
 
 live saved = storage.slot("measurements", Saved {}, on.outside_change: @typed.clear())
@@ -19,7 +21,9 @@ pub live unit = @saved.value.unit
 pub live leeway = @saved.value.leeway
 
 live current = Entries { body: @body, unit: @unit, typed: @typed }
-pub live unreadable = Measure.all.filter(measure => @current.is_ignored(measure))
+pub live ignored = @current.ignored()
+pub live warning = @current.warning()
+pub live is_blank = @body.is_empty() and @ignored.is_empty()
 
 pub fn entry(measure: Measure) -> Text { @current.text(measure) }
 
@@ -37,7 +41,9 @@ pub fn raise_rooms(least: Room) { @saved.change(it => it.leeway = it.leeway.rais
 
 pub fn set_next_size_up(is_on: Bool) { @saved.change(it => it.leeway.next_size_up = is_on) }
 
-pub fn replace_all(new_body: Body, new_leeway: Leeway) {
+pub fn try_example() { replace_all(example, @leeway) }
+
+fn replace_all(new_body: Body, new_leeway: Leeway) {
   @typed.clear()
   @saved.change(it => {
     it.body = new_body
@@ -50,7 +56,7 @@ pub action forget() {
 
   (old_body, old_leeway) = (copy @body, copy @leeway)
   replace_all(Body {}, Leeway {})
-  if old_body == Body {} and old_leeway == Leeway {} { return }
+  if old_body.is_empty() and old_leeway == Leeway {} { return }
   if await toasts.show_with_button("Forgot your measurements.", "Undo") {
     replace_all(old_body, old_leeway)
   }

@@ -1,5 +1,4 @@
 import ../art/drawing { Drawing }
-import ../rules/bodies { Body }
 import ../rules/garments { LabelSize, Variant }
 import ../rules/products { Product }
 import ../rules/results { Listing }
@@ -43,7 +42,7 @@ pub view Card(listing: Listing) {
       </span>
       <Stock variant={@shown}/>
     </p>
-    if shop.wanted.body != Body {} { <FitNote garment={@garment} size={@shown.size}/> }
+    if not shop.wanted.body.is_empty() { <FitNote garment={@garment} size={@shown.size}/> }
     <Colors listing={listing} choice={@choice} shown={@shown}/>
     <div class="size-row">
       <Sizes listing={listing} shown={@shown}/>

@@ -2,16 +2,14 @@
 import fields
 import extra/data_table
 import widgets/menus
-import ../rules/bodies { Body, Cut, Measure }
+import ../rules/bodies { Cut, Measure }
 import ../rules/fit_notes
 import ../rules/fittings { Fitting }
 import ../rules/garments { Maker }
 import ../rules/rooms { Room }
 import ../rules/units { Unit }
 import ../state/measurements
-import ./parts { is_repeat }
-
-const example = Body { chest: 950, waist: 780, hips: 1010 }
+import ./double_click { is_repeat }
 
 table how_to_take(measure: Measure) -> Str {
   :chest => "Fullest part"
@@ -31,9 +29,9 @@ pub view FittingRoom() {
       </div>
       <Rooms/>
       <NextSizeSwitch/>
-      <Advice/>
+      <footer><Advice/><ExampleOrForget/></footer>
     </div>
-    <div class="your-sizes" class.unmeasured={measurements.body == Body {}}><YourSizes/></div>
+    <div class="your-sizes" class.unmeasured={measurements.body.is_empty()}><YourSizes/></div>
   </section>
 }
 
@@ -61,7 +59,7 @@ view Field(measure: Measure) {
         autocomplete="off"
         aria-label={measure.label}
         aria-describedby="measuring-advice"
-        aria-invalid={measurements.unreadable.has(measure)}
+        aria-invalid={measurements.ignored.has(measure)}
         value={measurements.entry(measure)}
         on.input={measurements.enter(measure, value)}
       />
@@ -104,32 +102,24 @@ view NextSizeSwitch() {
 }
 
 view Advice() {
-  <footer>
-    <p id="measuring-advice" role="status">
-      if measurements.unreadable.is_empty() {
-        "They stay in this browser."
-      } else {
-        names = fit_notes.names(measurements.unreadable, "and")
-        <span class="danger">
-          "{names[..1].upper_ascii()}{names[1..]} ignored. Enter {measurements.unit.accepts}."
-        </span>
-      }
-    </p>
-    is_blank = measurements.body == Body {} and measurements.unreadable.is_empty()
-    <button
-      class="link"
-      on.click={
-        if is_repeat(event) { return }
-        if is_blank {
-          measurements.replace_all(example, measurements.leeway)
-        } else {
-          measurements.forget()
-        }
-      }
-    >
-      if is_blank { "Try an example" } else { "Forget them" }
-    </button>
-  </footer>
+  <p id="measuring-advice" role="status">
+    if measurements.warning is some(warning) {
+      <span class="danger">{warning}</span>
+    } else {
+      "They stay in this browser."
+    }
+  </p>
+}
+
+// Each press turns this into the other. It's one button, since two would drop the focus then.
+view ExampleOrForget() {
+  fn press() {
+    if measurements.is_blank { measurements.try_example() } else { measurements.forget() }
+  }
+
+  <button class="link" on.click={if not is_repeat(event) { press() }}>
+    if measurements.is_blank { "Try an example" } else { "Forget them" }
+  </button>
 }
 
 data CutRow { cut: Cut }

@@ -7,10 +7,6 @@ import ../state/shop
 
 const low_stock = 3
 
-// Whether a click is the rest of a double click or tap. Stet drops that if another control has come
-// under the pointer, but not if the same one is still there and would now do something else.
-pub fn is_repeat(event: PointerEvent) -> Bool { event.click_count > 1 }
-
 pub view Swatch(color: Color) {
   <span class="swatch" style.background-color={color.paint}></span>
 }

@@ -1,13 +1,13 @@
 // The results: how many there are, their order, and their cards.
 import icons { Icon }
-import ../rules/bodies { Body }
 import ../rules/hints
 import ../rules/showing { Order }
 import ../state/measurements
 import ../state/shop
 import ./card { Card }
+import ./double_click { is_repeat }
 import ./filter_drawer { FilterDrawer }
-import ./parts { Swatch, is_repeat }
+import ./parts { Swatch }
 import ./search_box { SearchBox }
 
 pub view Rack() {
@@ -91,7 +91,7 @@ view MoreRoom() {
 }
 
 view NothingFound() {
-  live is_measured = shop.wanted.body != Body {}
+  live is_measured = not shop.wanted.body.is_empty()
 
   <div class="nothing">
     <Icon name={icons.shirt}/>

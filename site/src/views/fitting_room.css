@@ -15,7 +15,7 @@
 }
 
 .entries { flex: 1 1 19rem; display: grid; gap: 0.5rem; min-width: 0 }
-.your-sizes { flex: 1.4 1 29rem; min-width: 0 }
+.fitting-room > :global(.your-sizes) { flex: 1.4 1 29rem; min-width: 0 }
 
 header, footer { display: flex; justify-content: space-between; align-items: center; gap: 0.6rem }
 h2 { font-size: 1.25rem }
@@ -34,34 +34,12 @@ legend { margin-bottom: 0.2rem; padding: 0; font-size: 0.8rem; font-weight: 400 
 select { background-color: var(--panel) }
 .next-size { justify-self: start; font-size: 0.8rem; font-weight: 400 }
 
-.best {
-  display: inline-block;
-  min-width: 2.7rem;
-  padding: 0.25rem 0.2rem;
-  border: 1px solid transparent;
-  border-radius: 0.3rem;
-  background: var(--tape);
-  color: #2b2208;
-  line-height: 1rem;
-  text-align: center;
-}
-
-.unknown { border: 1px dashed var(--input); background: none; color: var(--muted-foreground) }
-.best[aria-expanded] { text-decoration: underline dotted; text-underline-offset: 0.2em }
-.best[aria-expanded=true] { border-color: var(--foreground); color: var(--foreground) }
-.your-sizes :global(.why-none) { --popover-width: 16rem; font-size: 0.85rem; text-align: start; white-space: normal }
-
-@media (max-width: 52rem) {
-  .unmeasured { display: none }
-}
-
 @media (max-width: 34rem) {
   .fitting-room { padding-inline: 0.7rem }
   .fields { gap: 0.4rem }
   .fields .input { gap: 0.2rem; padding-inline: 0.5rem }
   .input > * { margin: 0; padding-inline: 0 }
   select { padding-inline: 0.5rem 1.6rem }
-  .best { width: 2.2rem; min-width: 0; padding-inline: 0 }
 }
 
 @media (pointer: coarse) {

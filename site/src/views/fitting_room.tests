@@ -4,19 +4,6 @@ import ./reading { checkbox, entries, total, undo_button, your_sizes }
 
 with test_tabs
 
-test "measurements give each maker's own size, in the table and on the cards" {
-  tab = open_tab("/")
-  tab.type("Chest", "95")
-  expect your_sizes(tab) == ["M M S L S L", "? ? ? ? ? ?", "M M S L S L"]
-  expect tab.texts(css(".garment .fit"))[..2]
-    == ["Add your waist or hips to check the fit", "Fits your chest"]
-  expect tab.texts(css(".garment:nth-child(2) .sizes label")) == ["L"]
-  expect tab.texts(css(".garment:nth-child(3) .sizes label")) == ["M"]
-
-  tab.type("Hips", "125")
-  expect your_sizes(tab)[1..] == ["2XL XL 3XL None XL 3XL", "None None None None None None"]
-}
-
 test "an entry that isn't a measurement is kept, explained and ignored" {
   tab = open_tab("/")
   tab.type("Waist", "130")

@@ -1,5 +1,5 @@
 // The rooms and "Next size up too", which reach every part of the page.
-import test_tabs { BrowserTab, css, open_blank_tab, open_tab, wait }
+import test_tabs { BrowserTab, css, open_tab }
 import ./acting { allow_everywhere, fill_in, show_all_cards, show_cards_up_to, with_a_large_waist }
 import ./reading { checkbox, entries, headline, offer, on_card, rooms, total, your_sizes }
 
@@ -178,60 +178,4 @@ test "with no measurements, the choices change no card" {
   tab.click("Next size up too")
   expect before.size == 360 and whole_rack(tab) == before and not tab.is_visible("One size up")
   expect offer(tab) == ""
-}
-
-fn reason(tab: BrowserTab, place: Str) -> Text {
-  tab.click("None in {place}")
-  text = tab.texts(css(".why-none")).join("|")
-  tab.press("escape")
-  text
-}
-
-test "each None says why" {
-  tab = with_a_large_waist()
-  expect reason(tab, "Bottoms at Longacre") == "L would be loose by 7 cm at the hips"
-  expect reason(tab, "Tops at Kinu") == "3XL is too tight at the waist"
-  expect reason(tab, "Full length at Bruna")
-    == "2XL would be loose by 13 cm at the chest and 25 cm at the hips"
-  tab.type("Room at the hips", "12 cm")
-  expect reason(tab, "Full length at Fjellby") == "2XL would be loose by 9 cm at the chest"
-  tab.click("in")
-  expect reason(tab, "Full length at Fjellby") == "2XL would be loose by 3.5 in at the chest"
-}
-
-test "the reason comes to a resting mouse, to the focus and to Enter, and Escape puts it away" {
-  (tab, target) = (with_a_large_waist(), "None in Tops at Bruna")
-  text = "2XL would be loose by 13 cm at the chest"
-  expect not tab.is_visible(text)
-  match each(1, 2, 3) {
-    1 => tab.hover(target)
-    2 => tab.press_in("None in Tops at Fjellby", "shift+tab")
-    else => tab.press_in(target, "enter")
-  }
-
-  wait(1s)
-  expect tab.is_visible(text)
-  tab.press("escape")
-  expect not tab.is_visible(text)
-}
-
-test "a tap gives the reason, which shows whole on a phone and on a wider screen" {
-  tab = open_blank_tab()
-  width = each(340, 390, 1100)
-  tab.add_touch_screen()
-  tab.resize(width, 800)
-  tab.visit("/")
-  fill_in(tab, ["107", "102", "105"])
-  tab.tap("Next size up too")
-  for maker in ["Alder & Ash", "Odile"] {
-    tab.tap("None in Full length at {maker}")
-    box = tab.bounding_box(css(".why-none"))
-    expect 0.0 <= box.x and box.x + box.width <= F64(width)
-    expect tab.has_text(css(".why-none"), "would be loose by")
-      and not tab.overflows_horizontally(css(".why-none"))
-    tab.tap(css("h1"))
-    expect not tab.is_visible(css(".why-none"))
-  }
-
-  expect not tab.overflows_horizontally(css("html"))
 }

@@ -1,6 +1,4 @@
 // The favorites side by side, with a column for each and a row for each thing to compare.
-import fields
-import extra/data_table
 import widgets/dialog
 import ../art/drawing { Drawing }
 import ../rules/products { Product }
@@ -8,6 +6,7 @@ import ../rules/showing
 import ../state/favorites
 import ../state/place
 import ../state/shop
+import ./cross_table { CrossTable }
 import ./parts { CloseButton, FitNote, Price, Stock, Swatch }
 
 table Aspect   | label: Str {
@@ -22,9 +21,6 @@ table Aspect   | label: Str {
   filters      | "Your filters"
   remove       | ""
 }
-
-data AspectRow { aspect: Aspect }
-AspectRow is fields.Fields
 
 pub view Comparison() {
   <dialog.Dialog
@@ -54,25 +50,21 @@ pub view Comparison() {
 }
 
 view Columns() {
-  live columns = [data_table.column("aspect", "Garment", sortable: false)]
-    + favorites.all.map(it => data_table.column(it.sku().code(), it.garment.name, has_data: false))
-  live rows = Aspect.all.map(aspect => AspectRow { aspect })
-  live table = data_table.table(@rows, row => row.aspect.name, @columns)
-
-  <data_table.Table
-    table={@table}
+  <CrossTable
     label="Favorites compared"
-    cards={false}
+    corner="Garment"
+    rows={Aspect.all}
+    row_id={aspect => aspect.name}
+    columns={favorites.all}
+    column_id={product => product.sku().code()}
+    column_label={product => product.garment.name}
     class="side-by-side pin-first"
   >
-    view cell(row, field) {
-      if favorites.all.first_where(it => it.sku().code() == field) is some(product) {
-        <div class="about-{row.aspect.name}"><Entry product={product} aspect={row.aspect}/></div>
-      } else {
-        <span class="muted">{row.aspect.label}</span>
-      }
+    view heading(aspect) { <span class="muted">{aspect.label}</span> }
+    view cell(aspect, product) {
+      <div class="about-{aspect.name}"><Entry product={product} aspect={aspect}/></div>
     }
-  </data_table.Table>
+  </CrossTable>
 }
 
 view Entry(product: Product, aspect: Aspect) {

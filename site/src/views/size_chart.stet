@@ -1,37 +1,35 @@
 // A maker's chart for the measurements that matter to a garment, with the shopper's marked on it.
-import fields
-import extra/data_table
 import ../rules/bodies { Measure }
 import ../rules/charts
 import ../rules/garments { Garment, LabelSize }
 import ../state/measurements
 import ../state/shop
-
-data MeasureRow { measure: Measure }
-MeasureRow is fields.Fields
+import ./cross_table { CrossTable }
 
 pub view SizeChart(garment: Garment) {
   live unit = measurements.unit
   live fitting = shop.wanted.fitting(garment)
-  live rows = Measure.all
-    .filter(measure => bodies.depends_on(@fitting.cut, measure))
-    .map(measure => MeasureRow { measure })
-  live columns = [data_table.column("measure", "Body ({@unit.symbol})", sortable: false)]
-    + LabelSize.all.map(size => data_table.column(size.name, size.label, has_data: false))
-  live table = data_table.table(@rows, row => row.measure.name, @columns)
 
-  <data_table.Table table={@table} label="Size chart" cards={false} class="quiet-table size-chart">
-    view cell(row, field) {
-      if LabelSize.from_name(field) is some(size) {
-        span = charts.span(garment.maker, size, row.measure)
-        range = "{@unit.write(span.least)}–{@unit.write(span.most)}"
-        if @fitting.ease(size, row.measure) == :right { <mark>{range}</mark> } else { {range} }
-      } else {
-        {row.measure.label}
-        if @fitting.length(row.measure) is some(length) {
-          " " <mark>"you: {@unit.write(length)}"</mark>
-        }
+  <CrossTable
+    label="Size chart"
+    corner="Body ({@unit.symbol})"
+    rows={Measure.all.filter(measure => bodies.depends_on(@fitting.cut, measure))}
+    row_id={measure => measure.name}
+    columns={LabelSize.all}
+    column_id={size => size.name}
+    column_label={size => size.label}
+    class="quiet-table size-chart"
+  >
+    view heading(measure) {
+      {measure.label}
+      if @fitting.length(measure) is some(length) {
+        " " <mark>"you: {@unit.write(length)}"</mark>
       }
     }
-  </data_table.Table>
+    view cell(measure, size) {
+      span = charts.span(garment.maker, size, measure)
+      range = "{@unit.write(span.least)}–{@unit.write(span.most)}"
+      if @fitting.ease(size, measure) == :right { <mark>{range}</mark> } else { {range} }
+    }
+  </CrossTable>
 }

@@ -1,46 +1,41 @@
 // All of a garment's variants, with a row for each color and a column for each size.
-import fields
-import extra/data_table
-import ../rules/garments { Color, LabelSize }
+import ../rules/garments { LabelSize }
 import ../rules/products { Product }
 import ../rules/showing
 import ../state/place
 import ../state/shop
+import ./cross_table { CrossTable }
 import ./parts { Swatch }
-
-data ColorRow { color: Color }
-ColorRow is fields.Fields
 
 pub view StockGrid(product: Product) {
   live garment = product.garment
   live matches = shop.wanted.matching_variants(@garment)
-  live rows = showing.colors_of(@garment.variants).map(color => ColorRow { color })
-  live columns = [data_table.column("color", "Color", sortable: false)]
-    + LabelSize.all.map(size => data_table.column(size.name, size.label, has_data: false))
-  live table = data_table.table(@rows, row => row.color.name, @columns)
 
-  <data_table.Table
-    table={@table}
+  <CrossTable
     label="Prices and stock"
-    cards={false}
+    corner="Color"
+    rows={showing.colors_of(@garment.variants)}
+    row_id={color => color.name}
+    columns={LabelSize.all}
+    column_id={size => size.name}
+    column_label={size => size.label}
     class="quiet-table stock-grid"
   >
-    view cell(row, field) {
-      if LabelSize.from_name(field) is some(size) {
-        if @garment.variant_in(row.color, size) is some(variant) {
-          <Cell
-            product={Product { garment: @garment, variant }}
-            is_match={@matches.has(variant)}
-            is_chosen={variant == product.variant}
-          />
-        } else {
-          <span class="absent" role="img" aria-label="Not made">"–"</span>
-        }
+    view heading(color) {
+      <span class="color"><Swatch color={color}/>{color.label}</span>
+    }
+    view cell(color, size) {
+      if @garment.variant_in(color, size) is some(variant) {
+        <Cell
+          product={Product { garment: @garment, variant }}
+          is_match={@matches.has(variant)}
+          is_chosen={variant == product.variant}
+        />
       } else {
-        <span class="color"><Swatch color={row.color}/>{row.color.label}</span>
+        <span class="absent" role="img" aria-label="Not made">"–"</span>
       }
     }
-  </data_table.Table>
+  </CrossTable>
   <p class="key muted">
     <span><i class="matching"></i>"Meets your filters"</span>
     <span><i></i>"In stock, but doesn't"</span>

@@ -1,42 +1,30 @@
 // The table of the sizes that the shopper's measurements come to at each maker.
-import fields
-import extra/data_table
 import widgets/menus
 import ../rules/bodies { Cut }
 import ../rules/fit_notes
 import ../rules/fittings { Fitting }
 import ../rules/garments { Maker }
 import ../state/measurements
-
-data CutRow { cut: Cut }
-CutRow is fields.Fields
+import ./cross_table { CrossTable }
 
 pub view YourSizes() {
-  live columns = [data_table.column("cut", "Your size in", sortable: false)]
-    + Maker.all.map(maker => data_table.column(maker.name, maker.label, has_data: false))
-  live table = data_table.table(Cut.all.map(cut => CutRow { cut }), row => row.cut.name, @columns)
-
   <div class="your-sizes" class.unmeasured={measurements.body.is_empty()}>
-    <data_table.Table
-      table={@table}
+    <CrossTable
       label="Your size at each maker"
-      cards={false}
+      corner="Your size in"
+      rows={Cut.all}
+      row_id={cut => cut.name}
+      columns={Maker.all}
+      column_id={maker => maker.name}
+      column_label={maker => maker.label}
       class="quiet-table"
     >
-      view cell(row, field) {
-        if Maker.from_name(field) is some(maker) {
-          fitting = Fitting {
-            body: measurements.body,
-            leeway: measurements.leeway,
-            maker,
-            cut: row.cut,
-          }
-          <BestSize fitting={fitting}/>
-        } else {
-          {row.cut.label}
-        }
+      view heading(cut) { {cut.label} }
+      view cell(cut, maker) {
+        fitting = Fitting { body: measurements.body, leeway: measurements.leeway, maker, cut }
+        <BestSize fitting={fitting}/>
       }
-    </data_table.Table>
+    </CrossTable>
   </div>
 }
 

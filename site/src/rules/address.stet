@@ -1,5 +1,5 @@
 // The part of the page's state that's kept in its address, so that Back and shared links work.
-import ./facets { Facet, Tick }
+import ./facets { Facet, Tick, all_ticks }
 import ./products { Sku }
 import ./showing { Order }
 
@@ -32,7 +32,7 @@ pub fn Address.link_from(self, url: Str) -> Href {
 
 // Anyone can edit an address, so a word that means nothing is passed over.
 pub fn parse(text: Str) -> Address {
-  var address = Address {}
+  var address = Address {}, named = Set<(Text, Text)>()
   query = text.cut('#').0.cut('?').1 else ""
   for part in query.split('&') {
     (name, some(value)) = part.cut('=') else continue
@@ -40,21 +40,13 @@ pub fn parse(text: Str) -> Address {
       "sort" => address.order = Order.from_name(value) else :featured
       "item" => address.item = Sku.from_code(value)
       "view" => address.is_comparing = value == "compare"
-      else => address.add_ticks(name, value)
+      else => for word in value.split('.') { named.add((name, word)) }
     }
   }
 
   // `query` writes them in this order, and any other would then look like a change of filters.
-  address.ticks = Facet.all.flat_map(facet => facet.ticks()).filter(tick => address.ticks.has(tick))
+  address.ticks = all_ticks.filter(tick => named.has((tick.facet().name, word_for(tick))))
   address
-}
-
-fn Address.add_ticks(edit self, facet_name: Str, value: Str) {
-  facet = Facet.from_name(facet_name) else return
-  words = value.split('.').list()
-  for tick in facet.ticks() {
-    if words.has(word_for(tick)) and not @ticks.has(tick) { @ticks.push(tick) }
-  }
 }
 
 fn word_for(tick: Tick) -> Text {

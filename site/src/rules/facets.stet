@@ -53,6 +53,9 @@ pub fn Facet.ticks(self) -> List<Tick> {
   }
 }
 
+// In the order of the panel.
+pub const all_ticks = Facet.all.flat_map(facet => facet.ticks())
+
 pub fn Tick.facet(self) -> Facet {
   match self {
     :size(_) => :size

@@ -3,7 +3,7 @@ import ./facets { Facet, Tick }
 import ./filters { Filters, meets_facet }
 import ./fittings
 import ./garments { Garment }
-import ./results { appears }
+import ./results { appears, count_listed }
 import ./rooms { Room }
 import ./size_rule { is_their_size }
 
@@ -68,10 +68,7 @@ pub fn ways_out(catalog: [Garment], filters: Filters) -> List<WayOut> {
 
   Facet.all
     .filter(facet => filters.has_ticks_in(facet))
-    .map(facet => WayOut {
-      facet,
-      garments: results.find(catalog, filters.without_facet(facet)).size,
-    })
+    .map(facet => WayOut { facet, garments: count_listed(catalog, filters.without_facet(facet)) })
     .filter(way => way.garments > 0)
 }
 
@@ -103,12 +100,6 @@ pub fn room_offer(catalog: [Garment], filters: Filters) -> RoomOffer? {
   }
 
   none
-}
-
-fn count_listed(catalog: [Garment], filters: Filters) -> Size {
-  claim result == catalog.count(garment => appears(filters, garment))
-
-  catalog.count(garment => not filters.matching_variants(garment).is_empty())
 }
 
 spec fn count_with(catalog: [Garment], filters: Filters, room: Room) -> Int {

@@ -39,6 +39,13 @@ pub fn find(catalog: [Garment], filters: Filters) -> List<Listing> {
   listings
 }
 
+// The number of listings that `find` would give, without the work of making them.
+pub fn count_listed(catalog: [Garment], filters: Filters) -> Size {
+  claim result == catalog.count(garment => appears(filters, garment))
+
+  catalog.count(garment => not filters.matching_variants(garment).is_empty())
+}
+
 fn own_size_in(filters: Filters, garment: Garment) -> LabelSize? {
   claim every size: LabelSize {
     (result == size)

@@ -1,15 +1,14 @@
 // Turns a phrase such as "blue medium dress" into ticks. Searching is then no filter of its own,
 // and can't get around the rule about single variants.
 import unicode
-import ./facets { Facet, Tick }
+import ./facets { Tick, all_ticks }
 import ./filters { Filters, meets }
 import ./garments { Garment, Kind }
 import ./products { Product }
-import ./results
+import ./results { count_listed }
 import ./showing
 
 const most_of_each_kind = 5
-const all_ticks = Facet.all.flat_map(facet => facet.ticks())
 
 pub type Suggestion = ticks(ticks: List<Tick>, garments: Size) | product(Product)
 
@@ -65,7 +64,7 @@ pub fn suggest(catalog: [Garment], filters: Filters, phrase: Str) -> List<Sugges
   named.truncate(most_of_each_kind)
 
   tick_lists.map(
-    ticks => Suggestion.ticks(ticks, results.find(catalog, filters.switched_to(ticks)).size)
+    ticks => Suggestion.ticks(ticks, count_listed(catalog, filters.switched_to(ticks)))
   )
     + named.map(it => Suggestion.product(Product {
       garment: it.garment,
@@ -80,9 +79,7 @@ pub fn count_named(catalog: [Garment], phrase: Str) -> Size {
     == catalog.count(garment => is_named(typed, garment) and results.appears(Filters {}, garment))
 
   words = words_in(phrase)
-  catalog.count(
-    garment => finds_name(words, garment) and not Filters {}.matching_variants(garment).is_empty()
-  )
+  count_listed(catalog.filter(garment => finds_name(words, garment)), Filters {})
 }
 
 fn finds_name(words: [Text], garment: Garment) -> Bool {

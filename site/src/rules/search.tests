@@ -1,5 +1,6 @@
 import sim
 import ./catalog
+import ./facets { Facet }
 import ./garments { Style }
 import ./samples { small_catalog }
 

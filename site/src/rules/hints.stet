@@ -66,10 +66,16 @@ pub fn ways_out(catalog: [Garment], filters: Filters) -> List<WayOut> {
         and any tick in filters.ticks { tick.facet() == facet })
   }
 
-  Facet.all
+  ways = Facet.all
     .filter(facet => filters.has_ticks_in(facet))
     .map(facet => WayOut { facet, garments: count_listed(catalog, filters.without_facet(facet)) })
-    .filter(way => way.garments > 0)
+
+  // Every ticked facet is tried.
+  prove every facet: Facet {
+    (any way in ways { way.facet == facet }) == filters.has_ticks_in(facet)
+  }
+
+  ways.filter(way => way.garments > 0)
 }
 
 spec fn count_without(catalog: [Garment], filters: Filters, facet: Facet) -> Int {

@@ -82,7 +82,11 @@ pub fn count_named(catalog: [Garment], phrase: Str) -> Size {
     == catalog.count(garment => is_named(typed, garment) and results.appears(Filters {}, garment))
 
   words = words_in(phrase)
-  count_listed(catalog.filter(garment => finds_name(words, garment)), Filters {})
+  named = catalog.filter(garment => finds_name(words, garment))
+
+  // Without this, the proof takes a long search.
+  prove named == catalog.filter(garment => is_named(typed, garment))
+  count_listed(named, Filters {})
 }
 
 spec fn is_cheapest_match(filters: Filters, product: Product) -> Bool {

@@ -52,7 +52,12 @@ spec fn is_listed(listing: Listing, sku: Sku) -> Bool {
 }
 
 // What a sort by price goes by, and what the search offers.
-pub fn cheapest_match(listing: Listing) -> Variant { closest_match(listing, Choice {}) }
+pub fn cheapest_match(listing: Listing) -> Variant {
+  claim listing.matches.has(result)
+  claim every other in listing.matches { result.price <= other.price }
+
+  closest_match(listing, Choice {})
+}
 
 // The chosen color comes first, then the chosen size, and then the lowest price.
 fn closest_match(listing: Listing, choice: Choice) -> Variant {
@@ -135,6 +140,11 @@ pub fn in_order(listings: [Listing], order: Order) -> List<Listing> {
 
   claim keeps_ties(result, listings, (a, b) => goes_before(order, a, b))
   claim if order == :featured { result == listings }
+
+  // Comparing two cards' cheapest matches is the same as comparing all their matches.
+  prove every a in listings {
+    every b in listings { undercuts(a, b) == (cheapest_match(a).price < cheapest_match(b).price) }
+  }
 
   listings.sorted_by(listing => match order {
     :featured => 0

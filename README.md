@@ -1,54 +1,78 @@
 # Clothes in Your Size
 
-A catalog of 360 made-up garments, whose filters and counts look at single variants. Tick blue and medium, and you only see what's in stock in a blue medium. It's a web page with no server, written in Stet. Stet's pages are experimental, and this one has only been tried in Chromium.
+This is a clothing catalog in which every result can be bought as you described it. Many shops let you tick blue and medium, and then show a shirt whose blue only comes in small. This page lists a garment only if one color and size of it is in stock and meets all your filters. It can also work out your size at each maker from your measurements, and compare your favorites side by side. Its 360 garments are made up.
 
-    stet run --watch    # serves it at http://127.0.0.1:8080
-    stet test           # runs the tests, some of them in Chromium
-    stet prove          # proves the claims
-    stet release        # writes the site to site/dist
+It's a web page with no server, written in Stet. Stet's pages are experimental, and this one has only been tried in Chromium.
 
-## Using it
+## Running it
 
-- **Tick** sizes, colors and the rest, or type a phrase such as "blue medium dress". The ticks are in the address, so Back undoes one and a link shares them.
-- **Enter your chest, waist or hips** to see only your size at each maker. Measurements stay in your browser, and never go into a link.
-- **Say how much room you'll accept** at each of them, and whether you'd take the next size up. The cards say how it will fit.
-- **Open a garment** for the price of every color and size, what has sold out, and its maker's chart with you marked on it.
-- **Press a heart** to put that color and size in the tray, and then compare your favorites side by side. The garment's card will start on it.
+Run this in the project's folder, and open http://127.0.0.1:8080.
 
-## Measurements
+    stet run --watch
 
-**Inches may be typed as they're read off a tape.** These mean the same as the decimal, with the same limits and rounding.
+`stet test` runs the tests, some of them in Chromium. `stet prove` proves the claims, and `stet release` writes the site to site/dist.
+
+## An example
+
+The page opens on 360 garments. To find something blue in a medium that fits:
+
+1. Tick **Blue**. There are 90 garments, and the count beside M is 48.
+2. Tick **M**. Those 48 are left, starting with the Heath Shirt Dress at $125. The page says "41 near misses left out", since 41 more come in blue and in M but have no blue M in stock.
+3. Press **Try an example**, which enters a chest of 95 cm, a waist of 78 and hips of 101. That dress is gone, since you'd take an L from its maker, Kinu. There are now 20 garments. The first is the Birch Shirt Dress at $118, which "Fits your chest, waist and hips".
+
+## What you can rely on
+
+**It's proved,** for any catalog and any filters, that the functions behind the page list just the right garments, count exactly, find your size by the rule below, and give each card a color and size that meets your filters.
+
+**It's only tested** that the page calls those functions rightly and draws their answers. The same goes for reading what you type, saving, links, most wording, and whether the search offers what you asked for. [The details](#whats-proved-and-whats-tested) come after the rules.
+
+## The rules
+
+A *variant* is a garment in one color and one size, with its own price and stock. A *facet* is a group of values to tick, such as Color. Your *filters* are your ticks, your measurements, your rooms and the switch "Next size up too". A *match* is a variant that's in stock and meets them all. The *rack* is the list of results, and the *tray* holds your favorites.
+
+### Ticks and counts
+
+**A garment is listed just when it has a match.** Ticks within a facet widen the results, and ticks across facets narrow them, in whatever order they're made. A price band goes by the price you'd pay, and "On sale" means below the full price. Ticked sizes and measurements are separate filters, so a match meets both.
+
+**Each count is the exact number of garments that you'd get** with that value as its facet's only tick. A value whose count is zero can't be ticked in the panel. If it has the focus when it's unticked or reaches zero, the focus stays there, and Tab goes on to the next control, also on a phone.
+
+**The ticks are in the address,** so Back undoes one and a link shares them. Old links keep their meaning. Ticking or unticking a value, or clearing a facet, changes no other filter.
+
+### Measurements
+
+**Enter your chest, waist or hips to see only your size at each maker.** Tops go by chest and waist, bottoms by waist and hips, and dresses, coats and overalls by all three. If you've given none that matter to a garment, all its sizes count as yours, and its card says what to add.
+
+**A measurement is a length from 50 to 200 cm,** typed in centimeters or inches. Any other entry is ignored, and is gone after a reload. The page names all such entries, as in "Chest, waist and hips ignored".
+
+**Measurements are saved in your browser,** with the rooms and the switch, and none of them ever goes into a link. Those that were saved before there were rooms or a switch load with the starting ones.
+
+**Lengths are compared in millimeters.** An entry is rounded up to a whole one, and its decimal places past the twelfth don't count. Every length is written in the chosen unit, rounded down to a tenth. So in inches a chart can seem to contradict a note: a chest of 92.1 cm is too tight for a size that ends at 92 cm, though both show as 36.2 in.
+
+**Inches may be typed as they're read off a tape,** and mean the same as the decimal. In centimeters these forms are ignored entries like any other.
 
 - A whole number may be followed by a space and a fraction below one in halves, quarters or eighths, as in `36 1/2` or `36 4/8`. Or it may be followed by ¼, ½ or ¾, with or without a space.
 - Any entry in inches may end in `"`, `”` or `″` in place of "in".
-- In centimeters they're ignored, and a change of unit treats them like any other entry.
+- The fields ask a phone for its keypad of digits, which may have no space or slash.
 
-The fields ask a phone for its keypad of digits, which may have no space or slash.
+**Changing the unit converts your measurements,** and so changes neither them nor the rack. An entry that neither unit accepts stays as typed, and ignored.
 
-**Changing the unit** while no entry is ignored never changes a measurement or the rack.
+The exception is when an ignored entry is an accepted length in the new unit. Then every entry that the new unit accepts keeps its number and is read in that unit, and only the others are converted. So 52, 46 and 54 become inches when you press "in", while 95 and 31 become 37.4 and 31.
 
-- If an entry that's being ignored is an accepted length in the new unit, then every entry that's accepted in the new unit keeps its number and is read in that unit. The other measurements are converted. So 52, 46 and 54 become inches when you press "in", while 95 and 31 become 37.4 and 31.
-- Otherwise all measurements are converted.
-- An entry that neither unit accepts stays as typed, and ignored.
+The page can't always know what was meant. A lone 52 passes as centimeters, so it's converted, to 20.4 inches. And a number that the page itself converted counts like one that you typed: with a chest of 130 cm showing as 51.1 in, typing a waist of 110 and pressing "cm" makes the chest 51.1 cm, with no Undo.
 
-The page can't always know what was meant. A lone 52 passes as centimeters, so it's still converted, to 20.4 inches. And a number that the page itself converted counts like one that you typed: with a chest of 130 cm showing as 51.1 in, typing a waist of 110 and pressing "cm" makes the chest 51.1 cm, with no Undo.
+**"Forget them" empties the fields, resets the rooms and the switch, and offers an Undo.** Each press has its own Undo, which puts back and saves what was forgotten, in place of anything typed or chosen since, even in another tab. The lengths show in whichever unit is chosen by then. Ignored entries don't come back, and if there was nothing else to forget, no Undo is offered.
 
-**"Forget them" offers an Undo.** Forgetting also puts the rooms back to 6 cm and turns "Next size up too" off. Undo puts back the forgotten measurements and choices, in place of anything typed or chosen since, and saves them. They show in whichever unit is chosen by then. Ignored entries don't come back, and if there were only those and the starting choices, no Undo is offered. Each press has its own Undo, which also replaces what was typed in another tab.
+### Your size
 
-**A double click or double tap counts as one press** on "Forget them", "Try an example", a unit, "Next size up too" and the offer of room. On a tick or a heart it counts as two.
+**Your size is the smallest wearable one,** so on the line between two sizes you get the smaller. A size is *wearable* if no given measurement that matters is over the chart's range, or further under it than that measurement's room. The chart decides this, and never the stock.
 
-## Room, and the next size up
+**Chest, waist and hips each have a room** of 6, 12 or 18 cm, which show as 2.3, 4.7 and 7 in. Each starts at 6, for people whose measurements fall in different sizes.
 
-**Chest, waist and hips each have a room** of 6, 12 or 18 cm, which starts at 6. A size is *wearable* if no given measurement that matters is over the chart's range, or further under it than that measurement's room. *Your size* is the smallest wearable one.
+**With "Next size up too", the size just above yours counts as yours too,** if it's wearable. It's off at first. The table of sizes shows both, as in "M, L", and a card that shows the larger says "One size up".
 
-**"Next size up too"** is off at first. When it's on, the size just above yours counts as yours too, if it's wearable. The chart decides that, and never the stock.
+**The rooms and the switch apply wherever your size does:** in the results, counts, near misses, ways out, the search, a garment's dialog and the comparison. More room, or the next size up, never takes away a match. Each is chosen by itself, and changing the unit, editing a field and "Try an example" leave them all alone.
 
-- The table of sizes shows both, as in "M, L", and a card that shows the larger says "One size up".
-- Where a given measurement matters, a tie in price goes to the smaller size, on a card and in the search. Elsewhere it goes to the size nearest to M.
-
-**Both choices apply wherever your size does:** the results, counts, near misses, ways out, the search, a garment's dialog and the comparison. Changing either is a change of filters. They're saved with the measurements, and never go into a link. Changing the unit, editing a field and "Try an example" leave them alone. Measurements that were saved before there were any choices load with the starting ones.
-
-**A note** is the first of these that's true of a size. It names just the places that make it true, in the order chest, waist, hips. What's to spare is measured to the bottom of the chart's range.
+**A note says how a size would fit.** It's the first of these that's true, and names just the places that make it true, in the order chest, waist, hips. What's to spare is measured to the bottom of the chart's range.
 
 | When a measurement that matters is | The note is like |
 |-|-|
@@ -58,139 +82,112 @@ The page can't always know what was meant. A lone 52 passes as centimeters, so i
 | under it | "Fits, with room at the chest" |
 | within it | "Fits your chest and waist" |
 
-Amounts and rooms are written in the chosen unit, and rounded down to a tenth as other lengths are. So the rooms are 2.3, 4.7 and 7 in.
+**The table of sizes says "None" where no size is wearable, and says why** by mouse, touch or keyboard. It takes the smallest size that's tight nowhere, and names the places beyond your room, as in "L would be loose by 7 cm at the hips". If every size is tight, it says where the largest is, as in "3XL is too tight at the waist".
 
-**"None" in the table says why,** by mouse, touch or keyboard. It takes the smallest size that's tight nowhere, and names the places beyond your room, as in "L would be loose by 7 cm at the hips". If every size is tight, it says where the largest is, as in "3XL is too tight at the waist".
+### The rack
 
-**The rack offers more room** if raising every room to at least 12 cm would list more garments under your filters, as in "Allow 12 cm of room to see 161". The number is the new total. If 12 cm adds nothing it tries 18, and if neither helps there's no offer. It shows once, whether or not the rack is empty. Pressing it raises the rooms and lowers none, and nothing is loosened until you ask.
+**Featured keeps the catalog's order, and a sort by price goes by each garment's cheapest match.** Ties keep the catalog's order too. Favorites never change the order of the cards, any count, or what the search offers.
 
-## The rack
+**The cards come 24 at a time.** "Show more" moves the focus to the first new card, also after the last batch, and keeps it clear of the tray and the header. In a window too short for the card's picture to fit between them, they cover part of it.
 
-**A near miss** is a garment that isn't listed, but has a variant for each ticked facet and a variant in your size, even sold-out ones. Where no given measurement matters to a garment, all its sizes count. The rack gives their number whenever it's above zero, even with nothing ticked.
+**A change of filters or order goes back to the first 24 cards.** A tick or a new order also shows the start of the rack, however far down you were.
 
-**A tick or a new order shows the start of the rack,** however far down you were.
+**The rack gives the number of near misses** whenever it's above zero, even with nothing ticked. A *near miss* is a garment that isn't listed, but has a variant for each ticked facet and a variant in your size, even sold-out ones.
 
-**"Show more" moves the focus** to the first new card, also after the last batch, and keeps it clear of the tray and the header. In a window too short for the card's picture to fit between them, they cover part of it.
+**An empty rack offers ways out.** Those are just the ticked facets whose clearing brings something back, each with the new total.
 
-## Where a card starts
+**The rack offers more room** if raising every room to at least 12 cm would list more garments, as in "Allow 12 cm of room to see 161". The number is the new total. If 12 cm adds nothing it tries 18, and if neither helps there's no offer. It shows once, whether or not the rack is empty. Nothing is loosened until you press it, and that lowers no room and leaves the switch alone.
 
-**Under Featured, a card starts on its garment's favorite,** with the heart filled. Of several, it takes the one that stands last in the tray. With none, or under a sort by price, it starts on its cheapest match.
+### Cards
 
-- **Only a favorite that meets your filters counts,** since every result has to be one that you can buy as described. One that's outside your ticks or your size, or has sold out, stays in the tray, and the card passes over it for the last one that does meet them. It lends the card neither its color nor its size.
-- **What you choose on the card comes first,** until a change of filters or order, or a reload. Choosing a size also chooses the color that's showing. Clicking a color or a size that's already showing isn't a choice. Pressing the card's heart counts as choosing what it shows, so that never changes its color or size. The heart in a garment's dialog isn't a choice on the card.
-- **Choosing a color keeps the size that you chose,** or chooses the one that's showing if you've chosen none. A color that lacks that size shows its cheapest match, and your size is back in the next color that has it. Only another size or the card's heart replaces it.
-- **A card on which nothing is chosen follows the tray at once,** whether that changes in a dialog, in the comparison, by an Undo or in another tab.
+**A card always shows a match.** It takes the first of these that there is:
 
-Favorites never change the order of the cards, any count, or what the search offers.
+1. What you chose on the card: a match in the chosen color, and in the chosen size too if that color has it.
+2. Under Featured, the match that stands last in the tray, with its heart filled.
+3. The garment's cheapest match.
 
-## The search
+Where that leaves several, it takes the cheapest. A tie in price goes to the smaller size where a given measurement matters, and elsewhere to the size nearest to M.
 
-**Only a phrase's last word may be unfinished.** Each earlier word must be a whole word for a value, or a word that's passed over. Otherwise no ticks are offered. A phrase replaces only the ticks in its own facets.
+**A choice lasts until a change of filters or order, or a reload.**
+
+- Choosing a size also chooses the color that's showing.
+- Choosing a color keeps the size that you chose, or chooses the one that's showing if you've chosen none. If a color lacks that size, it's back in the next color that has it. Only another size or the card's heart replaces it.
+- Pressing the card's heart chooses what the card shows, so that never changes its color or size. The heart in a garment's dialog isn't a choice on the card.
+- Clicking a color or a size that's already showing isn't a choice.
+
+**A card on which nothing is chosen follows the tray at once,** whether that changes in a dialog, in the comparison, by an Undo or in another tab. A favorite that's outside your filters, or has sold out, lends it neither a color nor a size.
+
+### Dialogs and favorites
+
+**Open a garment** for the price of every color and size, what has sold out, and its maker's chart with you marked on it.
+
+**Press a heart** to put that color and size in the tray, and then compare your favorites side by side. They're saved in your browser, where old ones keep their meaning.
+
+**The filters don't decide what's in the tray or a garment's dialog.** Those also show variants that are outside the filters or have sold out, and the comparison and the dialog mark them.
+
+**Favorites stand in the order that they were added,** and none is there twice. A removal's Undo brings back just what was removed, in its old place, whichever removal is undone first. Each tab remembers the places by itself, so if another changes the tray meanwhile, a favorite may come back elsewhere. On a phone, Undo notices can cover the comparison's "Remove" buttons, until they go or are closed.
+
+### The search
+
+**The search offers ticks for a phrase such as "blue medium dress", and garments by name.** It lists at most five sets of ticks and five garments, and doesn't say when there are more. A phrase may give both, as "shirt dress" does. Capitals and commas don't matter, and "a", "an", "the", "in", "on", "and", "or", "&" and "size" are passed over, even at the end. So "blue a" is just Blue.
+
+**A phrase's ticks replace only those in their own facets,** and the number beside them is the total that you'd get. No list of ticks is offered twice. Only the last word may be unfinished. Each earlier one must be a whole word for a value, or be passed over, or else no ticks are offered.
 
 - The whole words are those of the labels other than prices, a category's singular, and "small", "medium", "large", "xxl", "xxxl", "grey", "sweater(s)" and "trouser(s)".
-- "ash gray" and "ash grey" mean Gray, and "navy blue" means Navy. "alder & ash gray" and "navy or blue" are still two values each.
+- "ash gray" and "ash grey" mean Gray, and "navy blue" means Navy, as does "navy, blue". "alder & ash gray" and "navy or blue" are two values each.
 - "t shirt", "tshirt", "t-shirt", "tee shirt" and "tee-shirt" mean Tees, and "shirt dress" means Dresses. So do their plurals.
 - "x small", "x large", "xx large" and "xxx large" mean XS, XL, 2XL and 3XL, and "extra small" and "extra large" mean XS and XL. Each may have a space or a hyphen.
-- "a", "an", "the", "in", "on", "and", "or", "&" and "size" are passed over, even at the end, so "blue a" is just Blue. Capitals and commas don't matter, so "navy, blue" is just Navy too.
-- A garment is also found by its name, any word of which may be shortened. A hyphen in a name may be typed as a space, as in "v neck". A word that's passed over doesn't count there either, so Arbor takes at least "ar". A phrase that gives ticks may also list names, as "shirt dress" does.
+- A term with a space counts only once both its words are whole, so "t sh" and "x lar" offer no ticks yet. One with a hyphen is a single word, so "extra" already offers XS and XL.
+- There's no grammar. Other neighbors are read one by one, so "short dress" offers Shorts · Dresses. No ticks are offered for prices, "not", misspellings or any other word, as in "under 100", "not blue", "2 xl" or "blue jeans". Nor can a phrase mix values with a name, as "blue cardigan" does.
 
-**It lists at most five sets of ticks and five garments,** and doesn't say when there are more.
+**A garment is found if each word that you type begins a word of its name,** and is offered in its cheapest match, with ties settled as on a card. A hyphen in a name may be typed as a space, as in "v neck". A word that's passed over doesn't count, so Arbor takes at least "ar".
 
 **It never offers a garment that your filters hide.** When there's no suggestion, but the phrase would find garments by name with no ticks and no measurements, it says how many, as in "Your filters hide 7 garments with that name." That message can't be chosen, and Enter changes nothing.
 
-**What it doesn't understand.** It knows those words, and no grammar.
+### Double clicks and high contrast
 
-- It offers no ticks for prices, "not", misspellings or any other word, as in "under 100", "not blue", "2 xl" or "blue jeans". Nor can a phrase mix values with a name, as "blue cardigan" does.
-- A term with a space counts only once both its words are whole, so "t sh" and "x lar" offer no ticks yet. One with a hyphen is a single word, so "extra" already offers XS and XL.
-- Neighbors are otherwise read one by one, so "short dress" offers Shorts · Dresses.
+**A double click or double tap counts as one press** on "Forget them", "Try an example", a unit, "Next size up too" and the offer of room. On a tick or a heart it counts as two.
 
-## Other limits
+**High contrast (forced colors) isn't supported.** There, ticked sizes and colors look unticked, a card's swatches are blank and its size isn't marked. The tags above the rack and a card's text are still right.
 
-- **In inches, a chart can seem to contradict a note,** since lengths are compared in millimeters and written rounded down to a tenth. A chest of 92.1 cm shows as 36.2 in, and is too tight for a size that ends at 92 cm, which shows as 36.2 too.
-- **On a phone, Undo notices can cover the comparison's "Remove" buttons,** until they go or are closed.
-- **High contrast (forced colors) isn't supported.** There, ticked sizes and colors look unticked, a card's swatches are blank and its size isn't marked. The tags above the rack and a card's text are still right.
+## What's proved, and what's tested
 
-## The rules, and what's proved
+### The proofs
 
-These are proved of the functions in site/src/rules, for every catalog and every set of filters. A *variant* is a garment in one color and one size, and a *match* is a variant that meets your filters.
+These parts of the rules are proved of the functions in site/src/rules, for every catalog and every set of filters. promises.stet adds what follows for a shopper, such as that with one color and one size ticked, every match is in stock in that color and size.
 
-| Rule | Where |
+| Subject | What's proved | What's only tested |
+|-|-|-|
+| Ticks and counts (results.stet, filters.stet, facets.stet, counts.stet) | Which garments are listed, and which variants a tick matches. That ticks widen and narrow, in any order, and that changing them changes no other filter. Every count. | Writing and reading the address, which every tick passes through. |
+| Measurements (entries.stet) | Which entries a change of unit keeps and which it converts. It never empties a measurement, and changes none while no entry is ignored. | Reading an entry, writing a length, and saying which entries are ignored, all of which that proof trusts. Saving and forgetting. |
+| Your size (size_rule.stet, fittings.stet, rooms.stet, promises.stet) | Which sizes count as yours, so that nothing listed is tight, or looser than you allowed. That more room or the switch takes away no match, and that choosing a room changes no other, nor the switch. Which matches are "One size up". | Saving the rooms and the switch, and that the page's other controls leave them alone. |
+| Notes (fit_notes.stet, promises.stet) | Whether a note begins "Fits", "Loose by", "Too tight" or "Too loose", and that no match gets either warning. When "None" has a reason, and the size and places that it picks. | The rest of the wording: the amounts, the places that a note names, and whether it says that there's room. |
+| The rack (showing.stet, hints.stet) | The order of the cards, with none lost or repeated. The number of near misses, the ways out and the offer of room, with their totals. What raising the rooms changes. | That favorites change no count and no card's place. The functions that work those out aren't given the tray. |
+| Cards (showing.stet, promises.stet) | Which variant a card shows for a given choice, order and tray, and that it's a match. That a new color keeps the size. That once you've chosen what a card shows, no change to the tray moves it. | What counts as a choice: that choosing a size or pressing the card's heart replaces it, and that the dialog's heart doesn't. |
+| Favorites (shortlist.stet, products.stet) | None is in the tray twice, and adding or removing one leaves the others in their order. One Undo brings back just what was removed, and to its old place if favorites have only been removed since. A link or a favorite never gives another variant, and finds any that's made, as long as ids are unique. | Remembering the order through several removals. Saving and loading. |
+| The search (search.stet, phrases.stet, names.stet) | Every tick offered was named in full or completes the last word, each earlier word is whole or passed over, and no list comes twice. A garment that's offered has the name, and is in its cheapest match. The search comes up empty only if no listed garment has the name. The totals, and the number hidden. | That it offers any ticks, or the very garment that you named. The proofs would allow an offer that left out a value, or read "x large" as L. They trust vocabulary.stet to split a phrase and to know the words, and names.stet to split a name. |
+
+No proof says what the page does with these functions. The proofs take the catalog, the charts' numbers, each style's category and the labels as given. Nor do they rule out a panic: overflows, indexes and ranges that the compiler can't prove safe are checked at run time.
+
+### The tests
+
+The files are in site/src. Most hold examples, beside the code that they test. These go further, or span several views.
+
+| File | What it does |
 |-|-|
-| A garment appears if, and only if, one single variant in stock meets every filter. | results.stet, filters.stet |
-| A tick matches just the variants that have its value. A price band goes by the price you'd pay, and "On sale" means below the full price. | facets.stet |
-| With one color and one size ticked, every variant that's listed is in stock in that color and size. | promises.stet |
-| Another tick in a facet never removes a garment, and the first tick in a facet never adds one. The order of the ticks makes no difference. | promises.stet |
-| Ticking or unticking a value changes no other tick. Clearing a facet, or switching in a phrase's ticks, changes no other facet. None of them changes your measurements, your rooms or "Next size up too", which this table calls the switch. | filters.stet |
-| Each count is the exact number of garments that match that value under the other facets' filters, your measurements, your rooms and the switch. It's the number of results that you'd get with that value as its facet's only tick. | counts.stet, promises.stet |
-| A card's variant meets the filters, whatever is in the tray. | showing.stet, promises.stet |
-| Under Featured, a card on which nothing is chosen shows the last of its garment's favorites that meets the filters, if any does. | showing.stet, results.stet |
-| Any other card ignores the tray. It shows a match in the chosen color if there is one, and in the chosen size too if it can. Of those it takes the cheapest. A tie goes to the smaller size where a given measurement matters, or else to the nearest to M. | showing.stet, results.stet |
-| Choosing a color keeps the size that's chosen, or else chooses the one that's showing. The card then shows that color and size if they're among its matches, whatever colors came between. | promises.stet |
-| Once you've chosen the color and size that a card shows, it has that same color and size whatever the tray becomes. | promises.stet |
-| A sort by price goes by each card's cheapest match, so with nothing chosen the prices read in order, whatever is in the tray. Ties, and Featured, keep the catalog's order. No card is lost or repeated. | showing.stet, promises.stet |
-| Your size is the smallest for which no measurement that matters is over the chart's range, or further under it than its room. If there is such a size it's found. The size just above counts too just when the switch is on and it's wearable. Nothing listed is tight, or looser than you allowed, at a measurement that you've given and that matters to it. | sizing.stet, promises.stet |
-| More room, or the next size up, never takes away a variant that met your filters. Choosing one room changes no other, nor the switch. | promises.stet, sizing.stet |
-| A listed variant counts as "One size up" just when the switch is on and it's the size above your own. | promises.stet |
-| More room is offered just when 12 or 18 cm would list more garments. The offer is for 12 if that's enough to add any, and its number is the exact new total. Raising the rooms lowers none, and leaves the switch alone. | hints.stet, sizing.stet |
-| There's a reason for "None" just when no size is wearable. It picks the smallest size that's tight nowhere, and the places where that's looser than you allowed. If every size is tight, it picks 3XL and its tight places. | fit_notes.stet |
-| A change of unit keeps or converts each entry by the rule above. It never empties a measurement. It changes none while no entry is ignored, but otherwise it may: 51.1 in can become 51.1 cm. | entries.stet |
-| Once you've given a measurement that matters, a note begins "Fits" just when the size is tight nowhere and has 6 cm to spare at most, whatever your rooms. It begins "Loose by" just when the size is wearable with more, "Too tight" just when you're over somewhere, and otherwise "Too loose". No variant that meets the filters gets either warning. | fit_notes.stet, promises.stet |
-| The number of near misses is exact under your ticks, measurements, rooms and switch. None of them is listed, and each is made in a size that you could wear. | hints.stet, promises.stet |
-| The ways out of an empty rack are just the ticked facets whose clearing brings something back, each with the exact number. | hints.stet |
-| Every tick that the search offers was named in full, or completes the last word typed. It offers none unless each earlier word is whole or passed over, and never the same list of ticks twice. | search.stet |
-| The number beside a suggestion is the number of garments that meet your filters once its ticks replace those in their facets. | search.stet, filters.stet |
-| A garment that's suggested by name matches every word that isn't passed over, and is offered in its cheapest variant that meets your filters. | search.stet |
-| The search comes up empty only if no listed garment has that name. The number that it says your filters hide is exact. | search.stet |
-| Looking up a garment's id, a color and a size, as a link or a favorite does, never gives another variant. It finds any that's made, as long as ids are unique. | products.stet |
-| No favorite is in the tray twice, and adding or removing one leaves the others there, in their order. | shortlist.stet |
-| The tray's Undo brings back just what was removed, and keeps the rest in their order. If favorites have only been removed since, it comes back to its old place among them. | shortlist.stet |
-
-### Where the proofs stop
-
-- **What the page does with those functions is only tested.** No proof says that it calls them with the right values, or draws their answers. Nor does any cover saving and loading, or writing and reading the address, which every tick passes through.
-- **The proofs don't rule out a panic.** Overflows, indexes and ranges that the compiler can't prove safe are checked at run time.
-- **They take the data as given:** the catalog, the charts' numbers, each style's category and the labels.
-- **What counts as a choice on a card is only tested.** The proofs say what a card shows for a given choice, and what a new color does to that choice. Tests check that choosing a size or pressing the card's heart replaces it, and that the dialog's heart doesn't.
-- **That favorites change no count and no card's place is only tested on the page.** The functions that work those out aren't given the tray.
-- **The search's proofs mostly say what it never offers.** They promise some suggestion when a listed garment has the name, but not that garment, and never any ticks. They'd allow an offer that left out a value you named, or that read "x large" as L. They also trust the code to split a phrase into words, and to know which words name a value or are passed over.
-- **Reading what you typed, and writing a length in a unit, are only tested.** The proofs about sizes work in millimeters. The proof about changing units trusts that reading and writing, and the code that says which entries are ignored.
-- **The wording of notes and reasons is only tested,** apart from a note's first words. That includes the amounts, the places that a note names, and whether it says that there's room.
-- **The tray's Undo is proved for one removal,** given the tray's earlier order. Remembering that order through several removals is only tested.
-
-## What's only tested
-
-The files are in site/src.
-
-| What | How |
-|-|-|
-| The cards, their hearts and their order, the counts, near misses, ways out, "Loose by" notes and the offer on the page stay right as you use it. | visits.tests and random_visits.tests compare them with a separate, slow model after every step of six written visits and eight random ones, which are the same at each run. Those tick, untick, measure, change units, choose rooms, flip the switch, accept an offer, sort, search, choose on a card, press a heart on a card or in another tab's dialog, reload, and go Back and Forward. They read the cards that are showing, and app.tests reads the whole rack for five sets of filters. |
-| A card starts on its favorite after a reload, follows the tray at once, stays put when its heart is pressed, and keeps its chosen size. | views/card.tests has examples, with a dialog, the comparison, Undo and two tabs. |
-| The tray keeps its order through several removals and undos. | state/favorites.tests compares it with a model after each step of four random runs, which are the same each time. |
-| Old links and saved favorites keep their meaning. | rules/published.txt pins all 360 ids with their names, colors and sizes, though not their prices or stock. rules/address.tests pins every word of an address. |
-| The search does offer what a phrase names, up to five of each kind, and choosing a suggestion puts its ticks on the page. | rules/search.tests has a separate glossary, and tries every pair of terms and every word of every name. views/search_box.tests tries the page. |
-| A note names the right places. | rules/fit_notes.tests tries every mix of tight, too loose, loose, roomy, right and not given, in one maker's M. |
-| The rooms and the switch are saved, forgotten and brought back, stay out of links, and change only when you ask. "None" says why by mouse, touch and keyboard. | views/leeway.tests has examples, with two tabs and with measurements that were saved earlier. |
-| "Show more" moves the focus, and the tray and the rack's header don't hide it. | views/tray.tests tabs both ways, and asks for each batch, in three sizes of window. |
-| A double click leaves the measurements, rooms and switch that one click does. | views/double_click.tests presses each button and switch among the measurements, and the offer of room, once and twice for three shoppers. A test can't make a double tap, so that was only tried by hand, in Chromium's emulation of a phone. |
-| A tick or a new order shows the start of the rack. | views/rack.tests tries each order, a search, a tick and a clearing on a phone, from two places in the list. |
-| A length in inches is the same however it's written. | rules/units.tests tries every eighth of an inch up to 210, as a decimal and as each fraction, with each mark. |
-| The keyboard keeps its place on a value whose count is zero. | views/facet_panel.tests unticks one in each facet, and on a phone, and takes one to zero by Back and from another tab. |
-| Reading and writing lengths, categories, saving, forgetting and its Undo, keeping measurements out of links, and all that the dialogs and the tray show. | Examples, beside the code that they test. Lengths and links are also tried on generated input. |
-
-## Where the brief was silent
-
-- Tops go by chest and waist, bottoms by waist and hips, and dresses, coats and overalls by all three. If you've given none that matter to a garment, it appears in all its sizes, and its card says what to add.
-- The starting room of 6 cm is for people whose measurements fall in different sizes. The card then says where there's room. On the line between two sizes, you get the smaller.
-- Measurements and ticked sizes are separate filters, and a variant has to meet both.
-- Measurements are rounded up to a whole millimeter. Decimal places past the twelfth don't count.
-- An entry that isn't a length from 50 to 200 cm is ignored, and is gone after a reload. The page names all such entries, as in "Chest, waist and hips ignored".
-- A value whose count is zero can't be ticked in the panel. If it has the focus when it's unticked or reaches zero, the focus stays there, and Tab goes on to the next control. That goes for the filters on a phone too.
-- A change of filters or order forgets what was chosen on the cards, and goes back to the first 24.
-- Favorites stand in the order that they were added, and Undo keeps to that, whichever removal is undone first. Each tab remembers the places by itself, so if another changes the tray meanwhile, a favorite may come back elsewhere.
-- The filters decide the results, but not the tray or a garment's own dialog. Those also show variants that are outside the filters, and mark them.
+| visits.tests, random_visits.tests | They compare the page with a separate, slow model (model.tests and shopper.tests) after every step of six written visits and eight random ones, which are the same at each run. The steps change every kind of filter, switch units, sort, search, choose on cards, press hearts in two tabs, reload, and go Back and Forward. They read the cards that are showing, the counts, near misses, ways out, "Loose by" notes and the offer of room. |
+| app.tests | It compares the whole rack with that model for five sets of filters, and follows the example above. |
+| state/favorites.tests | It compares the tray's order with a model after each step of four random runs, which are the same each time. |
+| rules/catalog.tests, rules/address.tests | They pin what old links and favorites mean: every word of an address, and in rules/published.txt all 360 ids with their names, colors and sizes, though not their prices or stock. Links are also tried on generated input. |
+| rules/search.tests | It has a separate glossary, and tries every pair of terms and every word of every name. |
+| rules/fit_notes.tests | It tries every mix of tight, too loose, loose, roomy, right and not given, in one maker's M. |
+| rules/units.tests | It tries every eighth of an inch up to 210, as a decimal and as each fraction, with each mark, and generated lengths too. |
+| views/leeway.tests | It follows the rooms and the switch across the page, with two tabs and with measurements that were saved earlier. |
+| views/focus.tests | It tabs both ways and asks for each batch in three sizes of window, and takes a value to zero in each facet, on a phone, by Back and from another tab. |
+| views/double_click.tests | It presses each button and switch among the measurements, and the offer of room, once and twice for three shoppers. A test can't make a double tap, so that was only tried by hand, in Chromium's emulation of a phone. |
 
 ## The code
 
-In site/src, rules/ has the plain functions and their claims, state/ has what the page remembers, views/ has the markup, and art/ draws the garments.
+In site/src, rules/ has the plain functions and their claims, state/ has what the page remembers, views/ has the markup, and art/ draws the garments. The page's tests share the helpers in views/reading.tests and views/acting.tests. rules/size_rule.stet and the slow model check the code, so they work out their own answers, from just the catalog and the charts.
 
-The page uses Stet's look, icons, data_table, dialog, toasts, tooltips, menus' popover and combobox. The combobox's list hangs under a field of the page's own, so that Enter doesn't close the message about hidden garments. It leaves out range_slider, because a price band can have an exact count and a slider can't, and MultiSelect, because a facet's counts should all be in view at once. The rooms are the browser's own selects and not menus' Select, since their options need no markup and a phone has its own picker. It leaves out sortable too, since favorites just stay in the order that they were added.
+The page uses Stet's look, icons, data_table, dialog, toasts, tooltips, menus' popover and combobox. All four tables use data_table through views/cross_table.stet. The combobox's list hangs under a field of the page's own, so that Enter doesn't close the message about hidden garments. It leaves out range_slider, because a price band can have an exact count and a slider can't, and MultiSelect, because a facet's counts should all be in view at once. The rooms are the browser's own selects and not menus' Select, since their options need no markup and a phone has its own picker. It leaves out sortable too, since favorites just stay in the order that they were added.

@@ -1,11 +1,27 @@
-// Compares the whole rack with the slow model. visits.tests does that for a page that's changing.
+// Follows README.md's example, and compares the whole rack with the slow model. visits.tests does
+// that for a page that's changing.
 import test_tabs { css, open_tab }
 import ./model { Wish, facet_names }
 import ./rules/catalog
 import ./views/acting { show_all_cards }
-import ./views/reading { checkbox, total }
+import ./views/reading { checkbox, entries, first_card, headline, total, your_sizes }
 
 with test_tabs
+
+test "the example in README.md runs as shown" {
+  (tab, parts) = (open_tab("/"), "h3, .price, .variant, .fit")
+  expect total(tab) == "360 garments"
+  tab.click(checkbox("Blue"))
+  expect total(tab) == "90 garments"
+  tab.click("M, 48 garments")
+  expect headline(tab) == ["48 garments", "41 near misses left out."]
+  expect first_card(tab, parts) == "Heath Shirt Dress | $125 | Kinu · Blue, M"
+  tab.click("Try an example")
+  expect entries(tab) == ["95", "78", "101"] and your_sizes(tab)[2] == "M M M L S L"
+  expect total(tab) == "20 garments"
+  expect first_card(tab, parts)
+    == "Birch Shirt Dress | $118 | Alder & Ash · Blue, M | Fits your chest, waist and hips"
+}
 
 const wishes: List<Wish> = [
   Wish {},

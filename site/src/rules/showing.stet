@@ -143,7 +143,9 @@ pub fn in_order(listings: [Listing], order: Order) -> List<Listing> {
 
   // Comparing two cards' cheapest matches is the same as comparing all their matches.
   prove every a in listings {
-    every b in listings { undercuts(a, b) == (cheapest_match(a).price < cheapest_match(b).price) }
+    every b in listings {
+      undercuts(a, b) == (cheapest_match(a).price < cheapest_match(b).price)
+    }
   }
 
   listings.sorted_by(listing => match order {

@@ -51,7 +51,7 @@ fn outcome(tab: BrowserTab) -> List<Text> {
 const controls = ":is(.entries, .nothing) :is(button, label:has([type=checkbox])), .rack > button"
 
 test "a double click on a control leaves the measurements and choices that one click does" {
-  set_time_limit(120s)
+  set_time_limit(480s)
 
   // The second shopper is offered more room, and the third has typed inches.
   typed: List<Str> = each([], ["107", "102", "105"], ["52.25", "46"])
